@@ -1,0 +1,82 @@
+// Paints a sketch on the terminal's cells.
+import extra/tui { Frame, Style }
+import ./grid { Link, Point }
+import ./sketch { Sketch }
+
+// The cells from one point of the grid to the next. Cells are tall, so this is close to a square.
+const columns_per_step = 6
+const rows_per_step = 2
+
+// The cells to leave for an atom's label, such as CH₃.
+const label_columns = 3
+
+// The cell that the grid's origin falls on, which may be off the screen.
+type Viewport { column: Int, row: Int }
+
+fn Viewport.cell(self, point: Point) -> (Int, Int) {
+  (@column + point.x * columns_per_step, @row + point.y * rows_per_step)
+}
+
+// Returns the shift, along one axis, that centers the cells from `low` to `high`. If they don't
+// fit, it keeps `cursor` as near the middle as it can without showing much empty space.
+fn centering_shift(low: Int, high: Int, cursor: Int, room: Int, margin: Int) -> Int {
+  if high - low < room { return (room - 1 - (high - low)) / 2 - low }
+  border = min(margin, room / 4)
+  max(min(room / 2 - cursor, border - low), room - 1 - border - high)
+}
+
+fn viewport_for(sketch: Sketch, frame: Frame) -> Viewport {
+  cursor = sketch.cursor
+  var left = cursor.x, right = cursor.x, top = cursor.y, bottom = cursor.y
+  for point, _ in sketch.drawing.atoms {
+    (left, right) = (min(left, point.x), max(right, point.x))
+    (top, bottom) = (min(top, point.y), max(bottom, point.y))
+  }
+
+  Viewport {
+    column: centering_shift(
+      left * columns_per_step,
+      right * columns_per_step + label_columns - 1,
+      cursor.x * columns_per_step,
+      frame.columns,
+      margin: columns_per_step,
+    ),
+    row: centering_shift(
+      top * rows_per_step,
+      bottom * rows_per_step,
+      cursor.y * rows_per_step,
+      frame.rows,
+      margin: rows_per_step,
+    ),
+  }
+}
+
+fn paint_dots(edit frame: Frame, viewport: Viewport) {
+  for row in viewport.row.floor_mod(rows_per_step)..frame.rows by rows_per_step {
+    for column in viewport.column.floor_mod(columns_per_step)..frame.columns by columns_per_step {
+      frame.put(column, row, "·", Style { dim: true })
+    }
+  }
+}
+
+fn paint_bond(edit frame: Frame, viewport: Viewport, link: Link, style: Style) {
+  (column, row) = viewport.cell(link.from)
+  if link.from.y == link.to.y {
+    // The atom's label is painted over the start of this.
+    return frame.put(column + 1, row, "─".repeat(columns_per_step - 1), style)
+  }
+
+  slope = link.to.x - link.from.x
+  glyph = if slope > 0 { "\u{2572}" } else if slope < 0 { "\u{2571}" } else { "│" }
+  frame.put(column + slope * columns_per_step / 2, row + 1, glyph, style)
+}
+
+pub fn paint(edit frame: Frame, sketch: Sketch) {
+  viewport = viewport_for(sketch, frame)
+  paint_dots(edit frame, viewport)
+  for link, _ in sketch.drawing.bonds { paint_bond(edit frame, viewport, link, Style {}) }
+  for point, element in sketch.drawing.atoms {
+    (column, row) = viewport.cell(point)
+    frame.put(column, row, element.symbol, Style { reverse: point == sketch.cursor })
+  }
+}

@@ -1,0 +1,23 @@
+// What the screen shows, and what each key does.
+import extra/term_ui as ui
+import extra/tui { Style }
+import ./app { App }
+import ./keys
+import ./picture
+
+// This runs again after every key, so it changes the state only inside a handler.
+pub fn show(edit app: App) {
+  ui.panel("Sketchpad", height: :fill, () => {
+    ui.canvas((edit frame) => picture.paint(edit frame, app.sketch))
+  })
+
+  ui.label(app.notice, style: Style { color: :yellow })
+  ui.label("←↑↓→ 7 9 1 3 draw  q quit")
+  ui.on_event(event => {
+    :key(key, :plain) = event else return false
+    app.apply(keys.edit_for(key) else return false)
+    true
+  })
+
+  if ui.is_pressed(:char('q')) { ui.quit() }
+}

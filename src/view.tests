@@ -1,0 +1,25 @@
+// A Session runs the view with no terminal.
+import extra/tui { Frame }
+
+fn frame_after(typed: Str, size: (Int, Int) = (80, 24)) -> Frame {
+  var app = App.new(), session = ui.Session.new(size)
+  session.send_keys(typed, uses_alt: false)
+  session.render((edit provider) => with ui.View = edit provider { show(edit app) })
+}
+
+fn screen_after(typed: Str) -> Text { frame_after(typed).text() }
+
+test "arrows and digits grow a chain" {
+  expect screen_after("\x1b[C\x1b[C").contains("C─────C─────C")
+  expect screen_after("66") == screen_after("\x1b[C\x1b[C")
+}
+
+test "a refused key says why, until the next key" {
+  expect screen_after("381").contains("would cross")
+  expect not screen_after("3816").contains("would cross")
+}
+
+test "the cursor stays in view when the drawing is larger than the screen" {
+  out = each("6", "3", "2", "1", "4", "7", "8", "9").repeat(30)
+  expect ui.highlighted_text(frame_after(out)).contains("C")
+}
