@@ -1,6 +1,6 @@
 // Atoms and bonds at places on the grid. A drawing needn't be a possible molecule.
 import ./grid { Link, Point }
-import ./molecule { Element, Order }
+import ./molecule { AtomId, Element, Molecule, Order }
 
 pub type Drawing { pub readonly atoms: Map<Point, Element>, pub readonly bonds: Map<Link, Order> }
   // Every bond has an atom at both ends.
@@ -27,4 +27,30 @@ pub fn Drawing.connect(edit self, link: Link) {
   if not @atoms.has(link.from) { @atoms[link.from] = :carbon }
   if not @atoms.has(link.to) { @atoms[link.to] = :carbon }
   @bonds[link] = 1
+}
+
+pub fn Drawing.set_element(edit self, point: Point, element: Element) {
+  require @atoms.has(point)
+
+  @atoms[point] = element
+}
+
+pub fn Drawing.set_order(edit self, link: Link, order: Order) {
+  require @bonds.has(link)
+
+  @bonds[link] = order
+}
+
+// Returns the id that the atom at this point has in `to_molecule`.
+pub fn Drawing.id_at(self, point: Point) -> AtomId {
+  require @atoms.has(point)
+
+  @atoms.position(point) else panic("the point has an atom")
+}
+
+pub fn Drawing.to_molecule(self) -> Molecule {
+  var graph = Molecule.new()
+  for _, element in @atoms { graph.add_atom(element) }
+  for link, order in @bonds { graph.add_bond(@id_at(link.from), @id_at(link.to), order) }
+  graph
 }

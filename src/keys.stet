@@ -13,5 +13,14 @@ pub table edit_for(key: Key) -> Edit? {
   :home or :char('7')      => :stroke(:up_left)
   :up or :char('8')        => :stroke(:up)
   :page_up or :char('9')   => :stroke(:up_right)
+  :char('c')               => :set_element(:carbon)
+  :char('n')               => :set_element(:nitrogen)
+  :char('o')               => :set_element(:oxygen)
+  :char('f')               => :set_element(:fluorine)
+  :char('l')               => :set_element(:chlorine)
+  :char('b')               => :set_element(:bromine)
+  :char('i')               => :set_element(:iodine)
+  :char('=') or :char('+') => :raise_order
+  :char('-')               => :lower_order
   else                     => none
 }

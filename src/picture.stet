@@ -1,6 +1,8 @@
 // Paints a sketch on the terminal's cells.
-import extra/tui { Frame, Style }
+import extra/tui { Color, Frame, Style }
+import ./analysis { Analysis }
 import ./grid { Link, Point }
+import ./molecule { Atom, Element, Order }
 import ./sketch { Sketch }
 
 // The cells from one point of the grid to the next. Cells are tall, so this is close to a square.
@@ -59,24 +61,49 @@ fn paint_dots(edit frame: Frame, viewport: Viewport) {
   }
 }
 
-fn paint_bond(edit frame: Frame, viewport: Viewport, link: Link, style: Style) {
+// By order. These are box-drawing characters, and the diagonals are escaped because they look like
+// slashes.
+const level_bonds = ["─", "═", "≡"]
+const upright_bonds = [" │", " ║", "│││"]
+const falling_bonds = [" \u{2572}", " \u{2572}\u{2572}", "\u{2572}\u{2572}\u{2572}"]
+const rising_bonds = [" \u{2571}", " \u{2571}\u{2571}", "\u{2571}\u{2571}\u{2571}"]
+
+fn paint_bond(edit frame: Frame, viewport: Viewport, link: Link, order: Order, style: Style) {
   (column, row) = viewport.cell(link.from)
   if link.from.y == link.to.y {
     // The atom's label is painted over the start of this.
-    return frame.put(column + 1, row, "─".repeat(columns_per_step - 1), style)
+    return frame.put(column + 1, row, level_bonds[order - 1].repeat(columns_per_step - 1), style)
   }
 
   slope = link.to.x - link.from.x
-  glyph = if slope > 0 { "\u{2572}" } else if slope < 0 { "\u{2571}" } else { "│" }
-  frame.put(column + slope * columns_per_step / 2, row + 1, glyph, style)
+  glyphs = if slope > 0 { falling_bonds } else if slope < 0 { rising_bonds } else { upright_bonds }
+  frame.put(column + slope * columns_per_step / 2 - 1, row + 1, glyphs[order - 1], style)
 }
 
-pub fn paint(edit frame: Frame, sketch: Sketch) {
+table element_color(element: Element) -> Color {
+  :carbon                                       => :usual
+  :nitrogen                                     => :numbered(12)
+  :oxygen                                       => :numbered(9)
+  :fluorine or :chlorine or :bromine or :iodine => :green
+}
+
+fn atom_style(atom: Atom) -> Style {
+  if atom.is_overbonded() { return Style { color: :white, background: :red, bold: true } }
+  Style { color: element_color(atom.element) }
+}
+
+pub fn paint(edit frame: Frame, sketch: Sketch, analysis: Analysis) {
   viewport = viewport_for(sketch, frame)
   paint_dots(edit frame, viewport)
-  for link, _ in sketch.drawing.bonds { paint_bond(edit frame, viewport, link, Style {}) }
-  for point, element in sketch.drawing.atoms {
+  for link, order in sketch.drawing.bonds {
+    style = if sketch.selected == link { Style { color: :yellow, bold: true } } else { Style {} }
+    paint_bond(edit frame, viewport, link, order, style)
+  }
+
+  for point, _ in sketch.drawing.atoms {
+    atom = analysis.molecule.atoms[sketch.drawing.id_at(point)]
+    style = Style { ..atom_style(atom), reverse: point == sketch.cursor }
     (column, row) = viewport.cell(point)
-    frame.put(column, row, element.symbol, Style { reverse: point == sketch.cursor })
+    frame.put(column, row, atom.label(), style)
   }
 }

@@ -18,3 +18,19 @@ test "a bond can't cross another" {
   expect sketch.apply(:stroke(:down_left)) fails Refusal.would_cross
   expect sketch == before
 }
+
+test "the bond that was just drawn can be raised as far as triple, and lowered again" {
+  var sketch = after([:stroke(:right), :stroke(:right), :raise_order, :raise_order])
+  expect sketch.drawing.bonds.values() == [1, 3]
+  expect sketch.apply(:raise_order) fails Refusal.already_triple
+  sketch.apply(:lower_order)
+  expect sketch.drawing.bonds.values() == [1, 2]
+  expect after([:raise_order]) fails Refusal.no_bond
+}
+
+test "going back over atoms and bonds leaves them as they were" {
+  drawn = after([:set_element(:oxygen), :stroke(:right), :raise_order])
+  var sketch = copy drawn
+  sketch.apply(:stroke(:left))
+  expect sketch.drawing == drawn.drawing
+}

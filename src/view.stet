@@ -8,11 +8,12 @@ import ./picture
 // This runs again after every key, so it changes the state only inside a handler.
 pub fn show(edit app: App) {
   ui.panel("Sketchpad", height: :fill, () => {
-    ui.canvas((edit frame) => picture.paint(edit frame, app.sketch))
+    ui.canvas((edit frame) => picture.paint(edit frame, app.sketch, app.analysis))
   })
 
+  ui.label("Formula  {app.analysis.formula else "none"}")
   ui.label(app.notice, style: Style { color: :yellow })
-  ui.label("←↑↓→ 7 9 1 3 draw  q quit")
+  ui.label("←↑↓→ 7 9 1 3 draw  c o n f l b i element  = - bond  q quit")
   ui.on_event(event => {
     :key(key, :plain) = event else return false
     app.apply(keys.edit_for(key) else return false)

@@ -10,7 +10,7 @@ fn frame_after(typed: Str, size: (Int, Int) = (80, 24)) -> Frame {
 fn screen_after(typed: Str) -> Text { frame_after(typed).text() }
 
 test "arrows and digits grow a chain" {
-  expect screen_after("\x1b[C\x1b[C").contains("C─────C─────C")
+  expect screen_after("\x1b[C\x1b[C").contains("CH₃───CH₂───CH₃")
   expect screen_after("66") == screen_after("\x1b[C\x1b[C")
 }
 
@@ -22,4 +22,28 @@ test "a refused key says why, until the next key" {
 test "the cursor stays in view when the drawing is larger than the screen" {
   out = each("6", "3", "2", "1", "4", "7", "8", "9").repeat(30)
   expect ui.highlighted_text(frame_after(out)).contains("C")
+}
+
+test "hydrogens and the formula follow each edit" {
+  expect screen_after("66o").contains("CH₃───CH₂───OH")
+  expect screen_after("66o=").contains("CH₃───CH════O")
+  expect screen_after("66o=").contains("C₂H₄O")
+  expect screen_after("6==").contains("CH≡≡≡≡CH")
+}
+
+test "each element has a key" {
+  for (key, label) in [
+    ("n", "NH₂"),
+    ("f", "F"),
+    ("l", "Cl"),
+    ("b", "Br"),
+    ("i", "I"),
+    ("oc", "CH₃"),
+  ] {
+    expect screen_after("6{key}").contains("CH₃───{label} ")
+  }
+}
+
+test "an overbonded atom is flagged without relying on color" {
+  expect screen_after("6l6").contains("CH₃───Cl!───CH₃")
 }

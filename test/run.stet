@@ -31,7 +31,7 @@ fn main() {
   var screen = tui.Pane.new(80, 24, 0)
   wait_for(terminal, edit screen, "Sketchpad")
   terminal.add("6".bytes)
-  wait_for(terminal, edit screen, "C─────C")
+  wait_for(terminal, edit screen, "CH₃───CH₃")
   terminal.add("q".bytes)
 
   // Read to the end, since it can't end while the terminal's buffer is full.
