@@ -1,8 +1,10 @@
 // Atoms and bonds at places on the grid. A drawing needn't be a possible molecule.
-import ./grid { Link, Point }
+import ./grid { Direction, Link, Point }
 import ./molecule { AtomId, Element, Molecule, Order }
 
 pub type Drawing { pub readonly atoms: Map<Point, Element>, pub readonly bonds: Map<Link, Order> }
+  claim not @atoms.is_empty()
+
   // Every bond has an atom at both ends.
   claim every link, _ in @bonds { @atoms.has(link.from) and @atoms.has(link.to) }
 
@@ -39,6 +41,25 @@ pub fn Drawing.set_order(edit self, link: Link, order: Order) {
   require @bonds.has(link)
 
   @bonds[link] = order
+}
+
+pub fn Drawing.remove_bond(edit self, link: Link) { @bonds.swap_remove(link) }
+
+// Removes the atom's bonds too.
+pub fn Drawing.remove_atom(edit self, point: Point) {
+  require @atoms.size > 1
+
+  @bonds.retain((link, _) => not link.touches(point))
+  @atoms.swap_remove(point)
+}
+
+// Returns the bonds of the atom at this point, clockwise from the right.
+pub fn Drawing.bonds_at(self, point: Point) -> List<Link> {
+  claim every link in result { @bonds.has(link) and link.touches(point) }
+
+  Direction.all
+    .filter_map(direction => Link.between(point, try point.step(direction)))
+    .filter(link => @bonds.has(link))
 }
 
 // Returns the id that the atom at this point has in `to_molecule`.

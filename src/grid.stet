@@ -41,6 +41,8 @@ pub fn Link.between(a: Point, b: Point) -> Link? {
   none
 }
 
+pub fn Link.touches(self, point: Point) -> Bool { @from == point or @to == point }
+
 // Returns the other diagonal of the same square, or none if this link isn't a diagonal.
 pub fn Link.crossing(self) -> Link? {
   if @from.x == @to.x or @from.y == @to.y { return none }

@@ -34,3 +34,37 @@ test "going back over atoms and bonds leaves them as they were" {
   sketch.apply(:stroke(:left))
   expect sketch.drawing == drawn.drawing
 }
+
+test "lowering a single bond removes it" {
+  expect counts(after([:stroke(:right), :stroke(:down), :stroke(:up_left), :lower_order])) == (3, 2)
+  expect after([:stroke(:right), :lower_order]).selected is none
+}
+
+test "erasing backs up along a chain, as far as its last atom" {
+  var sketch = after([:stroke(:right), :stroke(:down), :erase, :erase])
+  expect sketch == Sketch.new()
+  expect sketch.apply(:erase) fails Refusal.last_atom
+}
+
+test "erasing an atom in the middle leaves two pieces, and the cursor can reach both" {
+  var sketch = after([:stroke(:right), :stroke(:right), :stroke(:left), :erase])
+  expect counts(sketch) == (2, 0) and sketch.cursor.x == 2
+  sketch.apply(:next_atom)
+  expect sketch.cursor.x == 0
+  sketch.apply(:previous_atom)
+  expect sketch.cursor.x == 2
+}
+
+test "another of the atom's bonds can be selected" {
+  sketch = after([:stroke(:right), :stroke(:right), :stroke(:left), :next_bond, :raise_order])
+  expect sketch.drawing.bonds.values() == [2, 1]
+}
+
+test "a refused edit changes nothing, and an atom with bonds has one selected" (edits: List<Edit>) {
+  var sketch = Sketch.new()
+  for change in edits {
+    before = copy sketch
+    sketch.apply(change) catch _ { expect sketch == before }
+    expect (sketch.selected is none) == sketch.drawing.bonds_at(sketch.cursor).is_empty()
+  }
+}

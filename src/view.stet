@@ -13,12 +13,13 @@ pub fn show(edit app: App) {
 
   ui.label("Formula  {app.analysis.formula else "none"}")
   ui.label(app.notice, style: Style { color: :yellow })
-  ui.label("←↑↓→ 7 9 1 3 draw  c o n f l b i element  = - bond  q quit")
+  ui.label("←↑↓→ 7 9 1 3 draw  c o n f l b i element  = - bond  x erase  q quit")
   ui.on_event(event => {
     :key(key, :plain) = event else return false
     app.apply(keys.edit_for(key) else return false)
     true
   })
 
+  if ui.is_pressed(:tab, mods: :shift) { app.apply(:previous_atom) }
   if ui.is_pressed(:char('q')) { ui.quit() }
 }

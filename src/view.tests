@@ -47,3 +47,10 @@ test "each element has a key" {
 test "an overbonded atom is flagged without relying on color" {
   expect screen_after("6l6").contains("CH₃───Cl!───CH₃")
 }
+
+test "Tab and Shift-Tab move without drawing, Space picks a bond, and x erases" {
+  expect screen_after("66\to").contains("OH────CH₂───CH₃")
+  expect screen_after("66\x1b[Zo").contains("CH₃───O─────CH₃")
+  expect screen_after("664 =").contains("CH₂═══CH────CH₃")
+  expect screen_after("66x") == screen_after("6")
+}
