@@ -1,21 +1,40 @@
 // The state of the interface, and what the user can do to it. There are no ports here.
 import ./analysis { Analysis }
+import ./history { History }
 import ./sketch { Edit, Sketch }
 
 pub type App {
-  pub readonly sketch: Sketch,
+  history: History,
   pub readonly analysis: Analysis,
   // A message about the last key.
   pub notice: Text = "",
 }
 
 pub fn App.new() -> App {
-  sketch = Sketch.new()
-  App { sketch, analysis: Analysis.of(sketch.drawing) }
+  start = Sketch.new()
+  App { analysis: Analysis.of(start.drawing), history: History.new(start) }
 }
 
+pub fn App.sketch(self) -> read Sketch { @history.current }
+
 pub fn App.apply(edit self, change: Edit) {
+  @history.apply(change) catch refusal {
+    @notice = refusal.message
+    return
+  }
+
+  @refresh()
+}
+
+pub fn App.undo(edit self) {
+  if @history.undo() { @refresh() } else { @notice = "There's nothing to undo." }
+}
+
+pub fn App.redo(edit self) {
+  if @history.redo() { @refresh() } else { @notice = "There's nothing to redo." }
+}
+
+fn App.refresh(edit self) {
   @notice.clear()
-  @sketch.apply(change) catch refusal { @notice = refusal.message }
-  @analysis = Analysis.of(@sketch.drawing)
+  @analysis = Analysis.of(@history.current.drawing)
 }

@@ -8,12 +8,12 @@ import ./picture
 // This runs again after every key, so it changes the state only inside a handler.
 pub fn show(edit app: App) {
   ui.panel("Sketchpad", height: :fill, () => {
-    ui.canvas((edit frame) => picture.paint(edit frame, app.sketch, app.analysis))
+    ui.canvas((edit frame) => picture.paint(edit frame, app.sketch(), app.analysis))
   })
 
   ui.label("Formula  {app.analysis.formula else "none"}")
   ui.label(app.notice, style: Style { color: :yellow })
-  ui.label("←↑↓→ 7 9 1 3 draw  c o n f l b i element  = - bond  x erase  q quit")
+  ui.label("←↑↓→ 7 9 1 3 draw  c o n f l b i element  = - bond  x erase  u undo  q quit")
   ui.on_event(event => {
     :key(key, :plain) = event else return false
     app.apply(keys.edit_for(key) else return false)
@@ -21,5 +21,7 @@ pub fn show(edit app: App) {
   })
 
   if ui.is_pressed(:tab, mods: :shift) { app.apply(:previous_atom) }
+  if ui.is_pressed(:char('u')) { app.undo() }
+  if ui.is_pressed(:char('r')) { app.redo() }
   if ui.is_pressed(:char('q')) { ui.quit() }
 }

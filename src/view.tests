@@ -54,3 +54,11 @@ test "Tab and Shift-Tab move without drawing, Space picks a bond, and x erases" 
   expect screen_after("664 =").contains("CH₂═══CH────CH₃")
   expect screen_after("66x") == screen_after("6")
 }
+
+test "u undoes and r redoes, and moving the cursor isn't a step" {
+  expect screen_after("66o=uu") == screen_after("66")
+  expect screen_after("66o=uur") == screen_after("66o")
+  expect screen_after("66o44u") == screen_after("66")
+  expect screen_after("u").contains("nothing to undo")
+  expect screen_after("6u2r").contains("nothing to redo")
+}
