@@ -92,12 +92,18 @@ fn atom_style(atom: Atom) -> Style {
   Style { color: element_color(atom.element) }
 }
 
+fn bond_style(sketch: Sketch, analysis: Analysis, link: Link) -> Style {
+  if sketch.selected == link { return Style { color: :yellow, bold: true } }
+  is_in_ring =
+    analysis.rings.has_bond(sketch.drawing.id_at(link.from), sketch.drawing.id_at(link.to))
+  Style { color: if is_in_ring { :magenta } else { :usual } }
+}
+
 pub fn paint(edit frame: Frame, sketch: Sketch, analysis: Analysis) {
   viewport = viewport_for(sketch, frame)
   paint_dots(edit frame, viewport)
   for link, order in sketch.drawing.bonds {
-    style = if sketch.selected == link { Style { color: :yellow, bold: true } } else { Style {} }
-    paint_bond(edit frame, viewport, link, order, style)
+    paint_bond(edit frame, viewport, link, order, bond_style(sketch, analysis, link))
   }
 
   for point, _ in sketch.drawing.atoms {

@@ -12,6 +12,7 @@ pub fn show(edit app: App) {
   })
 
   ui.label("Formula  {app.analysis.formula else "none"}")
+  ui.label("Rings    {app.analysis.rings.describe()}")
   ui.label(app.notice, style: Style { color: :yellow })
   ui.label("←↑↓→ 7 9 1 3 draw  c o n f l b i element  = - bond  x erase  u undo  q quit")
   ui.on_event(event => {

@@ -62,3 +62,9 @@ test "u undoes and r redoes, and moving the cursor isn't a step" {
   expect screen_after("u").contains("nothing to undo")
   expect screen_after("6u2r").contains("nothing to redo")
 }
+
+test "a ring is reported when it's closed, and not once it's opened" {
+  expect screen_after("631479").contains("a ring of 6")
+  expect screen_after("631479").contains("C₆H₁₂")
+  expect not screen_after("631479-").contains("a ring of")
+}
