@@ -1,0 +1,19 @@
+// Names a molecule.
+import /src/molecule { Molecule }
+import /src/rings
+import ./scope
+import ./search { Search }
+import ./skeleton { Skeleton }
+import ./spelling { Part }
+
+pub data Naming { parts: List<Part>, parent: Skeleton }
+
+pub fn Naming.name(self) -> Text { spelling.joined(@parts) }
+
+// Fails with a `scope.Obstacle` if the molecule is invalid or beyond the rules.
+pub fn Naming.of(molecule: Molecule) -> Naming {
+  scope.check(molecule, rings.find(molecule))
+  var walk = Search(molecule)
+  parent = skeleton.best(walk.chains()) else panic("the molecule has a carbon")
+  Naming { parts: spelling.parent_name(parent), parent }
+}

@@ -1,0 +1,83 @@
+// Walks a molecule to find every skeleton that could be its parent, and names the side groups on
+// each. The molecule has to have passed `scope.check`.
+import /src/molecule { AtomId, Bond, Molecule }
+import ./prefix { Prefix }
+import ./skeleton { Skeleton, Substituent }
+import ./spelling
+
+pub type Search {
+  molecule: read Molecule,
+  // The side group across each bond, by the atoms at its near and far ends. Without this, nested
+  // groups would be named an exponential number of times.
+  prefixes: Map<(AtomId, AtomId), Prefix> = Map(),
+}
+
+pub fn Search.new(molecule: Molecule) -> Search { Search { molecule } }
+
+fn Search.is_chain_carbon(self, atom: AtomId) -> Bool { @molecule.atoms[atom].element == :carbon }
+
+// Returns each chain from one end to another, in both directions. A chain that stops short of an
+// end always loses to one that carries on.
+pub fn Search.chains(edit self) -> List<Skeleton> {
+  var found = List<Skeleton>()
+  for start, atom in @molecule.atoms {
+    if not @is_chain_carbon(start) or atom.bonds.count(bond => @is_chain_carbon(bond.to)) > 1 {
+      continue
+    }
+
+    for path in @paths(start, attachment: none) { found.push(@skeleton(path, attachment: none)) }
+  }
+
+  found
+}
+
+// Returns the paths from `start` to each end of its chain, going away from `attachment`.
+fn Search.paths(self, start: AtomId, attachment: AtomId?) -> List<List<AtomId>> {
+  var finished = List<List<AtomId>>(), growing: List<List<AtomId>> = [[start]]
+  while growing.pop() is some(path) {
+    onward = @molecule.atoms[path[path.size - 1]].bonds.filter(bond => {
+      @is_chain_carbon(bond.to) and attachment != bond.to and not path.has(bond.to)
+    })
+
+    for bond in onward { growing.push(path + [bond.to]) }
+    if onward.is_empty() { finished.push(path) }
+  }
+
+  finished
+}
+
+// `attachment` is the atom that a side group hangs from, and is none for a parent.
+fn Search.skeleton(edit self, atoms: [AtomId], attachment: AtomId?) -> Skeleton {
+  var built = Skeleton { atoms }
+  for index, atom in atoms {
+    for bond in @molecule.atoms[atom].bonds {
+      if attachment == bond.to or atoms.has(bond.to) { continue }
+      built.substituents.push(Substituent { locant: index + 1, prefix: @prefix(atom, bond) })
+    }
+  }
+
+  built.substituents.sort_by(each => each.prefix.sort_key[..])
+  built
+}
+
+// Names whatever is across a bond from an atom.
+fn Search.prefix(edit self, from: AtomId, bond: Bond) -> Prefix {
+  if @prefixes.get((from, bond.to)) is some(known) { return known }
+  named = match @molecule.atoms[bond.to].element {
+    :fluorine => Prefix("fluoro", :halogen)
+    :chlorine => Prefix("chloro", :halogen)
+    :bromine => Prefix("bromo", :halogen)
+    :iodine => Prefix("iodo", :halogen)
+    :carbon => spelling.side_group(@side_skeleton(from, bond.to))
+    :oxygen | :nitrogen => panic("scope.check refuses these")
+  }
+
+  @prefixes[(from, bond.to)] = named
+  named
+}
+
+// A side group is chosen by the same rules as a parent, but always starts where it's attached.
+fn Search.side_skeleton(edit self, attachment: AtomId, start: AtomId) -> Skeleton {
+  candidates = @paths(start, attachment).map(path => @skeleton(path, attachment))
+  skeleton.best(candidates) else panic("a side group has at least its first atom")
+}

@@ -1,0 +1,39 @@
+// The chains that compete to be the base of a name, and the rules that choose among them.
+import /src/molecule { AtomId }
+import ./prefix { Prefix }
+
+// A locant is an atom's number along a skeleton, counted from 1.
+pub data Substituent { locant: Int, prefix: Prefix }
+
+// A chain, with one way of numbering it.
+pub data Skeleton {
+  // In the order of their locants.
+  atoms: List<AtomId>,
+  // In alphabetical order, and then by locant.
+  substituents: List<Substituent> = [],
+}
+
+// The first rule that tells two skeletons apart decides between them.
+pub table Rule      | statement: Str {
+  longest           | "the most carbons"
+  most_substituents | "the most substituents"
+  low_substituents  | "the lowest numbers for substituents"
+  alphabetical      | "the substituents that come first alphabetically"
+  low_alphabetical  | "the lowest numbers in alphabetical order"
+}
+
+// The lower score wins. Lists are compared at their first point of difference, as locants are.
+pub fn Skeleton.score(self, rule: Rule) -> List<Int> {
+  match rule {
+    :longest => [-@atoms.size]
+    :most_substituents => [-@substituents.size]
+    :low_substituents => @substituents.map(each => each.locant).sorted()
+    :alphabetical => @substituents.flat_map(each => each.prefix.sort_key)
+    :low_alphabetical => @substituents.map(each => each.locant)
+  }
+}
+
+fn Skeleton.scores(self) -> List<List<Int>> { Rule.all.map(rule => @score(rule)) }
+
+// Skeletons that tie on every rule are spelled the same, so it doesn't matter which is returned.
+pub fn best(candidates: [Skeleton]) -> Skeleton? { candidates.min_by(each => each.scores()) }
