@@ -2,9 +2,13 @@
 // this is computed once for each edit and kept.
 import ./drawing { Drawing }
 import ./molecule { Molecule }
+import ./naming/naming { Naming }
+import ./naming/scope { Obstacle }
 import ./rings { Rings }
 
-pub data Analysis { molecule: Molecule, rings: Rings, formula: Text? }
+pub type Verdict = named(Naming) | withheld(Obstacle)
+
+pub data Analysis { molecule: Molecule, rings: Rings, formula: Text?, verdict: Verdict }
 
 pub fn Analysis.of(drawing: Drawing) -> Analysis {
   molecule = drawing.to_molecule()
@@ -12,5 +16,13 @@ pub fn Analysis.of(drawing: Drawing) -> Analysis {
 
   // One formula for several pieces would look like a single molecule's.
   formula = if found.piece_count == 1 { molecule.formula() } else { none }
-  Analysis { molecule, rings: found, formula }
+  Analysis { verdict: verdict_on(molecule), molecule, rings: found, formula }
+}
+
+fn verdict_on(molecule: Molecule) -> Verdict {
+  :named(Naming.of(molecule) catch obstacle { return :withheld(obstacle) })
+}
+
+pub fn Analysis.name(self) -> Text? {
+  if @verdict is :named(found) { found.name() } else { none }
 }

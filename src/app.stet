@@ -6,6 +6,8 @@ import ./sketch { Edit, Sketch }
 pub type App {
   history: History,
   pub readonly analysis: Analysis,
+  // The name before the last change to the molecule, if there was one both then and now.
+  pub readonly previous_name: Text? = none,
   // A message about the last key.
   pub notice: Text = "",
 }
@@ -36,5 +38,8 @@ pub fn App.redo(edit self) {
 
 fn App.refresh(edit self) {
   @notice.clear()
-  @analysis = Analysis.of(@history.current.drawing)
+  before = replace(edit @analysis, Analysis.of(@history.current.drawing))
+  if before.name() != @analysis.name() {
+    @previous_name = if @analysis.name() is none { none } else { before.name() }
+  }
 }

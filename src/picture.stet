@@ -2,7 +2,7 @@
 import extra/tui { Color, Frame, Style }
 import ./analysis { Analysis }
 import ./grid { Link, Point }
-import ./molecule { Atom, Element, Order }
+import ./molecule { AtomId, Element, Order }
 import ./sketch { Sketch }
 
 // The cells from one point of the grid to the next. Cells are tall, so this is close to a square.
@@ -87,8 +87,13 @@ table element_color(element: Element) -> Color {
   :fluorine or :chlorine or :bromine or :iodine => :green
 }
 
-fn atom_style(atom: Atom) -> Style {
+fn atom_style(analysis: Analysis, id: AtomId) -> Style {
+  atom = analysis.molecule.atoms[id]
   if atom.is_overbonded() { return Style { color: :white, background: :red, bold: true } }
+  if analysis.verdict is :withheld(obstacle) and obstacle.atoms.has(id) {
+    return Style { color: :yellow, underline: true }
+  }
+
   Style { color: element_color(atom.element) }
 }
 
@@ -107,9 +112,9 @@ pub fn paint(edit frame: Frame, sketch: Sketch, analysis: Analysis) {
   }
 
   for point, _ in sketch.drawing.atoms {
-    atom = analysis.molecule.atoms[sketch.drawing.id_at(point)]
-    style = Style { ..atom_style(atom), reverse: point == sketch.cursor }
+    id = sketch.drawing.id_at(point)
+    style = Style { ..atom_style(analysis, id), reverse: point == sketch.cursor }
     (column, row) = viewport.cell(point)
-    frame.put(column, row, atom.label(), style)
+    frame.put(column, row, analysis.molecule.atoms[id].label(), style)
   }
 }

@@ -1,20 +1,86 @@
 // What the screen shows, and what each key does.
 import extra/term_ui as ui
-import extra/tui { Style }
+import extra/tui { Color, Run, Style }
 import ./app { App }
 import ./keys
+import ./naming/spelling { Role }
 import ./picture
+
+const muted = Style { dim: true }
+
+// From this many columns, the text goes beside the drawing and not below it.
+const wide_screen = 110
 
 // This runs again after every key, so it changes the state only inside a handler.
 pub fn show(edit app: App) {
-  ui.panel("Sketchpad", height: :fill, () => {
-    ui.canvas((edit frame) => picture.paint(edit frame, app.sketch(), app.analysis))
+  ui.with_size((columns, _) => if columns >= wide_screen {
+    ui.row(height: :fill, () => {
+      drawing_panel(app)
+      ui.column(width: :percent(42), () => name_panel(app))
+    })
+  } else {
+    drawing_panel(app)
+    name_panel(app)
   })
 
-  ui.label("Formula  {app.analysis.formula else "none"}")
-  ui.label("Rings    {app.analysis.rings.describe()}")
   ui.label(app.notice, style: Style { color: :yellow })
-  ui.label("←↑↓→ 7 9 1 3 draw  c o n f l b i element  = - bond  x erase  u undo  q quit")
+  key_hints([
+    ("←↑↓→", "draw"),
+    ("7 9 1 3", "diagonals"),
+    ("c o n f l b i", "element"),
+    ("= -", "bond"),
+    ("x", "erase"),
+    ("u", "undo"),
+    ("q", "quit"),
+  ])
+
+  handle_drawing_keys(edit app)
+}
+
+fn drawing_panel(app: App) {
+  ui.panel("Sketchpad", width: :fill, height: :fill, () => {
+    ui.canvas((edit frame) => picture.paint(edit frame, app.sketch(), app.analysis))
+  })
+}
+
+table role_color(role: Role) -> Color {
+  :substituents(_) => :green
+  :stem or :bonds  => :cyan
+}
+
+fn name_panel(app: App) {
+  analysis = app.analysis
+  ui.panel("Name", padding: (1, 0), () => {
+    match analysis.verdict {
+      :named(naming) => ui.styled_text(naming.parts.map(part => {
+        Run { text: part.text, style: Style { color: role_color(part.role), bold: true } }
+      }))
+      :withheld(obstacle) => {
+        color: Color = if obstacle.reason.is_invalid { :red } else { :yellow }
+        ui.text("No name. {obstacle.message()}", style: Style { color })
+      }
+    }
+
+    ui.label("Formula: {analysis.formula else "none"}   Rings: {analysis.rings.describe()}")
+    ui.label(
+      if app.previous_name is some(name) { "Before the change: {name}" } else { "" },
+      style: muted,
+    )
+  })
+}
+
+// The spaces inside a hint don't break, so that a row never ends between a key and its meaning.
+fn key_hints(hints: [(Str, Str)]) {
+  var runs = List<Run>()
+  for (pressed, meaning) in hints {
+    runs.push(Run { text: "{pressed} ".replace(" ", "\u{a0}"), style: Style { bold: true } })
+    runs.push(Run { text: meaning.replace(" ", "\u{a0}") + "  ", style: muted })
+  }
+
+  ui.styled_text(runs)
+}
+
+fn handle_drawing_keys(edit app: App) {
   ui.on_event(event => {
     :key(key, :plain) = event else return false
     app.apply(keys.edit_for(key) else return false)

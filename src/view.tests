@@ -9,6 +9,9 @@ fn frame_after(typed: Str, size: (Int, Int) = (80, 24)) -> Frame {
 
 fn screen_after(typed: Str) -> Text { frame_after(typed).text() }
 
+// Returns the screen down to the formula. What's below that depends on how the drawing was reached.
+fn result_after(typed: Str) -> Text { screen_after(typed).cut_text("Rings:").0 }
+
 test "arrows and digits grow a chain" {
   expect screen_after("\x1b[C\x1b[C").contains("CH₃───CH₂───CH₃")
   expect screen_after("66") == screen_after("\x1b[C\x1b[C")
@@ -52,13 +55,13 @@ test "Tab and Shift-Tab move without drawing, Space picks a bond, and x erases" 
   expect screen_after("66\to").contains("OH────CH₂───CH₃")
   expect screen_after("66\x1b[Zo").contains("CH₃───O─────CH₃")
   expect screen_after("664 =").contains("CH₂═══CH────CH₃")
-  expect screen_after("66x") == screen_after("6")
+  expect result_after("66x") == result_after("6")
 }
 
 test "u undoes and r redoes, and moving the cursor isn't a step" {
-  expect screen_after("66o=uu") == screen_after("66")
-  expect screen_after("66o=uur") == screen_after("66o")
-  expect screen_after("66o44u") == screen_after("66")
+  expect result_after("66o=uu") == result_after("66")
+  expect result_after("66o=uur") == result_after("66o")
+  expect result_after("66o44u") == result_after("66")
   expect screen_after("u").contains("nothing to undo")
   expect screen_after("6u2r").contains("nothing to redo")
 }
@@ -67,4 +70,22 @@ test "a ring is reported when it's closed, and not once it's opened" {
   expect screen_after("631479").contains("a ring of 6")
   expect screen_after("631479").contains("C₆H₁₂")
   expect not screen_after("631479-").contains("a ring of")
+}
+
+test "the name follows each edit, with the one before it for comparison" {
+  expect screen_after("").contains("│ methane")
+  expect screen_after("6642").contains("│ 2-methylpropane")
+  expect screen_after("6642l").contains("│ 2-chloropropane")
+  expect screen_after("6642l8").contains("Before the change: 2-methylpropane")
+}
+
+test "an invalid drawing shows the reason, and no name at all" {
+  expect screen_after("6l6").contains("No name. This isn't a valid molecule: an atom marked !")
+  expect screen_after("66-").contains("in separate pieces")
+  screen = screen_after(each("6l6", "66-"))
+  expect not screen.contains("ane") and screen.contains("Formula: none")
+}
+
+test "a screen of any size can be drawn" (columns: u8, rows: u8) {
+  _ = frame_after("6642l", (Int(columns), Int(rows)))
 }
