@@ -67,6 +67,45 @@ test "halides" {
     """)
 }
 
+test "alkenes and alkynes" {
+  expect_names("""
+    C=C                        ethene
+    C#C                        ethyne
+    CC=C                       propene
+    CC#C                       propyne
+    C=C=C                      propa-1,2-diene
+    C=CCl                      chloroethene
+    ClC=CCl                    1,2-dichloroethene
+    ClCC=C                     3-chloroprop-1-ene
+    CC(C)=C                    2-methylprop-1-ene
+    CC=CC                      but-2-ene
+    CC(C)CC=CC                 5-methylhex-2-ene
+    C=CC(C)=C                  2-methylbuta-1,3-diene
+    CC#CC#C                    penta-1,3-diyne
+    """)
+}
+
+test "the parent holds the most multiple bonds, even if another chain is longer" {
+  expect_names("""
+    CCCC(=C)CC                 2-ethylpent-1-ene
+    CCCC(C=C)CCCC              3-propylhept-1-ene
+    C=CC(=C)C=C                3-methylidenepenta-1,4-diene
+    C=CC(C=C)CC=C              3-ethenylhexa-1,5-diene
+    C=CC(C#C)C=C               3-ethynylpenta-1,4-diene
+    C=CCCC(CC=C)CCC=C          5-(prop-2-enyl)nona-1,8-diene
+    C=CCC(=C(C)C)CC=C          4-(1-methylethylidene)hepta-1,6-diene
+    """)
+}
+
+test "a double bond gets the lower number only when it ties with a triple bond" {
+  expect_names("""
+    CC=CC#C                    pent-3-en-1-yne
+    C#CCC=C                    pent-1-en-4-yne
+    C=CC=CC#C                  hexa-1,3-dien-5-yne
+    C=CC#CC#C                  hex-1-ene-3,5-diyne
+    """)
+}
+
 test "an invalid structure has no name, and the atoms at fault are listed" {
   expect Naming.of(smiles.read("CC(C)(C)(C)CFC")) fails Obstacle {
     reason: :overbonded,

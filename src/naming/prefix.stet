@@ -6,6 +6,7 @@ pub type Form =
   | halogen   // dichloro
   | simple    // dimethyl
   | long      // tri(decyl), since tridecyl is a different group
+  | numbered  // di(prop-2-enyl)
   | compound  // bis(1-methylethyl)
 
 pub type Prefix {
@@ -32,7 +33,7 @@ const not_digits = ascii_set_where(byte => byte is not '0'..='9')
 // Returns the prefix as it's written for this many of the group, without their locants.
 pub fn Prefix.multiplied(self, count: Int, needs_brackets: Bool) -> Text {
   if @form == :compound { return words.compound_multiplier(count) + enclosed(@text) }
-  is_enclosed = needs_brackets or (@form == :long and count > 1)
+  is_enclosed = needs_brackets or @form == :numbered or (@form == :long and count > 1)
   words.multiplier(count) + if is_enclosed { enclosed(@text) } else { @text }
 }
 

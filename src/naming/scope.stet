@@ -13,7 +13,6 @@ pub table Reason     | is_invalid: Bool | description: Str {
   no_carbon          | false            | "a molecule with no carbon"
   too_large          | false            | "a molecule of over 100 atoms, not counting hydrogen"
   ring               | false            | "a ring"
-  multiple_bond      | false            | "a double or triple bond"
   oxygen_or_nitrogen | false            | "oxygen or nitrogen"
 }
 
@@ -33,7 +32,6 @@ pub fn check(molecule: Molecule, rings: Rings) {
   if not atoms.any(atom => atom.element == :carbon) { fail Obstacle { reason: :no_carbon } }
   if atoms.size > max_atoms { fail Obstacle { reason: :too_large } }
   refuse_atoms(molecule, :ring, id => rings.has_atom(id))
-  refuse_atoms(molecule, :multiple_bond, id => atoms[id].bonds.any(bond => bond.order > 1))
   refuse_atoms(molecule, :oxygen_or_nitrogen, id => atoms[id].element is :oxygen | :nitrogen)
 }
 

@@ -50,9 +50,15 @@ fn Search.paths(self, start: AtomId, attachment: AtomId?) -> List<List<AtomId>> 
 fn Search.skeleton(edit self, atoms: [AtomId], attachment: AtomId?) -> Skeleton {
   var built = Skeleton { atoms }
   for index, atom in atoms {
+    locant = index + 1
     for bond in @molecule.atoms[atom].bonds {
+      if atoms.get(index + 1) == bond.to {
+        if bond.order == 2 { built.double_bonds.push(locant) }
+        if bond.order == 3 { built.triple_bonds.push(locant) }
+      }
+
       if attachment == bond.to or atoms.has(bond.to) { continue }
-      built.substituents.push(Substituent { locant: index + 1, prefix: @prefix(atom, bond) })
+      built.substituents.push(Substituent { locant, prefix: @prefix(atom, bond) })
     }
   }
 
@@ -68,7 +74,7 @@ fn Search.prefix(edit self, from: AtomId, bond: Bond) -> Prefix {
     :chlorine => Prefix("chloro", :halogen)
     :bromine => Prefix("bromo", :halogen)
     :iodine => Prefix("iodo", :halogen)
-    :carbon => spelling.side_group(@side_skeleton(from, bond.to))
+    :carbon => spelling.side_group(@side_skeleton(from, bond.to), bond.order)
     :oxygen | :nitrogen => panic("scope.check refuses these")
   }
 

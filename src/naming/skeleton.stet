@@ -9,23 +9,38 @@ pub data Substituent { locant: Int, prefix: Prefix }
 pub data Skeleton {
   // In the order of their locants.
   atoms: List<AtomId>,
+  // A bond has the locant of its first atom.
+  double_bonds: List<Int> = [],
+  triple_bonds: List<Int> = [],
   // In alphabetical order, and then by locant.
   substituents: List<Substituent> = [],
 }
 
+pub fn Skeleton.multiple_bonds(self) -> List<Int> { (@double_bonds + @triple_bonds).sorted() }
+
+pub fn Skeleton.is_saturated(self) -> Bool { @double_bonds.is_empty() and @triple_bonds.is_empty() }
+
 // The first rule that tells two skeletons apart decides between them.
-pub table Rule      | statement: Str {
-  longest           | "the most carbons"
-  most_substituents | "the most substituents"
-  low_substituents  | "the lowest numbers for substituents"
-  alphabetical      | "the substituents that come first alphabetically"
-  low_alphabetical  | "the lowest numbers in alphabetical order"
+pub table Rule        | statement: Str {
+  most_multiple_bonds | "the most double and triple bonds"
+  longest             | "the most carbons"
+  most_double_bonds   | "the most double bonds"
+  low_multiple_bonds  | "the lowest numbers for double and triple bonds"
+  low_double_bonds    | "the lowest numbers for double bonds"
+  most_substituents   | "the most substituents"
+  low_substituents    | "the lowest numbers for substituents"
+  alphabetical        | "the substituents that come first alphabetically"
+  low_alphabetical    | "the lowest numbers in alphabetical order"
 }
 
 // The lower score wins. Lists are compared at their first point of difference, as locants are.
 pub fn Skeleton.score(self, rule: Rule) -> List<Int> {
   match rule {
+    :most_multiple_bonds => [-(@double_bonds.size + @triple_bonds.size)]
     :longest => [-@atoms.size]
+    :most_double_bonds => [-@double_bonds.size]
+    :low_multiple_bonds => @multiple_bonds()
+    :low_double_bonds => @double_bonds
     :most_substituents => [-@substituents.size]
     :low_substituents => @substituents.map(each => each.locant).sorted()
     :alphabetical => @substituents.flat_map(each => each.prefix.sort_key)

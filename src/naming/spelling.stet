@@ -1,4 +1,5 @@
 // Turns a numbered skeleton into words.
+import /src/molecule { Order }
 import ./prefix { Form, Prefix }
 import ./skeleton { Skeleton }
 import ./words
@@ -39,25 +40,66 @@ fn prefix_parts(skeleton: Skeleton, shows_locants: Bool) -> List<Part> {
   parts
 }
 
+// Returns an ending such as -1,3-diene, or just diene.
+fn counted(word: Str, locants: [Int], shows_locants: Bool) -> Text {
+  numbers = if shows_locants { "-{locant_list(locants)}-" } else { "" }
+  "{numbers}{words.multiplier(locants.size)}{word}"
+}
+
+// Drops the vowel at the end of `text` if `next` starts with one, as in hex-1-en-3-yne.
+fn elided(text: Str, next: Str) -> Text {
+  is_before_vowel =
+    next.bytes.first_where(byte => byte.is_letter()) is some('a' | 'e' | 'i' | 'o' | 'y')
+  if is_before_vowel { text.trim_suffix("e") } else { text }
+}
+
+// Returns what follows the stem, such as ane or a-1,3-diene.
+fn bond_ending(skeleton: Skeleton, shows_locants: Bool) -> Text {
+  doubles = skeleton.double_bonds
+  triples = skeleton.triple_bonds
+  if skeleton.is_saturated() { return "ane" }
+  ene = if doubles.is_empty() { "" } else { counted("ene", doubles, shows_locants) }
+  yne = if triples.is_empty() { "" } else { counted("yne", triples, shows_locants) }
+  first_count = if doubles.is_empty() { triples.size } else { doubles.size }
+  "{if first_count > 1 { "a" } else { "" }}{elided(ene, yne)}{yne}"
+}
+
 // A locant says nothing if there's one atom, or if there's one group and every atom is alike.
-fn needs_locants(parent: Skeleton) -> Bool {
+fn needs_group_locants(parent: Skeleton) -> Bool {
   parent.atoms.size > 1 and not (parent.atoms.size == 2 and parent.substituents.size == 1)
 }
 
+// Ethene's double bond has only one place to be, and so has propene's while nothing is attached.
+fn needs_bond_locants(parent: Skeleton) -> Bool {
+  is_bare = parent.substituents.is_empty() and parent.multiple_bonds().size == 1
+  parent.atoms.size > 2 and not (is_bare and parent.atoms.size == 3)
+}
+
 pub fn parent_name(parent: Skeleton) -> List<Part> {
-  var parts = prefix_parts(parent, needs_locants(parent))
+  var parts = prefix_parts(parent, needs_group_locants(parent))
   parts.push(Part { text: words.stem(parent.atoms.size), role: :stem })
-  parts.push(Part { text: "ane", role: :bonds })
+  parts.push(Part { text: bond_ending(parent, needs_bond_locants(parent)), role: :bonds })
   parts
 }
 
 fn form_of(side: Skeleton) -> Form {
   if not side.substituents.is_empty() { return :compound }
+  if not side.is_saturated() and side.atoms.size > 2 { return :numbered }
   if side.atoms.size >= 10 { :long } else { :simple }
 }
 
-// Names a side group that's attached by its first atom.
-pub fn side_group(side: Skeleton) -> Prefix {
+// Names a side group that's attached by its first atom, with a bond of this order.
+pub fn side_group(side: Skeleton, order: Order) -> Prefix {
+  // A chain that reaches a triple bond always carries on along it.
+  require order < 3
+
   prefixes = joined(prefix_parts(side, shows_locants: side.atoms.size > 1))
-  Prefix("{prefixes}{words.stem(side.atoms.size)}yl", form_of(side))
+  bonds = if side.is_saturated() {
+    ""
+  } else {
+    bond_ending(side, shows_locants: side.atoms.size > 2)
+  }
+
+  ending = if order == 2 { "ylidene" } else { "yl" }
+  Prefix("{prefixes}{words.stem(side.atoms.size)}{elided(bonds, ending)}{ending}", form_of(side))
 }
