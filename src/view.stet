@@ -46,6 +46,7 @@ fn drawing_panel(app: App) {
 table role_color(role: Role) -> Color {
   :substituents(_) => :green
   :stem or :bonds  => :cyan
+  :suffix(_)       => :magenta
 }
 
 fn name_panel(app: App) {

@@ -1,12 +1,13 @@
 // Names a molecule.
 import /src/molecule { Molecule }
 import /src/rings
+import ./groups { Group }
 import ./scope
 import ./search { Search }
 import ./skeleton { Skeleton }
 import ./spelling { Part }
 
-pub data Naming { parts: List<Part>, parent: Skeleton }
+pub data Naming { parts: List<Part>, parent: Skeleton, principal: Group? }
 
 pub fn Naming.name(self) -> Text { spelling.joined(@parts) }
 
@@ -15,5 +16,5 @@ pub fn Naming.of(molecule: Molecule) -> Naming {
   scope.check(molecule, rings.find(molecule))
   var walk = Search(molecule)
   parent = skeleton.best(walk.chains()) else panic("the molecule has a carbon")
-  Naming { parts: spelling.parent_name(parent), parent }
+  Naming { parts: spelling.parent_name(parent, walk.principal), parent, principal: walk.principal }
 }

@@ -106,6 +106,69 @@ test "a double bond gets the lower number only when it ties with a triple bond" 
     """)
 }
 
+test "alcohols" {
+  expect_names("""
+    CO                         methanol
+    CCO                        ethanol
+    C=CO                       ethenol
+    OCO                        methanediol
+    OCCO                       ethane-1,2-diol
+    ClCCO                      2-chloroethan-1-ol
+    CC(C)(C)O                  2-methylpropan-2-ol
+    OCC(O)C(O)CO               butane-1,2,3,4-tetrol
+    C=CCC(O)C                  pent-4-en-2-ol
+    CCCCC(CC)CO                2-ethylhexan-1-ol
+    C=CCC(CO)CO                2-(prop-2-enyl)propane-1,3-diol
+    OCC(CO)(CO)CO              2,2-bis(hydroxymethyl)propane-1,3-diol
+    CC(C)=CCCC(C)=CCO          3,7-dimethylocta-2,6-dien-1-ol
+    """)
+}
+
+test "aldehydes and ketones" {
+  expect_names("""
+    C=O                        methanal
+    CC=O                       ethanal
+    O=CC=O                     ethanedial
+    C=CC=O                     prop-2-enal
+    CC(C)=O                    propan-2-one
+    CC(=O)CC(=O)C              pentane-2,4-dione
+    CC(C)=CC(C)=O              4-methylpent-3-en-2-one
+    CC(=O)CC(C)(C)O            4-hydroxy-4-methylpentan-2-one
+    CC(=O)CCC=O                4-oxopentanal
+    OCC(O)C(O)C(O)C(O)C=O      2,3,4,5,6-pentahydroxyhexanal
+    CC(=O)C(C(C)=O)C(C)=O      3-acetylpentane-2,4-dione
+    """)
+}
+
+test "carboxylic acids" {
+  expect_names("""
+    OC=O                       methanoic acid
+    CC(=O)O                    ethanoic acid
+    OC(=O)C(=O)O               ethanedioic acid
+    ClC(Cl)(Cl)C(=O)O          2,2,2-trichloroethanoic acid
+    CC(O)C(=O)O                2-hydroxypropanoic acid
+    CC(=O)C(=O)O               2-oxopropanoic acid
+    OC(=O)C=CC(=O)O            but-2-enedioic acid
+    CCCC(CCC)C(=O)O            2-propylpentanoic acid
+    CCCCCCCCC=CCCCCCCCC(=O)O   octadec-9-enoic acid
+    O=CC(C)C(=O)O              2-methyl-3-oxopropanoic acid
+    CCC(C=O)C(=O)O             2-formylbutanoic acid
+    CCCC(CC=O)C(=O)O           2-(2-oxoethyl)pentanoic acid
+    OC(=O)C(C(=O)C=C)C(=O)O    2-(prop-2-enoyl)propanedioic acid
+    OC(=O)C(C(=O)CCl)C(=O)O    2-(2-chloroacetyl)propanedioic acid
+    """)
+}
+
+test "groups that the rules don't cover are refused, and not taken for ones that they do" {
+  expect refusal(each("CC(=O)OC", "O=COC", "CC(=O)OC(C)=O")) == :ester
+  expect refusal(each("CC(=O)Cl", "O=CF")) == :acid_halide
+  expect refusal(each("OC(=O)O", "ClC(=O)Cl", "OC(=O)Cl")) == :carbonate
+  expect refusal(each("C=C=O", "O=C=O")) == :ketene
+  expect refusal(each("COO", "COCl", "CC(=O)OO")) == :heteroatom_bond
+  expect refusal("OC(=O)CC(O)(C(=O)O)CC(=O)O") == :many_acids
+  expect refusal("O=CC(C=O)C=O") == :many_aldehydes
+}
+
 test "an invalid structure has no name, and the atoms at fault are listed" {
   expect Naming.of(smiles.read("CC(C)(C)(C)CFC")) fails Obstacle {
     reason: :overbonded,

@@ -1,19 +1,29 @@
 // Decides whether a structure can be named. The rest of this folder relies on that, and sees only
 // the structures that pass.
+import graph { UnionFind }
 import /src/molecule { AtomId, Molecule }
 import /src/rings { Rings }
+import ./groups
 
 // The number words go no higher than this, and no chain or count can be larger than its molecule.
 pub const max_atoms = 100
 
 // If several apply, the first is reported, so that the report doesn't depend on the drawing either.
-pub table Reason     | is_invalid: Bool | description: Str {
-  overbonded         | true             | "an atom marked ! has too many bonds"
-  separate_pieces    | true             | "the drawing is in separate pieces"
-  no_carbon          | false            | "a molecule with no carbon"
-  too_large          | false            | "a molecule of over 100 atoms, not counting hydrogen"
-  ring               | false            | "a ring"
-  oxygen_or_nitrogen | false            | "oxygen or nitrogen"
+pub table Reason  | is_invalid: Bool | description: Str {
+  overbonded      | true             | "an atom marked ! has too many bonds"
+  separate_pieces | true             | "the drawing is in separate pieces"
+  no_carbon       | false            | "a molecule with no carbon"
+  too_large       | false            | "a molecule of over 100 atoms, not counting hydrogen"
+  ring            | false            | "a ring"
+  nitrogen        | false            | "nitrogen"
+  heteroatom_bond | false            | "a bond with no carbon at either end, as in a peroxide"
+  ketene          | false            | "a C=O carbon with a second double bond, as in a ketene"
+  carbonate       | false            | "carbonic acid, or a relative such as urea or phosgene"
+  ester           | false            | "an ester or an anhydride"
+  acid_halide     | false            | "an acid halide"
+  ether           | false            | "an ether"
+  many_acids      | false            | "three or more acid groups on one branched chain"
+  many_aldehydes  | false            | "three or more aldehyde groups on one branched chain"
 }
 
 // `atoms` are the ones at fault. There are none if it's the molecule as a whole.
@@ -32,7 +42,60 @@ pub fn check(molecule: Molecule, rings: Rings) {
   if not atoms.any(atom => atom.element == :carbon) { fail Obstacle { reason: :no_carbon } }
   if atoms.size > max_atoms { fail Obstacle { reason: :too_large } }
   refuse_atoms(molecule, :ring, id => rings.has_atom(id))
-  refuse_atoms(molecule, :oxygen_or_nitrogen, id => atoms[id].element is :oxygen | :nitrogen)
+  refuse_atoms(molecule, :nitrogen, id => atoms[id].element == :nitrogen)
+  refuse_atoms(molecule, :heteroatom_bond, id => {
+    atoms[id].element != :carbon and atoms[id].bonds.any(bond => atoms[bond.to].element != :carbon)
+  })
+
+  check_carbonyls(molecule)
+  refuse_atoms(molecule, :ether, id => atoms[id].element == :oxygen and atoms[id].bonds.size == 2)
+  check_terminal_groups(molecule, rings)
+}
+
+// Returns why a C=O isn't an aldehyde, a ketone or a carboxylic acid, if it isn't.
+fn carbonyl_problem(molecule: Molecule, carbon: AtomId) -> Reason? {
+  if not groups.is_carbonyl(molecule, carbon) { return none }
+  bonds = molecule.atoms[carbon].bonds
+  if bonds.count(bond => bond.order == 2) > 1 { return :ketene }
+  others = bonds.filter(bond => bond.order == 1 and molecule.atoms[bond.to].element != :carbon)
+  if others.size > 1 { return :carbonate }
+  other = molecule.atoms[(try others.first()).to]
+  match other.element {
+    :oxygen => if other.bonds.size > 1 { :ester } else { none }
+    else => :acid_halide
+  }
+}
+
+fn check_carbonyls(molecule: Molecule) {
+  for reason in Reason.all {
+    refuse_atoms(molecule, reason, id => carbonyl_problem(molecule, id) == reason)
+  }
+}
+
+// A chain has only two ends for the suffix. With a third such group, as in citric acid, the rules
+// change to a style of name that isn't covered here.
+fn check_terminal_groups(molecule: Molecule, rings: Rings) {
+  found = groups.find(molecule)
+  principal = groups.principal(found) else return
+  if not principal.is_terminal { return }
+
+  var chains = UnionFind.new(), carbons = List<AtomId>()
+  for id, atom in molecule.atoms {
+    if not is_chain_carbon(molecule, rings, id) { continue }
+    if found[id] == principal { carbons.push(id) }
+    for bond in atom.bonds {
+      if is_chain_carbon(molecule, rings, bond.to) { _ = chains.union(id, bond.to) }
+    }
+  }
+
+  chain_of = chains.labels(molecule.atoms.size)
+  refuse_atoms(molecule, if principal == :acid { :many_acids } else { :many_aldehydes }, id => {
+    carbons.has(id) and carbons.count(other => chain_of[other] == chain_of[id]) > 2
+  })
+}
+
+pub fn is_chain_carbon(molecule: Molecule, rings: Rings, atom: AtomId) -> Bool {
+  molecule.atoms[atom].element == :carbon and not rings.has_atom(atom)
 }
 
 fn refuse_atoms(molecule: Molecule, reason: Reason, is_at_fault: fn(AtomId) -> Bool) {

@@ -1,18 +1,24 @@
 // Walks a molecule to find every skeleton that could be its parent, and names the side groups on
 // each. The molecule has to have passed `scope.check`.
 import /src/molecule { AtomId, Bond, Molecule }
+import ./groups { Group }
 import ./prefix { Prefix }
 import ./skeleton { Skeleton, Substituent }
 import ./spelling
 
 pub type Search {
   molecule: read Molecule,
+  group_of: List<Group?>,
+  pub readonly principal: Group?,
   // The side group across each bond, by the atoms at its near and far ends. Without this, nested
   // groups would be named an exponential number of times.
   prefixes: Map<(AtomId, AtomId), Prefix> = Map(),
 }
 
-pub fn Search.new(molecule: Molecule) -> Search { Search { molecule } }
+pub fn Search.new(molecule: Molecule) -> Search {
+  group_of = groups.find(molecule)
+  Search { molecule, principal: groups.principal(group_of), group_of }
+}
 
 fn Search.is_chain_carbon(self, atom: AtomId) -> Bool { @molecule.atoms[atom].element == :carbon }
 
@@ -36,7 +42,12 @@ fn Search.paths(self, start: AtomId, attachment: AtomId?) -> List<List<AtomId>> 
   var finished = List<List<AtomId>>(), growing: List<List<AtomId>> = [[start]]
   while growing.pop() is some(path) {
     onward = @molecule.atoms[path[path.size - 1]].bonds.filter(bond => {
-      @is_chain_carbon(bond.to) and attachment != bond.to and not path.has(bond.to)
+      // In a side group, a COOH is the prefix carboxy, and its carbon isn't part of the chain.
+      is_carboxy = attachment is not none and @group_of[bond.to] == :acid
+      @is_chain_carbon(bond.to)
+        and not is_carboxy
+        and attachment != bond.to
+        and not path.has(bond.to)
     })
 
     for bond in onward { growing.push(path + [bond.to]) }
@@ -58,12 +69,26 @@ fn Search.skeleton(edit self, atoms: [AtomId], attachment: AtomId?) -> Skeleton 
       }
 
       if attachment == bond.to or atoms.has(bond.to) { continue }
-      built.substituents.push(Substituent { locant, prefix: @prefix(atom, bond) })
+      if attachment is not none or not @is_suffix(bond) {
+        built.substituents.push(Substituent { locant, prefix: @prefix(atom, bond) })
+      } else if not @is_acid_hydroxyl(bond) {
+        built.suffixes.push(locant)
+      }
     }
   }
 
   built.substituents.sort_by(each => each.prefix.sort_key[..])
   built
+}
+
+// Says whether a bond out of the parent leads to a principal group.
+fn Search.is_suffix(self, bond: Bond) -> Bool {
+  @principal is not none and @group_of[bond.to] == @principal and not @is_chain_carbon(bond.to)
+}
+
+// An acid has two oxygens, and is counted at the other one.
+fn Search.is_acid_hydroxyl(self, bond: Bond) -> Bool {
+  @group_of[bond.to] == :acid and bond.order == 1 and @molecule.atoms[bond.to].element == :oxygen
 }
 
 // Names whatever is across a bond from an atom.
@@ -74,8 +99,10 @@ fn Search.prefix(edit self, from: AtomId, bond: Bond) -> Prefix {
     :chlorine => Prefix("chloro", :halogen)
     :bromine => Prefix("bromo", :halogen)
     :iodine => Prefix("iodo", :halogen)
+    :oxygen => Prefix(if bond.order == 2 { "oxo" } else { "hydroxy" }, :simple)
+    :carbon if @group_of[bond.to] == :acid => Prefix("carboxy", :simple)
     :carbon => spelling.side_group(@side_skeleton(from, bond.to), bond.order)
-    :oxygen | :nitrogen => panic("scope.check refuses these")
+    :nitrogen => panic("scope.check refuses nitrogen")
   }
 
   @prefixes[(from, bond.to)] = named

@@ -9,6 +9,8 @@ pub data Substituent { locant: Int, prefix: Prefix }
 pub data Skeleton {
   // In the order of their locants.
   atoms: List<AtomId>,
+  // Where the principal groups are. This is empty in a side group, which has no suffix.
+  suffixes: List<Int> = [],
   // A bond has the locant of its first atom.
   double_bonds: List<Int> = [],
   triple_bonds: List<Int> = [],
@@ -22,9 +24,11 @@ pub fn Skeleton.is_saturated(self) -> Bool { @double_bonds.is_empty() and @tripl
 
 // The first rule that tells two skeletons apart decides between them.
 pub table Rule        | statement: Str {
+  most_suffixes       | "the most principal groups"
   most_multiple_bonds | "the most double and triple bonds"
   longest             | "the most carbons"
   most_double_bonds   | "the most double bonds"
+  low_suffixes        | "the lowest numbers for principal groups"
   low_multiple_bonds  | "the lowest numbers for double and triple bonds"
   low_double_bonds    | "the lowest numbers for double bonds"
   most_substituents   | "the most substituents"
@@ -36,9 +40,11 @@ pub table Rule        | statement: Str {
 // The lower score wins. Lists are compared at their first point of difference, as locants are.
 pub fn Skeleton.score(self, rule: Rule) -> List<Int> {
   match rule {
+    :most_suffixes => [-@suffixes.size]
     :most_multiple_bonds => [-(@double_bonds.size + @triple_bonds.size)]
     :longest => [-@atoms.size]
     :most_double_bonds => [-@double_bonds.size]
+    :low_suffixes => @suffixes
     :low_multiple_bonds => @multiple_bonds()
     :low_double_bonds => @double_bonds
     :most_substituents => [-@substituents.size]

@@ -1,5 +1,6 @@
 // Turns a numbered skeleton into words.
 import /src/molecule { Order }
+import ./groups { Group }
 import ./prefix { Form, Prefix }
 import ./skeleton { Skeleton }
 import ./words
@@ -7,7 +8,7 @@ import ./words
 // All of the substituents that share a prefix, as in 2,3-dimethyl.
 pub data Citation { prefix: Prefix, locants: List<Int> }
 
-pub type Role = substituents(Citation) | stem | bonds
+pub type Role = substituents(Citation) | stem | bonds | suffix(Group)
 
 // A name is its parts, joined.
 pub data Part { text: Text, role: Role }
@@ -43,7 +44,11 @@ fn prefix_parts(skeleton: Skeleton, shows_locants: Bool) -> List<Part> {
 // Returns an ending such as -1,3-diene, or just diene.
 fn counted(word: Str, locants: [Int], shows_locants: Bool) -> Text {
   numbers = if shows_locants { "-{locant_list(locants)}-" } else { "" }
-  "{numbers}{words.multiplier(locants.size)}{word}"
+  multiplier = words.multiplier(locants.size)
+
+  // It's tetrol and tetrone, but tetraene.
+  is_elided = word.starts_with("a") or word.starts_with("o")
+  "{numbers}{if is_elided { multiplier.trim_suffix("a") } else { multiplier[..] }}{word}"
 }
 
 // Drops the vowel at the end of `text` if `next` starts with one, as in hex-1-en-3-yne.
@@ -64,22 +69,34 @@ fn bond_ending(skeleton: Skeleton, shows_locants: Bool) -> Text {
   "{if first_count > 1 { "a" } else { "" }}{elided(ene, yne)}{yne}"
 }
 
+fn group_count(parent: Skeleton) -> Int { parent.substituents.size + parent.suffixes.size }
+
 // A locant says nothing if there's one atom, or if there's one group and every atom is alike.
 fn needs_group_locants(parent: Skeleton) -> Bool {
-  parent.atoms.size > 1 and not (parent.atoms.size == 2 and parent.substituents.size == 1)
+  parent.atoms.size > 1 and not (parent.atoms.size == 2 and group_count(parent) == 1)
 }
 
 // Ethene's double bond has only one place to be, and so has propene's while nothing is attached.
 fn needs_bond_locants(parent: Skeleton) -> Bool {
-  is_bare = parent.substituents.is_empty() and parent.multiple_bonds().size == 1
+  is_bare = group_count(parent) == 0 and parent.multiple_bonds().size == 1
   parent.atoms.size > 2 and not (is_bare and parent.atoms.size == 3)
 }
 
-pub fn parent_name(parent: Skeleton) -> List<Part> {
+// A terminal group needs no locant, since it can only be at an end.
+fn suffix(parent: Skeleton, group: Group) -> Text {
+  counted(group.suffix, parent.suffixes, needs_group_locants(parent) and not group.is_terminal)
+}
+
+pub fn parent_name(parent: Skeleton, principal: Group?) -> List<Part> {
   var parts = prefix_parts(parent, needs_group_locants(parent))
   parts.push(Part { text: words.stem(parent.atoms.size), role: :stem })
-  parts.push(Part { text: bond_ending(parent, needs_bond_locants(parent)), role: :bonds })
-  parts
+  bonds = bond_ending(parent, needs_bond_locants(parent))
+  group = principal else return parts + [Part { text: bonds, role: :bonds }]
+  ending = suffix(parent, group)
+  parts + [
+    Part { text: elided(bonds, ending), role: :bonds },
+    Part { text: ending, role: :suffix(group) },
+  ]
 }
 
 fn form_of(side: Skeleton) -> Form {
@@ -93,6 +110,13 @@ pub fn side_group(side: Skeleton, order: Order) -> Prefix {
   // A chain that reaches a triple bond always carries on along it.
   require order < 3
 
+  if side.substituents.find_where(each => each.locant == 1 and each.prefix.text == "oxo")
+      is some(oxo) {
+    var rest = copy side
+    _ = rest.substituents.remove(oxo)
+    return acyl_group(rest)
+  }
+
   prefixes = joined(prefix_parts(side, shows_locants: side.atoms.size > 1))
   bonds = if side.is_saturated() {
     ""
@@ -102,4 +126,17 @@ pub fn side_group(side: Skeleton, order: Order) -> Prefix {
 
   ending = if order == 2 { "ylidene" } else { "yl" }
   Prefix("{prefixes}{words.stem(side.atoms.size)}{elided(bonds, ending)}{ending}", form_of(side))
+}
+
+// Names a side group that's attached by the carbon of a C=O, given without that oxygen.
+fn acyl_group(side: Skeleton) -> Prefix {
+  length = side.atoms.size
+  if length == 1 {
+    other = side.substituents.first() else return Prefix("formyl", :simple)
+    return Prefix("{other.prefix.text}carbonyl", :compound)
+  }
+
+  bonds = elided(bond_ending(side, shows_locants: true), "oyl")
+  base: Text = if length == 2 { "acetyl" } else { "{words.stem(length)}{bonds}oyl" }
+  Prefix(joined(prefix_parts(side, shows_locants: true)) + base, form_of(side))
 }
