@@ -2,11 +2,12 @@
 import /src/molecule { AtomId, Element, Molecule }
 
 // From the highest priority to the lowest. A terminal group's carbon can only be at a chain's end.
-pub table Group | title: Str        | suffix: Str | is_terminal: Bool {
-  acid          | "carboxylic acid" | "oic acid"  | true
-  aldehyde      | "aldehyde"        | "al"        | true
-  ketone        | "ketone"          | "one"       | false
-  alcohol       | "alcohol"         | "ol"        | false
+// On a ring, it's outside the ring and the suffix includes it.
+pub table Group | title: Str        | is_terminal: Bool | suffix: Str | ring_suffix: Str {
+  acid          | "carboxylic acid" | true              | "oic acid"  | "carboxylic acid"
+  aldehyde      | "aldehyde"        | true              | "al"        | "carbaldehyde"
+  ketone        | "ketone"          | false             | "one"       | "one"
+  alcohol       | "alcohol"         | false             | "ol"        | "ol"
 }
 
 // Returns the atoms of one element that an atom is bonded to by a bond of this order.

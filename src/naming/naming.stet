@@ -13,8 +13,11 @@ pub fn Naming.name(self) -> Text { spelling.joined(@parts) }
 
 // Fails with a `scope.Obstacle` if the molecule is invalid or beyond the rules.
 pub fn Naming.of(molecule: Molecule) -> Naming {
-  scope.check(molecule, rings.find(molecule))
-  var walk = Search(molecule)
-  parent = skeleton.best(walk.chains()) else panic("the molecule has a carbon")
+  found_rings = rings.find(molecule)
+  scope.check(molecule, found_rings)
+  var walk = Search(molecule, found_rings)
+  ring = skeleton.best(walk.ring_numberings())
+  chain = skeleton.best(walk.chains())
+  parent = skeleton.parent_among(ring, chain) else panic("the molecule has a carbon")
   Naming { parts: spelling.parent_name(parent, walk.principal), parent, principal: walk.principal }
 }

@@ -159,6 +159,84 @@ test "carboxylic acids" {
     """)
 }
 
+test "rings" {
+  expect_names("""
+    C1CC1                      cyclopropane
+    CC1CCCCC1                  methylcyclohexane
+    CC1CCC(CC)C1               1-ethyl-3-methylcyclopentane
+    CCC1CCC(C)CC1C             1-ethyl-2,4-dimethylcyclohexane
+    CC1CC(C)(C)CCC1            1,1,3-trimethylcyclohexane
+    CC(C)C1CCCCC1              (1-methylethyl)cyclohexane
+    C1=CCCCC1                  cyclohexene
+    C1#CCCCCCC1                cyclooctyne
+    CC1C=CCCC1                 3-methylcyclohex-1-ene
+    CC1=CCCCC1C                1,6-dimethylcyclohex-1-ene
+    CC1C=CC=C1                 5-methylcyclopenta-1,3-diene
+    C1=CC=CC=CC=C1             cycloocta-1,3,5,7-tetraene
+    C=C1CCCCC1                 methylidenecyclohexane
+    CC1=CCC(C(=C)C)CC1         1-methyl-4-(1-methylethenyl)cyclohex-1-ene
+    """)
+}
+
+test "groups on rings" {
+  expect_names("""
+    OC1CCCCC1                  cyclohexanol
+    O=C1CCCC1                  cyclopentanone
+    OC1C=CCCC1                 cyclohex-2-en-1-ol
+    CC1CCC(C(C)C)C(O)C1        5-methyl-2-(1-methylethyl)cyclohexan-1-ol
+    O=C1C=CC(=O)C=C1           cyclohexa-2,5-diene-1,4-dione
+    CC(=O)C1CCCCC1=O           2-acetylcyclohexan-1-one
+    O=CC1CCCCC1                cyclohexanecarbaldehyde
+    OC(=O)C1CC1                cyclopropanecarboxylic acid
+    OC(=O)C1=CCCC1             cyclopent-1-ene-1-carboxylic acid
+    OC(=O)C1CCC(=O)CC1         4-oxocyclohexane-1-carboxylic acid
+    OC(=O)C1C(C(=O)O)C1C(=O)O  cyclopropane-1,2,3-tricarboxylic acid
+    OC(=O)CC1CCCC1C(=O)O       2-(carboxymethyl)cyclopentane-1-carboxylic acid
+    """)
+}
+
+test "a ring or a chain as the parent" {
+  expect_names("""
+    CCCC1CC1                   propylcyclopropane
+    CCCCC1CC1                  1-cyclopropylbutane
+    CCCCC1=CC1                 1-butylcycloprop-1-ene
+    C=CC1CCCCC1                ethenylcyclohexane
+    OCC1CCCCC1                 cyclohexylmethanol
+    OCC1CCCCC1O                2-(hydroxymethyl)cyclohexan-1-ol
+    CC(=O)C1CC1                1-cyclopropylethan-1-one
+    OCCC1C=CCCC1               2-(cyclohex-2-enyl)ethan-1-ol
+    OC(=O)C=C1CCCC1            2-cyclopentylideneethanoic acid
+    OC(=O)CCC1CCC1C            3-(2-methylcyclobutyl)propanoic acid
+    CCC(C(=O)C1CC1)C(=O)O      2-(cyclopropylcarbonyl)butanoic acid
+    """)
+}
+
+test "benzene, whichever way its double bonds are drawn" {
+  expect_names("""
+    C1=CC=CC=C1                     benzene
+    CC1=CC=CC=C1                    methylbenzene
+    CC1=C(C)C=CC=C1                 1,2-dimethylbenzene
+    CC1C(C)=CC=CC=1                 1,2-dimethylbenzene
+    ClC1=CC=C(Br)C=C1               1-bromo-4-chlorobenzene
+    OC1=CC=CC=C1                    phenol
+    OC1=C(Cl)C=C(Cl)C=C1            2,4-dichlorophenol
+    OC1=CC=C(O)C=C1                 benzene-1,4-diol
+    O=CC1=CC=CC=C1                  benzaldehyde
+    OC(=O)C1=CC=CC=C1O              2-hydroxybenzoic acid
+    OC(=O)C1=CC=C(C(=O)O)C=C1       benzene-1,4-dicarboxylic acid
+    CCCCCCCC1=CC=CC=C1              1-phenylheptane
+    OC(Cl)C1=CC=CC=C1               chloro(phenyl)methanol
+    OCC1=CC=C(Cl)C=C1               (4-chlorophenyl)methanol
+    CCC(C(=O)C1=CC=CC=C1)C(=O)O     2-benzoylbutanoic acid
+    CC(C)CC1=CC=C(C(C)C(=O)O)C=C1   2-[4-(2-methylpropyl)phenyl]propanoic acid
+    """)
+}
+
+test "only one ring is covered, and only of carbon" {
+  expect refusal(each("C1CC1C1CC1", "C1CCC2CCCCC2C1", "C1CC12CC2")) == :several_rings
+  expect refusal(each("C1CO1", "C1=CC=NC=C1", "O=C1CCCO1")) == :heterocycle
+}
+
 test "groups that the rules don't cover are refused, and not taken for ones that they do" {
   expect refusal(each("CC(=O)OC", "O=COC", "CC(=O)OC(C)=O")) == :ester
   expect refusal(each("CC(=O)Cl", "O=CF")) == :acid_halide

@@ -37,6 +37,11 @@ pub fn Prefix.multiplied(self, count: Int, needs_brackets: Bool) -> Text {
   words.multiplier(count) + if is_enclosed { enclosed(@text) } else { @text }
 }
 
+// Returns the prefix for this group when it's attached through another, as in cyclohexylcarbonyl.
+pub fn Prefix.extended(self, link: Str) -> Prefix {
+  Prefix((if @form == :compound { enclosed(@text) } else { @text }) + link, :compound)
+}
+
 // Brackets nest as {[()]}, and then start again.
 pub fn enclosed(text: Str) -> Text {
   var depth = 0, deepest = 0

@@ -14,7 +14,8 @@ pub table Reason  | is_invalid: Bool | description: Str {
   separate_pieces | true             | "the drawing is in separate pieces"
   no_carbon       | false            | "a molecule with no carbon"
   too_large       | false            | "a molecule of over 100 atoms, not counting hydrogen"
-  ring            | false            | "a ring"
+  several_rings   | false            | "more than one ring"
+  heterocycle     | false            | "a ring with an atom other than carbon"
   nitrogen        | false            | "nitrogen"
   heteroatom_bond | false            | "a bond with no carbon at either end, as in a peroxide"
   ketene          | false            | "a C=O carbon with a second double bond, as in a ketene"
@@ -41,7 +42,11 @@ pub fn check(molecule: Molecule, rings: Rings) {
   if rings.piece_count > 1 { fail Obstacle { reason: :separate_pieces } }
   if not atoms.any(atom => atom.element == :carbon) { fail Obstacle { reason: :no_carbon } }
   if atoms.size > max_atoms { fail Obstacle { reason: :too_large } }
-  refuse_atoms(molecule, :ring, id => rings.has_atom(id))
+  if rings.count() > 1 {
+    refuse_atoms(molecule, :several_rings, id => rings.has_atom(id))
+  }
+
+  refuse_atoms(molecule, :heterocycle, id => rings.has_atom(id) and atoms[id].element != :carbon)
   refuse_atoms(molecule, :nitrogen, id => atoms[id].element == :nitrogen)
   refuse_atoms(molecule, :heteroatom_bond, id => {
     atoms[id].element != :carbon and atoms[id].bonds.any(bond => atoms[bond.to].element != :carbon)

@@ -1,13 +1,16 @@
 // Walks a molecule to find every skeleton that could be its parent, and names the side groups on
 // each. The molecule has to have passed `scope.check`.
 import /src/molecule { AtomId, Bond, Molecule }
+import /src/rings { Rings }
 import ./groups { Group }
 import ./prefix { Prefix }
-import ./skeleton { Skeleton, Substituent }
+import ./scope
+import ./skeleton { Shape, Skeleton, Substituent }
 import ./spelling
 
 pub type Search {
   molecule: read Molecule,
+  rings: read Rings,
   group_of: List<Group?>,
   pub readonly principal: Group?,
   // The side group across each bond, by the atoms at its near and far ends. Without this, nested
@@ -15,12 +18,14 @@ pub type Search {
   prefixes: Map<(AtomId, AtomId), Prefix> = Map(),
 }
 
-pub fn Search.new(molecule: Molecule) -> Search {
+pub fn Search.new(molecule: Molecule, rings: Rings) -> Search {
   group_of = groups.find(molecule)
-  Search { molecule, principal: groups.principal(group_of), group_of }
+  Search { molecule, rings, principal: groups.principal(group_of), group_of }
 }
 
-fn Search.is_chain_carbon(self, atom: AtomId) -> Bool { @molecule.atoms[atom].element == :carbon }
+fn Search.is_chain_carbon(self, atom: AtomId) -> Bool {
+  scope.is_chain_carbon(@molecule, @rings, atom)
+}
 
 // Returns each chain from one end to another, in both directions. A chain that stops short of an
 // end always loses to one that carries on.
@@ -57,19 +62,57 @@ fn Search.paths(self, start: AtomId, attachment: AtomId?) -> List<List<AtomId>> 
   finished
 }
 
+// Returns every way to number the ring, or nothing if there isn't one.
+pub fn Search.ring_numberings(edit self) -> List<Skeleton> {
+  var found = List<Skeleton>()
+  for start in 0..@molecule.atoms.size {
+    for lap in @laps(start) { found.push(@skeleton(lap, attachment: none)) }
+  }
+
+  found
+}
+
+fn Search.ring_bonds(self, atom: AtomId) -> List<Bond> {
+  @molecule.atoms[atom].bonds.filter(bond => @rings.has_bond(atom, bond.to))
+}
+
+// Returns the ring's atoms from `start`, once in each direction.
+fn Search.laps(self, start: AtomId) -> List<List<AtomId>> {
+  @ring_bonds(start).map(first => {
+    var lap: List<AtomId> = [start, first.to]
+    while @ring_bonds(lap[lap.size - 1]).first_where(bond => not lap.has(bond.to)) is some(next) {
+      lap.push(next.to)
+    }
+
+    lap
+  })
+}
+
+fn Search.shape(self, atoms: [AtomId]) -> Shape {
+  if not @rings.has_atom(atoms[0]) { return :chain }
+  alternates = atoms.all(atom => @ring_bonds(atom).sum(bond => bond.order) == 3)
+  if atoms.size == 6 and alternates { :benzene } else { :ring }
+}
+
 // `attachment` is the atom that a side group hangs from, and is none for a parent.
 fn Search.skeleton(edit self, atoms: [AtomId], attachment: AtomId?) -> Skeleton {
-  var built = Skeleton { atoms }
+  var built = Skeleton { shape: @shape(atoms), atoms }
   for index, atom in atoms {
     locant = index + 1
+    next = if built.shape == :chain {
+      atoms.get(index + 1)
+    } else {
+      atoms[(index + 1) % atoms.size]
+    }
+
     for bond in @molecule.atoms[atom].bonds {
-      if atoms.get(index + 1) == bond.to {
+      if next == bond.to and built.shape != :benzene {
         if bond.order == 2 { built.double_bonds.push(locant) }
         if bond.order == 3 { built.triple_bonds.push(locant) }
       }
 
       if attachment == bond.to or atoms.has(bond.to) { continue }
-      if attachment is not none or not @is_suffix(bond) {
+      if attachment is not none or not @is_suffix(built.shape, bond) {
         built.substituents.push(Substituent { locant, prefix: @prefix(atom, bond) })
       } else if not @is_acid_hydroxyl(bond) {
         built.suffixes.push(locant)
@@ -81,9 +124,11 @@ fn Search.skeleton(edit self, atoms: [AtomId], attachment: AtomId?) -> Skeleton 
   built
 }
 
-// Says whether a bond out of the parent leads to a principal group.
-fn Search.is_suffix(self, bond: Bond) -> Bool {
-  @principal is not none and @group_of[bond.to] == @principal and not @is_chain_carbon(bond.to)
+// Says whether a bond out of the parent leads to a principal group. A chain has to run through a
+// terminal group's carbon to count it, but a ring only has to be bonded to it.
+fn Search.is_suffix(self, shape: Shape, bond: Bond) -> Bool {
+  is_principal = @principal is not none and @group_of[bond.to] == @principal
+  is_principal and (shape != :chain or not @is_chain_carbon(bond.to))
 }
 
 // An acid has two oxygens, and is counted at the other one.
@@ -111,6 +156,7 @@ fn Search.prefix(edit self, from: AtomId, bond: Bond) -> Prefix {
 
 // A side group is chosen by the same rules as a parent, but always starts where it's attached.
 fn Search.side_skeleton(edit self, attachment: AtomId, start: AtomId) -> Skeleton {
-  candidates = @paths(start, attachment).map(path => @skeleton(path, attachment))
+  routes = if @rings.has_atom(start) { @laps(start) } else { @paths(start, attachment) }
+  candidates = routes.map(path => @skeleton(path, attachment))
   skeleton.best(candidates) else panic("a side group has at least its first atom")
 }

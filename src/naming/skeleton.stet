@@ -1,12 +1,16 @@
-// The chains that compete to be the base of a name, and the rules that choose among them.
+// The chains and rings that compete to be the base of a name, and the rules that choose among them.
 import /src/molecule { AtomId }
 import ./prefix { Prefix }
 
 // A locant is an atom's number along a skeleton, counted from 1.
 pub data Substituent { locant: Int, prefix: Prefix }
 
-// A chain, with one way of numbering it.
+// Benzene's bonds are all alike however they're drawn, so it counts as having no double bonds.
+pub type Shape = chain | ring | benzene
+
+// A chain or a ring, with one way of numbering it.
 pub data Skeleton {
+  shape: Shape,
   // In the order of their locants.
   atoms: List<AtomId>,
   // Where the principal groups are. This is empty in a side group, which has no suffix.
@@ -58,3 +62,27 @@ fn Skeleton.scores(self) -> List<List<Int>> { Rule.all.map(rule => @score(rule))
 
 // Skeletons that tie on every rule are spelled the same, so it doesn't matter which is returned.
 pub fn best(candidates: [Skeleton]) -> Skeleton? { candidates.min_by(each => each.scores()) }
+
+// How a ring fares against the best chain.
+pub table RingOutcome      | is_ring_parent: Bool {
+  ring_has_more_groups     | true
+  chain_has_more_groups    | false
+  ring_is_as_large         | true
+  only_ring_is_unsaturated | true
+  chain_is_larger          | false
+}
+
+pub fn ring_or_chain(ring: Skeleton, chain: Skeleton) -> RingOutcome {
+  if ring.suffixes.size > chain.suffixes.size { return :ring_has_more_groups }
+  if ring.suffixes.size < chain.suffixes.size { return :chain_has_more_groups }
+  if ring.atoms.size >= chain.atoms.size { return :ring_is_as_large }
+  if chain.is_saturated() and not ring.is_saturated() { return :only_ring_is_unsaturated }
+  :chain_is_larger
+}
+
+// Chooses between the best numbering of the ring and the best chain, either of which may be
+// missing.
+pub fn parent_among(ring: Skeleton?, chain: Skeleton?) -> Skeleton? {
+  (some(the_ring), some(the_chain)) = (ring, chain) else return ring else chain
+  if ring_or_chain(the_ring, the_chain).is_ring_parent { ring } else { chain }
+}

@@ -73,30 +73,69 @@ fn group_count(parent: Skeleton) -> Int { parent.substituents.size + parent.suff
 
 // A locant says nothing if there's one atom, or if there's one group and every atom is alike.
 fn needs_group_locants(parent: Skeleton) -> Bool {
-  parent.atoms.size > 1 and not (parent.atoms.size == 2 and group_count(parent) == 1)
+  are_atoms_alike = if parent.shape == :chain {
+    parent.atoms.size == 2
+  } else {
+    parent.is_saturated()
+  }
+
+  parent.atoms.size > 1 and not (are_atoms_alike and group_count(parent) == 1)
 }
 
-// Ethene's double bond has only one place to be, and so has propene's while nothing is attached.
+// Ethene's double bond has only one place to be, and so has propene's or cyclohexene's while
+// nothing is attached.
 fn needs_bond_locants(parent: Skeleton) -> Bool {
   is_bare = group_count(parent) == 0 and parent.multiple_bonds().size == 1
-  parent.atoms.size > 2 and not (is_bare and parent.atoms.size == 3)
+  parent.atoms.size > 2 and not (is_bare and (parent.atoms.size == 3 or parent.shape == :ring))
 }
 
-// A terminal group needs no locant, since it can only be at an end.
+// On a chain, a terminal group needs no locant, since it can only be at an end.
 fn suffix(parent: Skeleton, group: Group) -> Text {
+  if parent.shape != :chain {
+    return counted(group.ring_suffix, parent.suffixes, needs_group_locants(parent))
+  }
+
   counted(group.suffix, parent.suffixes, needs_group_locants(parent) and not group.is_terminal)
 }
 
-pub fn parent_name(parent: Skeleton, principal: Group?) -> List<Part> {
-  var parts = prefix_parts(parent, needs_group_locants(parent))
-  parts.push(Part { text: words.stem(parent.atoms.size), role: :stem })
-  bonds = bond_ending(parent, needs_bond_locants(parent))
-  group = principal else return parts + [Part { text: bonds, role: :bonds }]
+fn stem(skeleton: Skeleton) -> Text {
+  match skeleton.shape {
+    :chain => words.stem(skeleton.atoms.size)
+    :ring => "cyclo{words.stem(skeleton.atoms.size)}"
+    :benzene => "benzene"
+  }
+}
+
+// The stem and suffix of the traditional name for benzene with one principal group.
+table benzene_with(group: Group) -> (Str, Str)? {
+  :acid     => ("benz", "oic acid")
+  :aldehyde => ("benz", "aldehyde")
+  :ketone   => none
+  :alcohol  => ("phen", "ol")
+}
+
+// Returns the parts of the name that follow its prefixes.
+fn base_parts(parent: Skeleton, principal: Group?) -> List<Part> {
+  var parts: List<Part> = [Part { text: stem(parent), role: :stem }]
+  if parent.shape != :benzene {
+    parts.push(Part { text: bond_ending(parent, needs_bond_locants(parent)), role: :bonds })
+  }
+
+  group = principal else return parts
+  if parent.shape == :benzene
+      and parent.suffixes.size == 1
+      and benzene_with(group) is some((start, end)) {
+    return [Part { text: start, role: :stem }, Part { text: end, role: :suffix(group) }]
+  }
+
   ending = suffix(parent, group)
-  parts + [
-    Part { text: elided(bonds, ending), role: :bonds },
-    Part { text: ending, role: :suffix(group) },
-  ]
+  edit last = parts[parts.size - 1]
+  last.text = elided(last.text, ending)
+  parts + [Part { text: ending, role: :suffix(group) }]
+}
+
+pub fn parent_name(parent: Skeleton, principal: Group?) -> List<Part> {
+  prefix_parts(parent, needs_group_locants(parent)) + base_parts(parent, principal)
 }
 
 fn form_of(side: Skeleton) -> Form {
@@ -118,6 +157,7 @@ pub fn side_group(side: Skeleton, order: Order) -> Prefix {
   }
 
   prefixes = joined(prefix_parts(side, shows_locants: side.atoms.size > 1))
+  if side.shape == :benzene { return Prefix("{prefixes}phenyl", form_of(side)) }
   bonds = if side.is_saturated() {
     ""
   } else {
@@ -125,7 +165,7 @@ pub fn side_group(side: Skeleton, order: Order) -> Prefix {
   }
 
   ending = if order == 2 { "ylidene" } else { "yl" }
-  Prefix("{prefixes}{words.stem(side.atoms.size)}{elided(bonds, ending)}{ending}", form_of(side))
+  Prefix("{prefixes}{stem(side)}{elided(bonds, ending)}{ending}", form_of(side))
 }
 
 // Names a side group that's attached by the carbon of a C=O, given without that oxygen.
@@ -133,7 +173,11 @@ fn acyl_group(side: Skeleton) -> Prefix {
   length = side.atoms.size
   if length == 1 {
     other = side.substituents.first() else return Prefix("formyl", :simple)
-    return Prefix("{other.prefix.text}carbonyl", :compound)
+    if other.prefix.text.strip_suffix("phenyl") is some(prefixes) {
+      return Prefix("{prefixes}benzoyl", other.prefix.form)
+    }
+
+    return other.prefix.extended("carbonyl")
   }
 
   bonds = elided(bond_ending(side, shows_locants: true), "oyl")
