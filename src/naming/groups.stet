@@ -8,10 +8,11 @@ pub table Group | title: Str        | is_terminal: Bool | suffix: Str | ring_suf
   aldehyde      | "aldehyde"        | true              | "al"        | "carbaldehyde"
   ketone        | "ketone"          | false             | "one"       | "one"
   alcohol       | "alcohol"         | false             | "ol"        | "ol"
+  amine         | "amine"           | false             | "amine"     | "amine"
 }
 
 // Returns the atoms of one element that an atom is bonded to by a bond of this order.
-pub fn neighbors(molecule: Molecule, atom: AtomId, element: Element, order: Int) -> List<AtomId> {
+fn neighbors(molecule: Molecule, atom: AtomId, element: Element, order: Int) -> List<AtomId> {
   molecule.atoms[atom].bonds
     .filter(bond => bond.order == order and molecule.atoms[bond.to].element == element)
     .map(bond => bond.to)
@@ -43,6 +44,7 @@ fn group_of(molecule: Molecule, id: AtomId) -> Group? {
   }
 
   [bond] = atom.bonds else return none
+  if atom.element == :nitrogen { return :amine }
   if atom.element != :oxygen { return none }
   carbonyl_group(molecule, bond.to) else :alcohol
 }

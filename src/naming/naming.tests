@@ -232,6 +232,43 @@ test "benzene, whichever way its double bonds are drawn" {
     """)
 }
 
+test "ethers" {
+  expect_names("""
+    COC                        methoxymethane
+    CCOCC                      ethoxyethane
+    COC(C)(C)C                 2-methoxy-2-methylpropane
+    COCCOC                     1,2-dimethoxyethane
+    CC(C)OC(C)C                2-(1-methylethoxy)propane
+    CCCCCOCCCCCC               1-(pentyloxy)hexane
+    C=CCOCC=C                  3-(prop-2-enyloxy)prop-1-ene
+    CCCC(C)COCCO               2-[(2-methylpentyl)oxy]ethan-1-ol
+    COCCl                      chloro(methoxy)methane
+    COC1=CC=CC=C1              methoxybenzene
+    OCCOC1CCCC1                2-(cyclopentyloxy)ethan-1-ol
+    COC1=CC(C=O)=CC=C1O        4-hydroxy-3-methoxybenzaldehyde
+    OC(=O)COC1=CC=C(Cl)C=C1Cl  2-(2,4-dichlorophenoxy)ethanoic acid
+    """)
+}
+
+test "primary amines, and no other nitrogen" {
+  expect_names("""
+    CN                         methanamine
+    CC(N)C                     propan-2-amine
+    NCCCCCCN                   hexane-1,6-diamine
+    NCCO                       2-aminoethan-1-ol
+    CC(N)C(=O)O                2-aminopropanoic acid
+    NC1CCCCC1                  cyclohexanamine
+    NC1=CC=C(C)C=C1            4-methylaniline
+    NC1=CC=C(N)C=C1            benzene-1,4-diamine
+    """)
+  expect refusal(each("CC(N)=O", "O=CN(C)C")) == :amide
+  expect refusal("CC#N") == :nitrile
+  expect refusal(each("CC=N", "CC=NC")) == :imine
+  expect refusal(each("CNC", "CN(C)C")) == :substituted_amine
+  expect refusal(each("CNO", "CN=O", "CNN")) == :heteroatom_bond
+  expect refusal("NC(N)=O") == :carbonate
+}
+
 test "only one ring is covered, and only of carbon" {
   expect refusal(each("C1CC1C1CC1", "C1CCC2CCCCC2C1", "C1CC12CC2")) == :several_rings
   expect refusal(each("C1CO1", "C1=CC=NC=C1", "O=C1CCCO1")) == :heterocycle

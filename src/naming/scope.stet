@@ -1,7 +1,7 @@
 // Decides whether a structure can be named. The rest of this folder relies on that, and sees only
 // the structures that pass.
 import graph { UnionFind }
-import /src/molecule { AtomId, Molecule }
+import /src/molecule { Atom, AtomId, Molecule }
 import /src/rings { Rings }
 import ./groups
 
@@ -9,22 +9,24 @@ import ./groups
 pub const max_atoms = 100
 
 // If several apply, the first is reported, so that the report doesn't depend on the drawing either.
-pub table Reason  | is_invalid: Bool | description: Str {
-  overbonded      | true             | "an atom marked ! has too many bonds"
-  separate_pieces | true             | "the drawing is in separate pieces"
-  no_carbon       | false            | "a molecule with no carbon"
-  too_large       | false            | "a molecule of over 100 atoms, not counting hydrogen"
-  several_rings   | false            | "more than one ring"
-  heterocycle     | false            | "a ring with an atom other than carbon"
-  nitrogen        | false            | "nitrogen"
-  heteroatom_bond | false            | "a bond with no carbon at either end, as in a peroxide"
-  ketene          | false            | "a C=O carbon with a second double bond, as in a ketene"
-  carbonate       | false            | "carbonic acid, or a relative such as urea or phosgene"
-  ester           | false            | "an ester or an anhydride"
-  acid_halide     | false            | "an acid halide"
-  ether           | false            | "an ether"
-  many_acids      | false            | "three or more acid groups on one branched chain"
-  many_aldehydes  | false            | "three or more aldehyde groups on one branched chain"
+pub table Reason    | is_invalid: Bool | description: Str {
+  overbonded        | true             | "an atom marked ! has too many bonds"
+  separate_pieces   | true             | "the drawing is in separate pieces"
+  no_carbon         | false            | "a molecule with no carbon"
+  too_large         | false            | "a molecule of over 100 atoms, not counting hydrogen"
+  several_rings     | false            | "more than one ring"
+  heterocycle       | false            | "a ring with an atom other than carbon"
+  heteroatom_bond   | false            | "a bond with no carbon at either end, as in a peroxide"
+  ketene            | false            | "a C=O carbon with a second double bond, as in a ketene"
+  carbonate         | false            | "carbonic acid, or a relative such as urea or phosgene"
+  ester             | false            | "an ester or an anhydride"
+  acid_halide       | false            | "an acid halide"
+  amide             | false            | "an amide"
+  nitrile           | false            | "a nitrile"
+  imine             | false            | "an imine"
+  substituted_amine | false            | "a secondary or tertiary amine"
+  many_acids        | false            | "three or more acid groups on one branched chain"
+  many_aldehydes    | false            | "three or more aldehyde groups on one branched chain"
 }
 
 // `atoms` are the ones at fault. There are none if it's the molecule as a whole.
@@ -47,13 +49,15 @@ pub fn check(molecule: Molecule, rings: Rings) {
   }
 
   refuse_atoms(molecule, :heterocycle, id => rings.has_atom(id) and atoms[id].element != :carbon)
-  refuse_atoms(molecule, :nitrogen, id => atoms[id].element == :nitrogen)
   refuse_atoms(molecule, :heteroatom_bond, id => {
     atoms[id].element != :carbon and atoms[id].bonds.any(bond => atoms[bond.to].element != :carbon)
   })
 
-  check_carbonyls(molecule)
-  refuse_atoms(molecule, :ether, id => atoms[id].element == :oxygen and atoms[id].bonds.size == 2)
+  problems = List.filled_by(
+    atoms.size,
+    id => carbonyl_problem(molecule, id) else nitrogen_problem(atoms[id]),
+  )
+  for reason in Reason.all { refuse_atoms(molecule, reason, id => problems[id] == reason) }
   check_terminal_groups(molecule, rings)
 }
 
@@ -67,14 +71,17 @@ fn carbonyl_problem(molecule: Molecule, carbon: AtomId) -> Reason? {
   other = molecule.atoms[(try others.first()).to]
   match other.element {
     :oxygen => if other.bonds.size > 1 { :ester } else { none }
+    :nitrogen => :amide
     else => :acid_halide
   }
 }
 
-fn check_carbonyls(molecule: Molecule) {
-  for reason in Reason.all {
-    refuse_atoms(molecule, reason, id => carbonyl_problem(molecule, id) == reason)
-  }
+// Returns why a nitrogen isn't an NH₂, if it isn't.
+fn nitrogen_problem(atom: Atom) -> Reason? {
+  if atom.element != :nitrogen { return none }
+  if atom.bonds.any(bond => bond.order == 3) { return :nitrile }
+  if atom.bonds.any(bond => bond.order == 2) { return :imine }
+  if atom.bonds.size > 1 { :substituted_amine } else { none }
 }
 
 // A chain has only two ends for the suffix. With a third such group, as in citric acid, the rules

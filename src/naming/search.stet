@@ -144,14 +144,22 @@ fn Search.prefix(edit self, from: AtomId, bond: Bond) -> Prefix {
     :chlorine => Prefix("chloro", :halogen)
     :bromine => Prefix("bromo", :halogen)
     :iodine => Prefix("iodo", :halogen)
-    :oxygen => Prefix(if bond.order == 2 { "oxo" } else { "hydroxy" }, :simple)
+    :nitrogen => Prefix("amino", :simple)
+    :oxygen => @oxygen_prefix(from, bond)
     :carbon if @group_of[bond.to] == :acid => Prefix("carboxy", :simple)
     :carbon => spelling.side_group(@side_skeleton(from, bond.to), bond.order)
-    :nitrogen => panic("scope.check refuses nitrogen")
   }
 
   @prefixes[(from, bond.to)] = named
   named
+}
+
+fn Search.oxygen_prefix(edit self, from: AtomId, bond: Bond) -> Prefix {
+  if bond.order == 2 { return Prefix("oxo", :simple) }
+  onward = @molecule.atoms[bond.to].bonds.first_where(other => other.to != from)
+    else return Prefix("hydroxy", :simple)
+
+  spelling.alkoxy_group(@side_skeleton(bond.to, onward.to))
 }
 
 // A side group is chosen by the same rules as a parent, but always starts where it's attached.

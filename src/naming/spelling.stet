@@ -112,6 +112,7 @@ table benzene_with(group: Group) -> (Str, Str)? {
   :aldehyde => ("benz", "aldehyde")
   :ketone   => none
   :alcohol  => ("phen", "ol")
+  :amine    => ("anil", "ine")
 }
 
 // Returns the parts of the name that follow its prefixes.
@@ -183,4 +184,13 @@ fn acyl_group(side: Skeleton) -> Prefix {
   bonds = elided(bond_ending(side, shows_locants: true), "oyl")
   base: Text = if length == 2 { "acetyl" } else { "{words.stem(length)}{bonds}oyl" }
   Prefix(joined(prefix_parts(side, shows_locants: true)) + base, form_of(side))
+}
+
+// Names an ether's oxygen together with the group beyond it. The four shortest and phenyl are
+// contracted, as in methoxy.
+pub fn alkoxy_group(side: Skeleton) -> Prefix {
+  beyond = side_group(side, order: 1)
+  is_short_alkyl = side.shape == :chain and side.is_saturated() and side.atoms.size <= 4
+  if not is_short_alkyl and side.shape != :benzene { return beyond.extended("oxy") }
+  Prefix("{beyond.text.trim_suffix("yl")}oxy", beyond.form)
 }
