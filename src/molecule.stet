@@ -58,6 +58,7 @@ pub fn Molecule.add_atom(edit self, element: Element) -> ignorable AtomId {
 
 pub fn Molecule.add_bond(edit self, a: AtomId, b: AtomId, order: Order) {
   require a != b and a < @atoms.size and b < @atoms.size
+  require not @atoms[a].bonds.any(bond => bond.to == b)
 
   @atoms[a].bonds.push(Bond { to: b, order })
   @atoms[b].bonds.push(Bond { to: a, order })

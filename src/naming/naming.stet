@@ -13,6 +13,10 @@ pub fn Naming.name(self) -> Text { spelling.joined(@parts) }
 
 // Fails with a `scope.Obstacle` if the molecule is invalid or beyond the rules.
 pub fn Naming.of(molecule: Molecule) -> Naming {
+  claim if succeeds {
+    every atom in molecule.atoms { atom.bonds.sum(bond => bond.order) <= atom.element.valence }
+  }
+
   found_rings = rings.find(molecule)
   scope.check(molecule, found_rings)
   var walk = Search(molecule, found_rings)

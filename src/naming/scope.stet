@@ -39,6 +39,10 @@ pub fn Obstacle.message(self) -> Text {
 
 // Fails with the first obstacle to naming the molecule.
 pub fn check(molecule: Molecule, rings: Rings) {
+  claim if succeeds {
+    every atom in molecule.atoms { not atom.is_overbonded() }
+  }
+
   atoms = molecule.atoms
   refuse_atoms(molecule, :overbonded, id => atoms[id].is_overbonded())
   if rings.piece_count > 1 { fail Obstacle { reason: :separate_pieces } }
@@ -111,6 +115,8 @@ pub fn is_chain_carbon(molecule: Molecule, rings: Rings, atom: AtomId) -> Bool {
 }
 
 fn refuse_atoms(molecule: Molecule, reason: Reason, is_at_fault: fn(AtomId) -> Bool) {
+  claim succeeds == every id in 0..molecule.atoms.size { not is_at_fault(id) }
+
   var atoms = List<AtomId>()
   for id in 0..molecule.atoms.size {
     if is_at_fault(id) { atoms.push(id) }

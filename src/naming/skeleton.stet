@@ -58,10 +58,47 @@ pub fn Skeleton.score(self, rule: Rule) -> List<Int> {
   }
 }
 
-fn Skeleton.scores(self) -> List<List<Int>> { Rule.all.map(rule => @score(rule)) }
+// Returns the first rule that tells two skeletons apart. If none does, they're spelled the same.
+pub fn deciding_rule(a: Skeleton, b: Skeleton) -> Rule? {
+  Rule.all.first_where(rule => a.score(rule) != b.score(rule))
+}
 
-// Skeletons that tie on every rule are spelled the same, so it doesn't matter which is returned.
-pub fn best(candidates: [Skeleton]) -> Skeleton? { candidates.min_by(each => each.scores()) }
+pub fn Skeleton.beats(self, other: Skeleton) -> Bool {
+  claim if is_plainly_better(self, other) { result }
+  claim if is_plainly_better(other, self) { not result }
+
+  rule = deciding_rule(self, other) else return false
+  @score(rule) < other.score(rule)
+}
+
+pub fn best(candidates: [Skeleton]) -> Skeleton? {
+  claim (result is none) == candidates.is_empty()
+  claim if result is some(winner) { candidates.has(winner) }
+  claim if result is some(winner) {
+    every other in candidates { not is_plainly_better(other, winner) }
+  }
+
+  if candidates.is_empty() { return none }
+  var leader = 0
+  for index, candidate in candidates {
+    invariant every other in candidates[..index] {
+      not is_plainly_better(other, candidates[leader])
+    }
+
+    if candidate.beats(candidates[leader]) { leader = index }
+  }
+
+  candidates[leader]
+}
+
+// The first three rules, as a student would check them.
+spec fn is_plainly_better(a: Skeleton, b: Skeleton) -> Bool {
+  a_bonds = a.double_bonds.size + a.triple_bonds.size
+  b_bonds = b.double_bonds.size + b.triple_bonds.size
+  if a.suffixes.size != b.suffixes.size { return a.suffixes.size > b.suffixes.size }
+  if a_bonds != b_bonds { return a_bonds > b_bonds }
+  a.atoms.size > b.atoms.size
+}
 
 // How a ring fares against the best chain.
 pub table RingOutcome      | is_ring_parent: Bool {
@@ -83,6 +120,15 @@ pub fn ring_or_chain(ring: Skeleton, chain: Skeleton) -> RingOutcome {
 // Chooses between the best numbering of the ring and the best chain, either of which may be
 // missing.
 pub fn parent_among(ring: Skeleton?, chain: Skeleton?) -> Skeleton? {
+  claim result == ring or result == chain
+  claim if ring is some(other) {
+    result is some(parent) and parent.suffixes.size >= other.suffixes.size
+  }
+
+  claim if chain is some(other) {
+    result is some(parent) and parent.suffixes.size >= other.suffixes.size
+  }
+
   (some(the_ring), some(the_chain)) = (ring, chain) else return ring else chain
   if ring_or_chain(the_ring, the_chain).is_ring_parent { ring } else { chain }
 }
