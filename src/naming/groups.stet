@@ -49,5 +49,8 @@ fn group_of(molecule: Molecule, id: AtomId) -> Group? {
   carbonyl_group(molecule, bond.to) else :alcohol
 }
 
+// Returns each kind of group that was found, from the highest priority down.
+pub fn by_priority(found: [Group?]) -> List<Group> { Group.all.filter(group => found.has(group)) }
+
 // Returns the group that's named by the suffix. Any others become prefixes.
-pub fn principal(found: [Group?]) -> Group? { Group.all.first_where(group => found.has(group)) }
+pub fn principal(found: [Group?]) -> Group? { by_priority(found).first() }

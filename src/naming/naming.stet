@@ -1,13 +1,14 @@
 // Names a molecule.
 import /src/molecule { Molecule }
 import /src/rings
-import ./groups { Group }
+import ./explanation { Step }
+import ./groups
 import ./scope
 import ./search { Search }
 import ./skeleton { Skeleton }
 import ./spelling { Part }
 
-pub data Naming { parts: List<Part>, parent: Skeleton, principal: Group? }
+pub data Naming { parts: List<Part>, parent: Skeleton, steps: List<Step> }
 
 pub fn Naming.name(self) -> Text { spelling.joined(@parts) }
 
@@ -20,8 +21,12 @@ pub fn Naming.of(molecule: Molecule) -> Naming {
   found_rings = rings.find(molecule)
   scope.check(molecule, found_rings)
   var walk = Search(molecule, found_rings)
-  ring = skeleton.best(walk.ring_numberings())
-  chain = skeleton.best(walk.chains())
-  parent = skeleton.parent_among(ring, chain) else panic("the molecule has a carbon")
-  Naming { parts: spelling.parent_name(parent, walk.principal), parent, principal: walk.principal }
+  laps = walk.ring_numberings()
+  chains = walk.chains()
+  parent = skeleton.parent_among(skeleton.best(laps), skeleton.best(chains))
+    else panic("the molecule has a carbon")
+
+  present = groups.by_priority(groups.find(molecule))
+  parts = spelling.parent_name(parent, principal: present.first())
+  Naming { steps: explanation.explain(parent, parts, present, chains, laps), parts, parent }
 }

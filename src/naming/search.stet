@@ -12,7 +12,7 @@ pub type Search {
   molecule: read Molecule,
   rings: read Rings,
   group_of: List<Group?>,
-  pub readonly principal: Group?,
+  principal: Group?,
   // The side group across each bond, by the atoms at its near and far ends. Without this, nested
   // groups would be named an exponential number of times.
   prefixes: Map<(AtomId, AtomId), Prefix> = Map(),

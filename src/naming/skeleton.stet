@@ -41,6 +41,9 @@ pub table Rule        | statement: Str {
   low_alphabetical    | "the lowest numbers in alphabetical order"
 }
 
+// The help and the explanation number the rules from 1.
+pub fn Rule.number(self) -> Int { Int(self) + 1 }
+
 // The lower score wins. Lists are compared at their first point of difference, as locants are.
 pub fn Skeleton.score(self, rule: Rule) -> List<Int> {
   match rule {

@@ -1,0 +1,206 @@
+// Says why a molecule has its name, from the same skeletons and rules that chose it.
+import /src/molecule { AtomId }
+import ./groups { Group }
+import ./skeleton { Rule, Skeleton }
+import ./spelling { Part, locant_list }
+
+// A step that compares the parent with another skeleton has that one as its `rival`.
+pub data Step { heading: Text, text: Text, rival: Skeleton? = none }
+
+fn described(subject: Skeleton) -> Text {
+  carbons = subject.atoms.size.with_noun("carbon", "carbons")
+  match subject.shape {
+    :chain => "chain of {carbons}"
+    :ring => "ring of {carbons}"
+    :benzene => "benzene ring"
+  }
+}
+
+// Returns what a rule looks at in a skeleton, up to the first difference from another.
+fn measure(rule: Rule, subject: Skeleton, other: Skeleton) -> Text {
+  match rule {
+    :most_suffixes | :most_multiple_bonds | :longest | :most_double_bonds | :most_substituents => {
+      "{-subject.score(rule)[0]}"
+    }
+    :low_suffixes | :low_multiple_bonds | :low_double_bonds | :low_substituents => {
+      locant_list(subject.score(rule))
+    }
+    :alphabetical | :low_alphabetical => {
+      for index, each in subject.substituents {
+        counterpart = other.substituents[index]
+        if each.prefix != counterpart.prefix { return each.prefix.text }
+        if rule == :low_alphabetical and each.locant != counterpart.locant {
+          return "{each.locant}-{each.prefix.text}"
+        }
+      }
+
+      panic("the rule tells the skeletons apart")
+    }
+  }
+}
+
+fn defeat(rule: Rule, winner: Skeleton, loser: Skeleton) -> Text {
+  evidence = "{measure(rule, winner, loser)} against {measure(rule, loser, winner)}"
+  "loses by rule {rule.number()}, {rule.statement}: {evidence}."
+}
+
+fn group_step(present: [Group]) -> Step {
+  principal = present.first()
+    else return Step { heading: "Group", text: "There's no group here that takes a suffix." }
+
+  if present.size == 1 {
+    return Step {
+      heading: "Group",
+      text: "The principal group, which gives the suffix, is the {principal.title}.",
+    }
+  }
+
+  others = present[1..].map(group => group.title).join(" and the ")
+  Step {
+    heading: "Group",
+    text: "The {principal.title} outranks the {others}, so it's the principal group and gives the suffix.",
+  }
+}
+
+fn ring_step(ring: Skeleton, chain: Skeleton) -> Step {
+  outcome = skeleton.ring_or_chain(ring, chain)
+  (winner, loser) = if outcome.is_ring_parent { (ring, chain) } else { (chain, ring) }
+  reason: Text = match outcome {
+    :ring_has_more_groups | :chain_has_more_groups => {
+      "it has fewer principal groups, {loser.suffixes.size} against {winner.suffixes.size}"
+    }
+    :ring_is_as_large =>
+      "it has no more carbons than the ring, {chain.atoms.size} against {ring.atoms.size}"
+    :only_ring_is_unsaturated => "only the ring has a multiple bond"
+    :chain_is_larger =>
+      "it has fewer carbons than the chain, {ring.atoms.size} against {chain.atoms.size}"
+  }
+
+  subject = if outcome.is_ring_parent { "The best chain" } else { "The ring" }
+  Step { heading: "Rival", text: "{subject} loses because {reason}.", rival: loser }
+}
+
+// Returns each chain but the parent, with its better numbering.
+fn other_chains(parent: Skeleton, chains: [Skeleton]) -> List<Skeleton> {
+  var by_atoms = Map<List<AtomId>, Skeleton>()
+  for chain in chains {
+    edit kept = by_atoms.get_or_insert(chain.atoms.sorted(), chain)
+    if chain.beats(kept) { kept = chain }
+  }
+
+  by_atoms.swap_remove(parent.atoms.sorted())
+  by_atoms.values()
+}
+
+// There's a step for each rule that knocked out a chain, which shows the best that it knocked out.
+fn chain_steps(parent: Skeleton, others: [Skeleton]) -> List<Step> {
+  var steps = List<Step>()
+  by_rule = others.group_by(other => skeleton.deciding_rule(parent, other))
+  for rule in Rule.all {
+    rival = skeleton.best(by_rule.get(rule) else continue) else panic("a group isn't empty")
+    steps.push(Step {
+      heading: "Rival",
+      text: "Another chain {defeat(rule, parent, rival)}",
+      rival,
+    })
+  }
+
+  if by_rule.has(none) {
+    steps.push(Step {
+      heading: "Tie",
+      text: "Another chain ties on every rule, and gives the same name.",
+    })
+  }
+
+  steps
+}
+
+// `numberings` are all of the ways to number the parent.
+fn numbering_step(parent: Skeleton, numberings: [Skeleton]) -> Step {
+  rival = skeleton.best(numberings.filter(other => parent.beats(other)))
+    else return Step { heading: "Numbers", text: "Every way of numbering it gives the same name." }
+
+  rule = skeleton.deciding_rule(parent, rival) else panic("the parent beats its rival")
+  subject = if parent.shape == :chain {
+    "Counting from the other end"
+  } else {
+    "The next best numbering"
+  }
+
+  Step { heading: "Numbers", text: "{subject} {defeat(rule, parent, rival)}", rival }
+}
+
+fn on_carbons(locants: [Int]) -> Text { locants.map(locant => "C{locant}").join(", ") }
+
+// The names that a student may find for the same side group in another book.
+table other_name(prefix: Str) -> Str? {
+  "1-methylethyl"     => "isopropyl or propan-2-yl"
+  "1-methylpropyl"    => "sec-butyl or butan-2-yl"
+  "2-methylpropyl"    => "isobutyl"
+  "1,1-dimethylethyl" => "tert-butyl"
+  "ethenyl"           => "vinyl"
+  "prop-2-enyl"       => "allyl"
+  "phenylmethyl"      => "benzyl"
+  "acetyl"            => "ethanoyl"
+  else                => none
+}
+
+fn bonds_meaning(parent: Skeleton) -> Text {
+  if parent.is_saturated() { return "only single bonds within the parent" }
+  parent.multiple_bonds()
+    .map(locant => {
+      kind = if parent.double_bonds.has(locant) { "double" } else { "triple" }
+      "a {kind} bond from C{locant} to C{locant % parent.atoms.size + 1}"
+    })
+    .join(", ")
+}
+
+fn part_step(part: Part, parent: Skeleton) -> Step {
+  meaning: Text = match part.role {
+    :substituents(citation) => {
+      prefix = citation.prefix.text
+      aside: Text = if other_name(prefix) is some(name) { ", also called {name}," } else { "" }
+      "{prefix}{aside} on {on_carbons(citation.locants)}"
+    }
+    :stem => "a {described(parent)}"
+    :bonds => bonds_meaning(parent)
+    :suffix(group) => "the {group.title} at {on_carbons(parent.suffixes)}"
+  }
+
+  Step { heading: "Spelling", text: "“{part.text.trim_prefix("-")}” means {meaning}." }
+}
+
+// `present` has the molecule's groups from the highest priority down. `chains` and `laps` are all
+// of the numbered chains and numberings of the ring that the parent was chosen from.
+pub fn explain(
+  parent: Skeleton,
+  parts: [Part],
+  present: [Group],
+  chains: [Skeleton],
+  laps: [Skeleton],
+) -> List<Step> {
+  others = if parent.shape == :chain { other_chains(parent, chains) } else { [] }
+  is_unopposed = others.is_empty() and (laps.is_empty() or chains.is_empty())
+  remark = if is_unopposed { " There's no other to choose." } else { "" }
+  var steps: List<Step> = [
+    group_step(present),
+    Step { heading: "Parent", text: "The parent is the numbered {described(parent)}.{remark}" },
+  ]
+  steps.append(chain_steps(parent, others))
+  if (skeleton.best(laps), skeleton.best(chains)) is (some(ring), some(chain)) {
+    steps.push(ring_step(ring, chain))
+  }
+
+  if parent.atoms.size > 1 {
+    atoms = parent.atoms.sorted()
+    numberings = if parent.shape == :chain {
+      chains.filter(chain => chain.atoms.sorted() == atoms)
+    } else {
+      copy laps
+    }
+
+    steps.push(numbering_step(parent, numberings))
+  }
+
+  steps + parts.map(part => part_step(part, parent))
+}

@@ -1,0 +1,62 @@
+import random
+import /src/smiles
+import ./naming { Naming }
+import ./specimens
+
+fn explained(structure: Str) -> Text {
+  Naming.of(smiles.read(structure)).steps.map(step => step.text).join("\n")
+}
+
+test "a whole explanation" {
+  expect explained("CC(C)=CC(O)C(C)=O") == """
+    The ketone outranks the alcohol, so it's the principal group and gives the suffix.
+    The parent is the numbered chain of 6 carbons.
+    Another chain loses by rule 1, the most principal groups: 1 against 0.
+    Another chain ties on every rule, and gives the same name.
+    Counting from the other end loses by rule 5, the lowest numbers for principal groups: 2 against 5.
+    “3-hydroxy” means hydroxy on C3.
+    “5-methyl” means methyl on C5.
+    “hex” means a chain of 6 carbons.
+    “4-en” means a double bond from C4 to C5.
+    “2-one” means the ketone at C2.
+    """
+}
+
+test "each rule is given when it's the one that decided" {
+  for (structure, reason) in [
+    ("CCCC(=C)CC", "rule 2, the most double and triple bonds: 1 against 0."),
+    ("CCCC(C)CC", "rule 3, the most carbons: 6 against 5."),
+    ("C=CC(C#C)C=C", "rule 4, the most double bonds: 2 against 1."),
+    ("CC=CC#C", "rule 6, the lowest numbers for double and triple bonds: 1,3 against 2,4."),
+    ("C#CCC=C", "rule 7, the lowest numbers for double bonds: 1 against 4."),
+    ("CCCC(CC)C(C)C", "rule 8, the most substituents: 2 against 1."),
+    ("CC(C)CC(C)(C)C", "rule 9, the lowest numbers for substituents: 2,2,4 against 2,4,4."),
+    (
+      "ClCC(CBr)CI",
+      "rule 10, the substituents that come first alphabetically: chloro against chloromethyl.",
+    ),
+    ("CC(Cl)C(Br)C", "rule 11, the lowest numbers in alphabetical order: 2-bromo against 3-bromo."),
+    ("OCC1CCCCC1", "The ring loses because it has fewer principal groups, 0 against 1."),
+    ("CCCCC1CC1O", "The best chain loses because it has fewer principal groups, 0 against 1."),
+    ("CCCC1CC1", "The best chain loses because it has no more carbons than the ring, 3 against 3."),
+    ("CCCCC1=CC1", "The best chain loses because only the ring has a multiple bond."),
+    ("CCCCC1CC1", "The ring loses because it has fewer carbons than the chain, 3 against 4."),
+    (
+      "CC1CCC(C)C1",
+      "The next best numbering loses by rule 9, the lowest numbers for substituents: 1,3 against 1,4.",
+    ),
+    ("CCCC", "There's no other to choose."),
+    ("CCCC", "Every way of numbering it gives the same name."),
+    ("CCCC(C(C)C)CCC", "1-methylethyl, also called isopropyl or propan-2-yl, on C4."),
+  ] {
+    expect explained(structure).contains(reason)
+  }
+}
+
+test "the explanation doesn't depend on how the molecule was drawn" (seed: u64) {
+  var rng = random.new(seed)
+  specimen = specimens.random_molecule(edit rng)
+  first = Naming.of(specimen) catch _ { return }
+  second = Naming.of(specimens.shuffled(specimen, edit rng))
+  expect first.steps.map(step => step.text) == second.steps.map(step => step.text)
+}
