@@ -2,6 +2,7 @@
 // this is computed once for each edit and kept.
 import ./drawing { Drawing }
 import ./molecule { Molecule }
+import ./naming/explanation { Step }
 import ./naming/naming { Naming }
 import ./naming/scope { Obstacle }
 import ./rings { Rings }
@@ -25,4 +26,9 @@ fn verdict_on(molecule: Molecule) -> Verdict {
 
 pub fn Analysis.name(self) -> Text? {
   if @verdict is :named(found) { found.name() } else { none }
+}
+
+// A molecule that has no name has no steps.
+pub fn Analysis.steps(self) -> [Step] {
+  if @verdict is :named(found) { found.steps } else { [] }
 }

@@ -1,6 +1,7 @@
 // The state of the interface, and what the user can do to it. There are no ports here.
 import ./analysis { Analysis }
 import ./history { History }
+import ./picture { Highlight }
 import ./sketch { Edit, Sketch }
 
 pub type App {
@@ -8,6 +9,9 @@ pub type App {
   pub readonly analysis: Analysis,
   // The name before the last change to the molecule, if there was one both then and now.
   pub readonly previous_name: Text? = none,
+  pub is_explaining: Bool = false,
+  // The selected step of the explanation.
+  pub readonly step: Size = 0,
   // A message about the last key.
   pub notice: Text = "",
 }
@@ -36,10 +40,27 @@ pub fn App.redo(edit self) {
   if @history.redo() { @refresh() } else { @notice = "There's nothing to redo." }
 }
 
+// Stops at the first and last steps.
+pub fn App.move_step(edit self, distance: Int) {
+  if Size.of(@step + distance) is some(next) and next < @analysis.steps().size { @step = next }
+}
+
+// While the name is being explained, the drawing shows the parent, or the selected step's rival.
+pub fn App.highlight(self) -> Highlight? {
+  :named(naming) = @analysis.verdict else return none
+  if not @is_explaining { return none }
+  if naming.steps[@step].rival is some(rival) {
+    return Highlight { skeleton: rival, is_rival: true }
+  }
+
+  Highlight { skeleton: naming.parent, is_rival: false }
+}
+
 fn App.refresh(edit self) {
   @notice.clear()
   before = replace(edit @analysis, Analysis.of(@history.current.drawing))
   if before.name() != @analysis.name() {
+    @step = 0
     @previous_name = if @analysis.name() is none { none } else { before.name() }
   }
 }

@@ -3,6 +3,7 @@ import extra/tui { Color, Frame, Style }
 import ./analysis { Analysis }
 import ./grid { Link, Point }
 import ./molecule { AtomId, Element, Order }
+import ./naming/skeleton { Skeleton }
 import ./sketch { Sketch }
 
 // The cells from one point of the grid to the next. Cells are tall, so this is close to a square.
@@ -104,17 +105,43 @@ fn bond_style(sketch: Sketch, analysis: Analysis, link: Link) -> Style {
   Style { color: if is_in_ring { :magenta } else { :usual } }
 }
 
-pub fn paint(edit frame: Frame, sketch: Sketch, analysis: Analysis) {
-  viewport = viewport_for(sketch, frame)
-  paint_dots(edit frame, viewport)
-  for link, order in sketch.drawing.bonds {
-    paint_bond(edit frame, viewport, link, order, bond_style(sketch, analysis, link))
+// A chain or ring to number, and to pick out from the rest of the drawing.
+pub data Highlight { skeleton: Skeleton, is_rival: Bool }
+
+// Bold and dim keep the difference visible on a terminal with no colors.
+fn Highlight.style(self, atoms: [AtomId]) -> Style {
+  if not atoms.all(id => @skeleton.atoms.has(id)) { return Style { dim: true } }
+  Style { color: if @is_rival { :magenta } else { :cyan }, bold: true }
+}
+
+fn atom_label(analysis: Analysis, id: AtomId, highlight: Highlight?) -> Text {
+  if highlight is some(shown) and shown.skeleton.atoms.find(id) is some(index) {
+    return "C{index + 1}"
   }
 
-  for point, _ in sketch.drawing.atoms {
-    id = sketch.drawing.id_at(point)
-    style = Style { ..atom_style(analysis, id), reverse: point == sketch.cursor }
+  analysis.molecule.atoms[id].label()
+}
+
+pub fn paint(edit frame: Frame, sketch: Sketch, analysis: Analysis, highlight: Highlight?) {
+  drawing = sketch.drawing
+  viewport = viewport_for(sketch, frame)
+  if highlight is none { paint_dots(edit frame, viewport) }
+  for link, order in drawing.bonds {
+    style = match highlight {
+      some(shown) => shown.style([drawing.id_at(link.from), drawing.id_at(link.to)])
+      none => bond_style(sketch, analysis, link)
+    }
+
+    paint_bond(edit frame, viewport, link, order, style)
+  }
+
+  for point, _ in drawing.atoms {
+    id = drawing.id_at(point)
+    style = if highlight is some(shown) { shown.style([id]) } else { atom_style(analysis, id) }
     (column, row) = viewport.cell(point)
-    frame.put(column, row, analysis.molecule.atoms[id].label(), style)
+    frame.put(column, row, atom_label(analysis, id, highlight), Style {
+      ..style,
+      reverse: point == sketch.cursor,
+    })
   }
 }

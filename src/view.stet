@@ -11,6 +11,24 @@ const muted = Style { dim: true }
 // From this many columns, the text goes beside the drawing and not below it.
 const wide_screen = 110
 
+const drawing_hints: List<(Text, Text)> = [
+  ("←↑↓→", "draw"),
+  ("7 9 1 3", "diagonals"),
+  ("c o n f l b i", "element"),
+  ("= -", "bond"),
+  ("x", "erase"),
+  ("u", "undo"),
+  ("e", "explain"),
+  ("q", "quit"),
+]
+
+const explanation_hints: List<(Text, Text)> = [
+  ("j k", "next and previous step"),
+  ("e", "close"),
+  ("←↑↓→", "keep drawing"),
+  ("q", "quit"),
+]
+
 // This runs again after every key, so it changes the state only inside a handler.
 pub fn show(edit app: App) {
   ui.with_size((columns, _) => if columns >= wide_screen {
@@ -24,22 +42,20 @@ pub fn show(edit app: App) {
   })
 
   ui.label(app.notice, style: Style { color: :yellow })
-  key_hints([
-    ("←↑↓→", "draw"),
-    ("7 9 1 3", "diagonals"),
-    ("c o n f l b i", "element"),
-    ("= -", "bond"),
-    ("x", "erase"),
-    ("u", "undo"),
-    ("q", "quit"),
-  ])
+  key_hints(if app.is_explaining { explanation_hints[..] } else { drawing_hints[..] })
 
   handle_drawing_keys(edit app)
 }
 
 fn drawing_panel(app: App) {
-  ui.panel("Sketchpad", width: :fill, height: :fill, () => {
-    ui.canvas((edit frame) => picture.paint(edit frame, app.sketch(), app.analysis))
+  highlight = app.highlight()
+  remark = match highlight {
+    none => ""
+    some(shown) => if shown.is_rival { ": a rival, which lost" } else { ": the parent" }
+  }
+
+  ui.panel("Sketchpad{remark}", width: :fill, height: :fill, () => {
+    ui.canvas((edit frame) => picture.paint(edit frame, app.sketch(), app.analysis, highlight))
   })
 }
 
@@ -62,7 +78,9 @@ fn name_panel(app: App) {
       }
     }
 
-    ui.label("Formula: {analysis.formula else "none"}   Rings: {analysis.rings.describe()}")
+    ui.label("Formula: {analysis.formula else "none"}")
+    if app.is_explaining and not analysis.steps().is_empty() { return step_list(app) }
+    ui.label("Rings: {analysis.rings.describe()}")
     ui.label(
       if app.previous_name is some(name) { "Before the change: {name}" } else { "" },
       style: muted,
@@ -70,8 +88,19 @@ fn name_panel(app: App) {
   })
 }
 
+fn step_list(app: App) {
+  steps = app.analysis.steps()
+
+  // The arrows still draw, so the list's own keys never reach it.
+  _ = ui.list("steps", steps.size, app.step, takes_focus: false, index => ui.row(() => {
+    marker = if index == app.step { "▸" } else { " " }
+    ui.label("{marker} {steps[index].heading}", style: Style { bold: true }, width: :fixed(11))
+    ui.text(steps[index].text, width: :fill)
+  }))
+}
+
 // The spaces inside a hint don't break, so that a row never ends between a key and its meaning.
-fn key_hints(hints: [(Str, Str)]) {
+fn key_hints(hints: [(Text, Text)]) {
   var runs = List<Run>()
   for (pressed, meaning) in hints {
     runs.push(Run { text: "{pressed} ".replace(" ", "\u{a0}"), style: Style { bold: true } })
@@ -82,7 +111,7 @@ fn key_hints(hints: [(Str, Str)]) {
 }
 
 fn handle_drawing_keys(edit app: App) {
-  ui.on_event(event => {
+  ui.intercept_keys(event => {
     :key(key, :plain) = event else return false
     app.apply(keys.edit_for(key) else return false)
     true
@@ -91,5 +120,9 @@ fn handle_drawing_keys(edit app: App) {
   if ui.is_pressed(:tab, mods: :shift) { app.apply(:previous_atom) }
   if ui.is_pressed(:char('u')) { app.undo() }
   if ui.is_pressed(:char('r')) { app.redo() }
+  if ui.is_pressed(:char('e')) { app.is_explaining = not app.is_explaining }
+  if ui.is_pressed(:escape) { app.is_explaining = false }
+  if ui.is_pressed(:char('j')) and app.is_explaining { app.move_step(1) }
+  if ui.is_pressed(:char('k')) and app.is_explaining { app.move_step(-1) }
   if ui.is_pressed(:char('q')) { ui.quit() }
 }

@@ -87,5 +87,20 @@ test "an invalid drawing shows the reason, and no name at all" {
 }
 
 test "a screen of any size can be drawn" (columns: u8, rows: u8) {
-  _ = frame_after("6642l", (Int(columns), Int(rows)))
+  _ = frame_after(each("6642l", "6642lej"), (Int(columns), Int(rows)))
+}
+
+test "the explanation numbers the parent, and a rival when its step is selected" {
+  chlorobutane = "66642l"
+  expect screen_after("{chlorobutane}e").contains("C4────C3────C2────C1")
+  expect screen_after("{chlorobutane}e").contains("Counting from the other end loses by rule 9")
+  expect screen_after("{chlorobutane}ejj").contains("C1────C2────C3────C4")
+  expect screen_after("{chlorobutane}ejj").contains("a rival, which lost")
+  expect screen_after("{chlorobutane}ejjk").contains("C4────C3────C2────C1")
+  expect screen_after("{chlorobutane}ee") == screen_after(chlorobutane)
+}
+
+test "the explanation follows an edit, and has nothing to say about an invalid drawing" {
+  expect screen_after("66ejjjjjjj6o").contains("C3────C2────C1────OH")
+  expect screen_after("6ejl6").contains("No name.") and not screen_after("6ejl6").contains("Parent")
 }
