@@ -1,4 +1,5 @@
 // Atoms and bonds at places on the grid. A drawing needn't be a possible molecule.
+import json { Json }
 import ./grid { Direction, Link, Point }
 import ./molecule { AtomId, Element, Molecule, Order }
 
@@ -12,6 +13,8 @@ pub type Drawing { pub readonly atoms: Map<Point, Element>, pub readonly bonds: 
   claim every link, _ in @bonds {
     if link.crossing() is some(other) { not @bonds.has(other) }
   }
+
+pub Drawing is Json { is_saved = true }
 
 // A drawing starts as one carbon.
 pub fn Drawing.new() -> Drawing {

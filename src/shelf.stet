@@ -1,0 +1,59 @@
+// The folder of saved drawings. Each is a JSON file that's named after its title.
+import io
+import json
+import ./drawing { Drawing }
+
+const extension = ".sketch"
+
+pub type Title = Text where is_title(it)
+
+// A title has to make the name of a visible file in the folder itself.
+fn is_title(text: Str) -> Bool {
+  not text.is_empty()
+    and not text.starts_with(".")
+    and text.chars.all(char => char is not '/' | '\\' and not char.is_unsafe_to_print())
+}
+
+fn encode(saved: Drawing) -> Text {
+  claim json.try_decode<Drawing>(result) == saved
+
+  json.encode(saved)
+}
+
+fn path_of(folder: Path, title: Title) -> Path { "{folder}/{title}{extension}" }
+
+// Returns the titles in order. A folder that hasn't been made yet has none.
+pub fn titles(folder: Path) -> List<Title> {
+  names = io.list_names(folder) catch io.Error { reason: :missing, .. } { return [] }
+  names.filter_map(name => Title.of(try name.strip_suffix(extension)))
+}
+
+// Reading tests a Drawing's claims, so a damaged file is refused and never drawn.
+pub fn load(folder: Path, title: Title) -> Drawing {
+  json.decode<Drawing>(io.read(path_of(folder, title)))
+}
+
+// What a save may replace.
+pub type Permission =
+  | nothing
+  // The drawing that was opened or last saved, so that a change by another window isn't lost.
+  | only(Drawing)
+  | anything
+
+pub data TitleTaken {}
+
+fn Permission.allows(self, contents: [u8]) -> Bool {
+  match self {
+    :nothing => false
+    :only(known) => contents.utf8() is some(text) and json.try_decode<Drawing>(text) == known
+    :anything => true
+  }
+}
+
+pub fn save(folder: Path, title: Title, saved: Drawing, permission: Permission) {
+  io.make_folders(folder)
+  io.update(path_of(folder, title), wait: 5s, existing => {
+    if existing is some(contents) and not permission.allows(contents) { fail TitleTaken {} }
+    encode(saved).into_bytes()
+  })
+}
