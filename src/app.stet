@@ -1,8 +1,15 @@
 // The state of the interface, and what the user can do to it. There are no ports here.
 import ./analysis { Analysis }
+import ./drawing { Drawing }
 import ./history { History }
 import ./picture { Highlight }
+import ./shelf { Permission, Title }
 import ./sketch { Edit, Sketch }
+
+// The ways to leave a drawing behind.
+pub type Departure = quit | open
+
+pub type Dialog = save | replace(Title) | open(List<Title>) | discard(Departure)
 
 pub type App {
   history: History,
@@ -12,13 +19,21 @@ pub type App {
   pub is_explaining: Bool = false,
   // The selected step of the explanation.
   pub readonly step: Size = 0,
+  // What the drawing was opened or last saved as.
+  pub readonly title: Title? = none,
+  // The drawing as it was then.
+  baseline: Drawing,
+  pub dialog: Dialog? = none,
+  pub typed_title: Text = "",
+  // The selected row of the list of drawings to open.
+  pub choice: Size = 0,
   // A message about the last key.
   pub notice: Text = "",
 }
 
 pub fn App.new() -> App {
   start = Sketch.new()
-  App { analysis: Analysis.of(start.drawing), history: History.new(start) }
+  App { analysis: Analysis.of(start.drawing), baseline: start.drawing, history: History.new(start) }
 }
 
 pub fn App.sketch(self) -> read Sketch { @history.current }
@@ -29,6 +44,8 @@ pub fn App.apply(edit self, change: Edit) {
     return
   }
 
+  // What's drawn next is a new piece of work, and shouldn't be saved over the old one unasked.
+  if change == :wipe { @title = none }
   @refresh()
 }
 
@@ -38,6 +55,29 @@ pub fn App.undo(edit self) {
 
 pub fn App.redo(edit self) {
   if @history.redo() { @refresh() } else { @notice = "There's nothing to redo." }
+}
+
+// A lone carbon isn't worth asking about.
+pub fn App.has_unsaved_work(self) -> Bool {
+  @history.current.drawing != @baseline and @history.current.drawing != Drawing.new()
+}
+
+pub fn App.permission_for(self, title: Title) -> Permission {
+  if @title == title { :only(@baseline) } else { :nothing }
+}
+
+pub fn App.mark_saved(edit self, title: Title) {
+  @title = title
+  @baseline = @history.current.drawing
+  @notice = "Saved as “{title}”."
+}
+
+pub fn App.start_from(edit self, opened: Drawing, title: Title?) {
+  @history = History.new(Sketch.of(opened))
+  @baseline = opened
+  @title = title
+  @refresh()
+  @previous_name = none
 }
 
 // Stops at the first and last steps.

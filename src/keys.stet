@@ -23,6 +23,7 @@ pub table edit_for(key: Key) -> Edit? {
   :char('=') or :char('+')            => :raise_order
   :char('-')                          => :lower_order
   :char('x') or :backspace or :delete => :erase
+  :char('w')                          => :wipe
   :tab                                => :next_atom
   :char(' ')                          => :next_bond
   else                                => none

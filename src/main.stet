@@ -1,4 +1,4 @@
-// sketchpad
+// sketchpad [FOLDER]
 //
 // Lets the user draw organic molecules on the terminal.
 import cli
@@ -10,7 +10,11 @@ import ./app { App }
 import ./view
 
 // Draws organic molecules, and explains their names.
-data Options is cli.Cli {}
+data Options {
+  folder: cli.File?,  // where drawings are saved, if not in ./sketches
+}
+
+Options is cli.Cli { folder as "FOLDER" }
 
 // How long the program has to finish after a signal such as SIGTERM.
 const time_to_stop = 5s
@@ -19,10 +23,10 @@ const time_to_stop = 5s
 const screen_options = ui.Options { uses_mouse: false, uses_alt: false }
 
 // Takes over the terminal, runs the view until it ends, and then puts the terminal back.
-fn run_on_screen(edit app: App) -> ui.Ending {
+fn run_on_screen(edit app: App, folder: Path) -> ui.Ending {
   (ending, received) = terminal.full_screen(time_to_stop, screen => with ScreenIo = screen.io() {
     ui.run(edit app, screen_options, (edit draft, edit provider) => with ui.View = edit provider {
-      view.show(edit draft)
+      view.show(edit draft, folder)
     })
   })
 
@@ -32,13 +36,13 @@ fn run_on_screen(edit app: App) -> ui.Ending {
 }
 
 fn main() -> u8 {
-  _ = cli.read<Options>("sketchpad") catch e { return cli.report(e) }
+  options = cli.read<Options>("sketchpad") catch e { return cli.report(e) }
+  folder: Path = if options.folder is some(given) { given.path() } else { "sketches" }
   var app = App.new()
-  ending = run_on_screen(edit app) catch e {
+  ending = run_on_screen(edit app, folder) catch e {
     return io.report(1, "sketchpad: can't use the terminal: {e}")
   }
 
-  // Save the user's work however it ended, but act on what they chose only after a quit.
   match ending {
     :quit => 0
     :interrupted => 130  // as a shell reports Ctrl-C

@@ -14,12 +14,19 @@ pub type Sketch {
 
 pub fn Sketch.new() -> Sketch { Sketch { drawing: Drawing.new(), cursor: grid.origin } }
 
+// Puts the cursor on the last atom, which is usually where the drawing left off.
+pub fn Sketch.of(take drawing: Drawing) -> Sketch {
+  cursor = drawing.atoms.key_at(drawing.atoms.size - 1)
+  Sketch { selected: drawing.bonds_at(cursor).first(), drawing, cursor }
+}
+
 pub type Edit =
   | stroke(Direction)
   | set_element(Element)
   | raise_order
   | lower_order
   | erase
+  | wipe
   | next_atom
   | previous_atom
   | next_bond
@@ -39,6 +46,7 @@ pub fn Sketch.apply(edit self, change: Edit) {
     :raise_order => @raise_order()
     :lower_order => @lower_order()
     :erase => @erase()
+    :wipe => self = Sketch.new()
     :next_atom => @jump(1)
     :previous_atom => @jump(-1)
     :next_bond => @select_next_bond()

@@ -2,6 +2,7 @@
 import extra/term_ui as ui
 import extra/tui { Color, Run, Style }
 import ./app { App }
+import ./dialogs
 import ./keys
 import ./naming/spelling { Role }
 import ./picture
@@ -18,7 +19,10 @@ const drawing_hints: List<(Text, Text)> = [
   ("= -", "bond"),
   ("x", "erase"),
   ("u", "undo"),
+  ("w", "wipe"),
   ("e", "explain"),
+  ("s", "save"),
+  ("g", "gallery"),
   ("q", "quit"),
 ]
 
@@ -30,7 +34,7 @@ const explanation_hints: List<(Text, Text)> = [
 ]
 
 // This runs again after every key, so it changes the state only inside a handler.
-pub fn show(edit app: App) {
+pub fn show(edit app: App, folder: Path) {
   ui.with_size((columns, _) => if columns >= wide_screen {
     ui.row(height: :fill, () => {
       drawing_panel(app)
@@ -41,10 +45,11 @@ pub fn show(edit app: App) {
     name_panel(app)
   })
 
-  ui.label(app.notice, style: Style { color: :yellow })
+  ui.text(if app.notice.is_empty() { " " } else { app.notice[..] }, style: Style { color: :yellow })
   key_hints(if app.is_explaining { explanation_hints[..] } else { drawing_hints[..] })
 
-  handle_drawing_keys(edit app)
+  if app.dialog is none { handle_drawing_keys(edit app, folder) }
+  dialogs.show(edit app, folder)
 }
 
 fn drawing_panel(app: App) {
@@ -54,7 +59,8 @@ fn drawing_panel(app: App) {
     some(shown) => if shown.is_rival { ": a rival, which lost" } else { ": the parent" }
   }
 
-  ui.panel("Sketchpad{remark}", width: :fill, height: :fill, () => {
+  unsaved = if app.has_unsaved_work() { " (unsaved)" } else { "" }
+  ui.panel("{app.title else "Sketchpad"}{unsaved}{remark}", width: :fill, height: :fill, () => {
     ui.canvas((edit frame) => picture.paint(edit frame, app.sketch(), app.analysis, highlight))
   })
 }
@@ -110,7 +116,7 @@ fn key_hints(hints: [(Text, Text)]) {
   ui.styled_text(runs)
 }
 
-fn handle_drawing_keys(edit app: App) {
+fn handle_drawing_keys(edit app: App, folder: Path) {
   ui.intercept_keys(event => {
     :key(key, :plain) = event else return false
     app.apply(keys.edit_for(key) else return false)
@@ -124,5 +130,7 @@ fn handle_drawing_keys(edit app: App) {
   if ui.is_pressed(:escape) { app.is_explaining = false }
   if ui.is_pressed(:char('j')) and app.is_explaining { app.move_step(1) }
   if ui.is_pressed(:char('k')) and app.is_explaining { app.move_step(-1) }
-  if ui.is_pressed(:char('q')) { ui.quit() }
+  if ui.is_pressed(:char('s')) { dialogs.start_saving(edit app) }
+  if ui.is_pressed(:char('g')) { dialogs.leave_drawing(edit app, folder, :open) }
+  if ui.is_pressed(:char('q')) { dialogs.leave_drawing(edit app, folder, :quit) }
 }

@@ -1,10 +1,13 @@
 // A Session runs the view with no terminal.
+import system { FakeDisk }
 import extra/tui { Frame }
+
+with Fs, Disk, FileInfo, FileControl = FakeDisk.new()
 
 fn frame_after(typed: Str, size: (Int, Int) = (80, 24)) -> Frame {
   var app = App.new(), session = ui.Session.new(size)
   session.send_keys(typed, uses_alt: false)
-  session.render((edit provider) => with ui.View = edit provider { show(edit app) })
+  session.render((edit provider) => with ui.View = edit provider { show(edit app, "sketches") })
 }
 
 fn screen_after(typed: Str) -> Text { frame_after(typed).text() }
@@ -103,4 +106,46 @@ test "the explanation numbers the parent, and a rival when its step is selected"
 test "the explanation follows an edit, and has nothing to say about an invalid drawing" {
   expect screen_after("66ejjjjjjj6o").contains("C3────C2────C1────OH")
   expect screen_after("6ejl6").contains("No name.") and not screen_after("6ejl6").contains("Parent")
+}
+
+test "a drawing is saved, and reopened from the gallery in a later run" {
+  expect screen_after("66o").contains("Sketchpad (unsaved)")
+  expect screen_after("66osproblem 1\r").contains("Saved as “problem 1”.")
+  reopened = screen_after("g\r")
+  expect reopened.contains("╭ problem 1 ─") and reopened.contains("CH₃───CH₂───OH")
+}
+
+test "saving over another drawing needs a yes, and saving over its own doesn't" {
+  _ = screen_after("6sa\r6s\r")
+  expect screen_after("g\r").contains("propane")
+  expect screen_after("6osa\r").contains("Replace it?")
+  _ = screen_after("6osa\rn\x1b")
+  expect screen_after("g\r").contains("propane")
+  _ = screen_after("6osa\ry")
+  expect screen_after("g\r").contains("methanol")
+}
+
+test "a wiped drawing can be undone, and the next isn't saved over it" {
+  expect screen_after("66w").contains("│ methane")
+  expect screen_after("66wu").contains("│ propane")
+  expect screen_after("66sa\rw6sa\r").contains("Replace it?")
+}
+
+test "unsaved work isn't dropped without a yes" {
+  _ = screen_after("6osa\r")
+  expect screen_after("66q").contains("Quit and lose it?")
+  expect screen_after("66g").contains("Open another and lose it?")
+  expect screen_after("66gn") == screen_after("66")
+  expect screen_after("66gy\x1b") == screen_after("66")
+  expect screen_after("66gy\r").contains("methanol")
+}
+
+test "a bad title, a damaged file and a full disk are reported, and the drawing is kept" {
+  expect screen_after("6s../a\r").contains("A title can't")
+  Fs.files["sketches/a.sketch"] = copy "shopping list".bytes
+  damaged = screen_after("6gy\r")
+  expect damaged.contains("Can't open “a”") and damaged.contains("│ ethane")
+  Fs.free_bytes = 0
+  full = screen_after("6sb\r")
+  expect full.contains("Not saved") and full.contains("(unsaved)")
 }
