@@ -7,6 +7,7 @@ import screen_io { ScreenIo }
 import terminal
 import extra/term_ui as ui
 import ./app { App }
+import ./shelf
 import ./view
 
 // Draws organic molecules, and explains their names.
@@ -35,16 +36,29 @@ fn run_on_screen(edit app: App, folder: Path) -> ui.Ending {
   ending
 }
 
+// There's no chance to ask after Ctrl-C or when the window is closed, so unsaved work is kept.
+fn rescue_work(app: App, folder: Path) {
+  if not app.has_unsaved_work() { return }
+  drawing = app.sketch().drawing
+  title = shelf.rescue(folder, drawing) catch e {
+    Log.line("sketchpad: can't save your drawing, so it's printed as a .sketch file: {e}")
+    return Console.print(shelf.encode(drawing))
+  }
+
+  Log.line("sketchpad: your drawing is in the gallery as {title}")
+}
+
 fn main() -> u8 {
   options = cli.read<Options>("sketchpad") catch e { return cli.report(e) }
   folder: Path = if options.folder is some(given) { given.path() } else { "sketches" }
   var app = App.new()
   ending = run_on_screen(edit app, folder) catch e {
+    rescue_work(app, folder)
     return io.report(1, "sketchpad: can't use the terminal: {e}")
   }
 
-  match ending {
-    :quit => 0
-    :interrupted => 130  // as a shell reports Ctrl-C
-  }
+  // The user has already been asked about unsaved work before a quit.
+  if ending is :quit { return 0 }
+  rescue_work(app, folder)
+  130  // as a shell reports Ctrl-C
 }

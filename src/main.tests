@@ -18,6 +18,7 @@ test "q quits, and the terminal is put back" {
   Stdin.after(2s, "qy")
   expect main() == 0 and Terminal.mode is :normal
   expect Stdout.out.contains("Sketchpad")
+  expect shelf.titles("sketches").is_empty()
 }
 
 test "Ctrl-C isn't a success" {
@@ -31,6 +32,24 @@ test "the terminal is put back after SIGTERM" {
   Signals.after(1s, :term)
   _ = main()
   expect Terminal.mode is :normal and Signals.exit_signal == :term
+}
+
+test "unsaved work is kept after Ctrl-C or a hangup, and doesn't replace what was kept before" {
+  run_as_written()
+  Stdin.after(1s, "6\x03")
+  _ = main()
+  Stdin.after(1s, "66")
+  Signals.after(2s, :hup)
+  _ = main()
+  expect shelf.load("sketches", "unsaved 1").atoms.size == 2
+  expect shelf.load("sketches", "unsaved 2").atoms.size == 3
+}
+
+test "unsaved work that can't be kept is printed" {
+  run_as_written()
+  Fs.free_bytes = 0
+  Stdin.after(1s, "6o\x03")
+  expect main() == 130 and Stdout.out.contains(`"oxygen"`)
 }
 
 test "it says so if there's no terminal" {

@@ -14,7 +14,7 @@ fn is_title(text: Str) -> Bool {
     and text.chars.all(char => char is not '/' | '\\' and not char.is_unsafe_to_print())
 }
 
-fn encode(saved: Drawing) -> Text {
+pub fn encode(saved: Drawing) -> Text {
   claim json.try_decode<Drawing>(result) == saved
 
   json.encode(saved)
@@ -56,4 +56,15 @@ pub fn save(folder: Path, title: Title, saved: Drawing, permission: Permission) 
     if existing is some(contents) and not permission.allows(contents) { fail TitleTaken {} }
     encode(saved).into_bytes()
   })
+}
+
+// Saves a drawing under a title that isn't taken, and returns that.
+pub fn rescue(folder: Path, unsaved: Drawing) -> Title {
+  var number = 1
+  loop {
+    title = Title.of("unsaved {number}") else panic("that's a valid title")
+    number += 1
+    save(folder, title, unsaved, :nothing) catch TitleTaken(_) { continue }
+    return title
+  }
 }

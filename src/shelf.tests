@@ -1,4 +1,6 @@
+import sim
 import system { FakeDisk }
+import tasks
 import ./sketch { Edit, Sketch }
 
 with Fs, Disk, FileInfo, FileControl = FakeDisk.new()
@@ -28,6 +30,31 @@ test "a save replaces only what it's allowed to" {
   expect load("work", "mine") == ethane
   save("work", "mine", water, :anything)
   expect load("work", "mine") == water
+}
+
+test "when two windows save over the same drawing at once, only one is let through" {
+  save("work", "mine", drawn([]), :nothing)
+  versions = [drawn([:stroke(:up)]), drawn([:stroke(:down)])]
+  simulate(() => {
+    were_saved = tasks.map(versions, version => {
+      save("work", "mine", version, :only(drawn([]))) catch _ { return false }
+      true
+    })
+
+    expect were_saved.count(was_saved => was_saved) <= 1
+  })
+}
+
+test "a crash or a power cut during a save leaves the old drawing or the new one" {
+  (before, after) = (drawn([]), drawn([:stroke(:up)]))
+  save("work", "mine", before, :nothing)
+  simulate(() => sim.with_crashes(() => {
+    save("work", "mine", after, :only(before)) catch _ {}
+  }))
+
+  Disk.restart(Sim.below(9))
+  reopened = load("work", "mine")
+  expect reopened == before or reopened == after
 }
 
 test "only drawings are listed" {
