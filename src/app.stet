@@ -1,6 +1,7 @@
 // The state of the interface, and what the user can do to it. There are no ports here.
 import ./analysis { Analysis }
 import ./drawing { Drawing }
+import ./examples { Example }
 import ./history { History }
 import ./picture { Highlight }
 import ./shelf { Permission, Title }
@@ -9,7 +10,10 @@ import ./sketch { Edit, Sketch }
 // The ways to leave a drawing behind.
 pub type Departure = quit | open
 
-pub type Dialog = save | replace(Title) | open(List<Title>) | discard(Departure)
+// A row of the gallery.
+pub type Entry = saved(Title) | example(Example)
+
+pub type Dialog = save | replace(Title) | open(List<Entry>) | discard(Departure)
 
 pub type App {
   history: History,
@@ -25,7 +29,7 @@ pub type App {
   baseline: Drawing,
   pub dialog: Dialog? = none,
   pub typed_title: Text = "",
-  // The selected row of the list of drawings to open.
+  // The selected row of the gallery.
   pub choice: Size = 0,
   // A message about the last key.
   pub notice: Text = "",

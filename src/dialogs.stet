@@ -3,7 +3,8 @@
 import io
 import extra/term_ui as ui
 import extra/tui { Style }
-import ./app { App, Departure }
+import ./app { App, Departure, Entry }
+import ./examples { Example }
 import ./shelf { Title }
 
 pub fn show(edit app: App, folder: Path) {
@@ -11,7 +12,7 @@ pub fn show(edit app: App, folder: Path) {
   match dialog {
     :save => save_dialog(edit app, folder)
     :replace(title) => replace_dialog(edit app, folder, title)
-    :open(titles) => open_dialog(edit app, folder, titles)
+    :open(entries) => gallery_dialog(edit app, folder, entries)
     :discard(departure) => discard_dialog(edit app, folder, departure)
   }
 }
@@ -75,14 +76,20 @@ fn depart(edit app: App, folder: Path, departure: Departure) {
   app.dialog = none
   match departure {
     :quit => ui.quit()
-    :open => {
-      app.choice = 0
-      app.dialog = :open(shelf.titles(folder) catch e {
-        app.notice = "Can't list the saved drawings: {e}"
-        return
-      })
-    }
+    :open => show_gallery(edit app, folder)
   }
+}
+
+fn show_gallery(edit app: App, folder: Path) {
+  titles = shelf.titles(folder) catch e {
+    app.notice = "Can't list your saved drawings: {e}"
+    List<Title>()
+  }
+
+  app.choice = 0
+  app.dialog = :open(
+    titles.map(title => Entry.saved(title)) + Example.all.map(example => Entry.example(example))
+  )
 }
 
 fn discard_dialog(edit app: App, folder: Path, departure: Departure) {
@@ -95,11 +102,24 @@ fn discard_dialog(edit app: App, folder: Path, departure: Departure) {
   })
 }
 
-fn open_dialog(edit app: App, folder: Path, titles: [Title]) {
-  ui.dialog("open", "Gallery", height: :percent(80), gap: 1, () => {
-    app.choice = ui.list("drawings", titles.size, app.choice, index => ui.label(titles[index]))
-    if ui.is_pressed(:enter) and titles.get(app.choice) is some(title) {
-      open(edit app, folder, title)
+fn gallery_dialog(edit app: App, folder: Path, entries: [Entry]) {
+  ui.dialog("gallery", "Gallery", width: :fixed(60), height: :percent(85), gap: 1, () => {
+    app.choice = ui.list(
+      "drawings",
+      entries.size,
+      app.choice,
+      index => ui.label(match entries[index] {
+        :saved(title) => "Yours    {title}"
+        :example(example) => "Example  {example.title}"
+      }),
+    )
+
+    if ui.is_pressed(:enter) {
+      app.dialog = none
+      match entries[app.choice] {
+        :saved(title) => open(edit app, folder, title)
+        :example(example) => app.start_from(example.drawing(), title: none)
+      }
     }
 
     cancel_on_escape(edit app, "↑↓ choose  Enter open")
@@ -107,7 +127,6 @@ fn open_dialog(edit app: App, folder: Path, titles: [Title]) {
 }
 
 fn open(edit app: App, folder: Path, title: Title) {
-  app.dialog = none
   drawing = shelf.load(folder, title) catch e {
     app.notice = "Can't open “{title}”: {e}"
     return

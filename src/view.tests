@@ -149,3 +149,10 @@ test "a bad title, a damaged file and a full disk are reported, and the drawing 
   full = screen_after("6sb\r")
   expect full.contains("Not saved") and full.contains("(unsaved)")
 }
+
+test "the gallery has the examples, after the user's own drawings" {
+  expect screen_after("g\r").contains("3-methylhexane")
+  _ = screen_after("6sa\r")
+  expect screen_after("g\x1b[B\r").contains("3-methylhexane")
+  expect not screen_after("g\x1b[B\rg").contains("lose it?")
+}
