@@ -13,7 +13,7 @@ pub type Departure = quit | open
 // A row of the gallery.
 pub type Entry = saved(Title) | example(Example)
 
-pub type Dialog = save | replace(Title) | open(List<Entry>) | discard(Departure)
+pub type Dialog = save | replace(Title) | open(List<Entry>) | discard(Departure) | help
 
 pub type App {
   history: History,

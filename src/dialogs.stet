@@ -5,6 +5,7 @@ import extra/term_ui as ui
 import extra/tui { Style }
 import ./app { App, Departure, Entry }
 import ./examples { Example }
+import ./help
 import ./shelf { Title }
 
 pub fn show(edit app: App, folder: Path) {
@@ -14,6 +15,7 @@ pub fn show(edit app: App, folder: Path) {
     :replace(title) => replace_dialog(edit app, folder, title)
     :open(entries) => gallery_dialog(edit app, folder, entries)
     :discard(departure) => discard_dialog(edit app, folder, departure)
+    :help => if help.show() { app.dialog = none }
   }
 }
 

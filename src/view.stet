@@ -23,6 +23,7 @@ const drawing_hints: List<(Text, Text)> = [
   ("e", "explain"),
   ("s", "save"),
   ("g", "gallery"),
+  ("?", "help"),
   ("q", "quit"),
 ]
 
@@ -30,6 +31,7 @@ const explanation_hints: List<(Text, Text)> = [
   ("j k", "next and previous step"),
   ("e", "close"),
   ("←↑↓→", "keep drawing"),
+  ("?", "help"),
   ("q", "quit"),
 ]
 
@@ -132,5 +134,6 @@ fn handle_drawing_keys(edit app: App, folder: Path) {
   if ui.is_pressed(:char('k')) and app.is_explaining { app.move_step(-1) }
   if ui.is_pressed(:char('s')) { dialogs.start_saving(edit app) }
   if ui.is_pressed(:char('g')) { dialogs.leave_drawing(edit app, folder, :open) }
+  if ui.is_pressed(:char('?')) { app.dialog = :help }
   if ui.is_pressed(:char('q')) { dialogs.leave_drawing(edit app, folder, :quit) }
 }

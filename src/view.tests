@@ -156,3 +156,16 @@ test "the gallery has the examples, after the user's own drawings" {
   expect screen_after("g\x1b[B\r").contains("3-methylhexane")
   expect not screen_after("g\x1b[B\rg").contains("lose it?")
 }
+
+test "the help states the convention, and numbers its rules as the explanation does" {
+  help = frame_after("?", (100, 120)).text()
+  expect help.contains("IUPAC 1979") and help.contains("an ester or an anhydride")
+  expect help.contains("9.  the lowest numbers for substituents")
+  expect screen_after("?\x1b[F").contains("aldehyde groups on one branched chain")
+  expect screen_after("?6o\x1b") == screen_after("")
+}
+
+test "the help's rings are what it says" {
+  expect screen_after("631479").contains("│ cyclohexane")
+  expect screen_after("93148").contains("│ cyclopentane")
+}
