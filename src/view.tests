@@ -1,6 +1,7 @@
 // A Session runs the view with no terminal.
 import system { FakeDisk }
 import extra/tui { Frame }
+import ./analysis { Analysis }
 
 with Fs, Disk, FileInfo, FileControl = FakeDisk.new()
 
@@ -168,4 +169,26 @@ test "the help states the convention, and numbers its rules as the explanation d
 test "the help's rings are what it says" {
   expect screen_after("631479").contains("│ cyclohexane")
   expect screen_after("93148").contains("│ cyclopentane")
+}
+
+test "a molecule has one name, whichever atom it's started from and whichever way it points" {
+  typed = each("o66826", "68266o", "622o886", "o33913", "24622o", "666uuu68266lo")
+  expect screen_after(typed).contains("│ 2-methylpropan-1-ol ")
+}
+
+const any_keys = "66224831979conflbi==- \txwurrejjk?sgyna\r\x1b"
+
+test "after any keys, the screen has the name of the drawing as it is now" (choices: List<u8>) {
+  var app = App.new(), session = ui.Session.new((120, 30))
+  for choice in choices {
+    index = choice % any_keys.size
+    session.send_keys(any_keys[index..index + 1], uses_alt: false)
+    frame =
+      session.render((edit provider) => with ui.View = edit provider { show(edit app, "sketches") })
+    fresh = Analysis.of(app.sketch().drawing)
+    expect app.analysis == fresh
+    if app.dialog is none {
+      expect frame.text().contains(fresh.name()?.first_bytes(20) else "No name.")
+    }
+  }
 }

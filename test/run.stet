@@ -1,21 +1,26 @@
-// Types into the built program, PROGRAM, on a terminal of its own, and checks what it draws.
-//
-// Keep this to starting, a key or two and quitting. Test whole screens with a ui.Session.
+// Types into the built program, PROGRAM, on a terminal of its own, and checks what it draws. This
+// covers real files and the largest drawings. Whole screens are tested in src/view.tests.
 import exec
 import net
 import settings
 import tasks
 import extra/tui
 
-// Plays the program's output on `screen`, which is a terminal emulator, until that shows `text`.
-fn wait_for(terminal: net.Conn, edit screen: tui.Pane, text: Str) {
-  while not screen.frame(0).text().contains(text) {
-    output = tasks.limit_waits(10s, () => terminal.next()) catch _ { none }
-    _ = screen.push(output else panic("it didn't show {text}, but {screen.frame(0).text()}"))
+// `screen` is a terminal emulator, which is given everything that the program prints.
+type Window { terminal: net.ConnId, screen: tui.Pane }
+
+fn Window.text(self) -> Text { @screen.frame(0).text() }
+
+fn Window.press(edit self, keys: Str, expected: Str) {
+  @terminal.add(keys.bytes)
+  while not @text().contains(expected) {
+    output = tasks.limit_waits(60s, () => @terminal.next()) catch _ { none }
+    _ = @screen.push(output else panic("it didn't show {expected}, but {@text()}"))
   }
 }
 
-fn main() {
+// Starts the program, plays the scene and quits.
+fn with_window<E>(scene: fn(edit Window) fails E) {
   program = settings.program("PROGRAM") else panic("PROGRAM isn't set")
   options = exec.Start {
     input: :terminal,
@@ -25,16 +30,45 @@ fn main() {
     input_permit: exec.any_input(),
   }
 
-  // To pass arguments, write "{program} ARG" in place of `program`.
   :started(child) = exec.start(program, options) else panic("it didn't start")
   terminal = Exec.stream(child, :input) else panic("it has no terminal")
-  var screen = tui.Pane.new(80, 24, 0)
-  wait_for(terminal, edit screen, "Sketchpad")
-  terminal.add("6".bytes)
-  wait_for(terminal, edit screen, "CH₃───CH₃")
-  terminal.add("qy".bytes)
+  var window = Window { terminal, screen: tui.Pane.new(80, 24, 0) }
+  window.press("", "methane")
+  scene(edit window)
+  window.terminal.add("qy".bytes)
 
   // Read to the end, since it can't end while the terminal's buffer is full.
-  while tasks.limit_waits(10s, () => terminal.next()) is not none {}
+  while tasks.limit_waits(10s, () => window.terminal.next()) is not none {}
   if not exec.wait_for_end(child) is :exited(0) { panic("it didn't end cleanly") }
+}
+
+fn save_and_reopen() {
+  with_window((edit window) => {
+    window.press("668o26", "butan-2-ol")
+    window.press("e", "C4────C3────C2────C1")
+    window.press("shomework\r", "Saved as")
+  })
+
+  with_window((edit window) => window.press("g\r", "butan-2-ol"))
+}
+
+fn largest_drawings() {
+  with_window((edit window) => {
+    // 100 atoms, with nearly as many chains to compare as that size allows.
+    window.press("68228".repeat(32) + "666", "tetrahexacontamethylhexatriacontane")
+    window.press("e", "the numbered chain of 36 carbons")
+    window.press("e6", "over 100 atoms")
+
+    // Side groups nested 24 deep, each with two chains that tie.
+    window.press("w" + "6o68228".repeat(24), "Formula: C₇₃H₁₄₈O₂₄")
+    window.press("ej", "the numbered chain of 3 carbons")
+    window.press("ew" + "6".repeat(1000), "Formula: C₁₀₀₁H₂₀₀₄")
+    window.press("slong\r", "Saved as")
+    window.press("wg\x1b[B\r", "╭ long ─")
+  })
+}
+
+fn main() {
+  save_and_reopen()
+  largest_drawings()
 }
