@@ -1,5 +1,13 @@
 # Notes
 
+## Open questions
+- **Which textbook?** The spec asks for one convention and doesn't say which. This uses the IUPAC 1979
+  order of rules with 1993 spelling, which most introductory courses teach. A course on IUPAC 2013
+  would choose a different parent for some alkenes and rings, and write propan-2-yl for
+  1-methylethyl. The help says so.
+- **Should a drawing that looks cis or trans be named that way?** It isn't, since the same molecule
+  has to get the same name however it's drawn, and a straight chain on the grid is neither.
+
 ## Rules that must always hold
 1. **I'm never shown a wrong name.** A name describes the molecule that I drew, and no other.
 2. **The same molecule gets the same name,** however I drew it and whichever atom I started from.
@@ -10,3 +18,19 @@
 6. **Undo gives me back exactly what I had.**
 7. **I don't lose a drawing.** A saved one reopens as it was, and nothing is replaced or thrown
    away unless I agree.
+
+## Other rules
+- An edit may overbond an atom, which is then marked with `!`. A bond that would cross another is
+  refused, and so is erasing the only atom.
+- A drawing that's overbonded or in separate pieces has no formula. It can still be saved.
+- If several things stop a name, only the first is reported, in the order that the help lists them,
+  after overbonding and separate pieces.
+- The name before the last change is shown only if there's a name both before and after it.
+- Moving the cursor isn't a step to undo. Opening a drawing starts a new undo history.
+- Wiping doesn't ask, since it can be undone. It forgets the title, and a wiped drawing doesn't
+  count as unsaved work.
+- Quitting or opening the gallery asks first if there's unsaved work. Ctrl-C or a closed window
+  saves it as "unsaved 1", or the next free number, and prints it if that fails.
+- A save asks before it replaces a file, unless that still holds what this window opened or last
+  saved under that title.
+- A title can't be empty, start with a dot, or contain a slash, a backslash or a control character.
