@@ -32,17 +32,25 @@ test "a save replaces only what it's allowed to" {
   expect load("work", "mine") == water
 }
 
-test "when two windows save over the same drawing at once, only one is let through" {
-  save("work", "mine", drawn([]), :nothing)
-  versions = [drawn([:stroke(:up)]), drawn([:stroke(:down)])]
-  simulate(() => {
-    were_saved = tasks.map(versions, version => {
-      save("work", "mine", version, :only(drawn([]))) catch _ { return false }
-      true
-    })
-
-    expect were_saved.count(was_saved => was_saved) <= 1
+// Returns the versions that were reported as saved.
+fn save_from_two_windows() -> List<Drawing> {
+  outcomes = tasks.map([drawn([:stroke(:up)]), drawn([:stroke(:down)])], version => {
+    save("work", "mine", version, :only(drawn([]))) catch _ { return List<Drawing>() }
+    [version]
   })
+
+  outcomes.flat_map(saved => saved)
+}
+
+test "when two windows save over the same drawing at once, one is kept and the other is told" {
+  run_as_written()
+  save("work", "mine", drawn([]), :nothing)
+  expect save_from_two_windows() == [load("work", "mine")]
+}
+
+test "whatever fails, two windows are never both told that they saved" {
+  save("work", "mine", drawn([]), :nothing)
+  simulate(() => { expect save_from_two_windows().size <= 1 })
 }
 
 test "a crash or a power cut during a save leaves the old drawing or the new one" {
