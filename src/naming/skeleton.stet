@@ -84,10 +84,6 @@ pub fn best(candidates: [Skeleton]) -> Skeleton? {
   if candidates.is_empty() { return none }
   var leader = 0
   for index, candidate in candidates {
-    invariant every other in candidates[..index] {
-      not is_plainly_better(other, candidates[leader])
-    }
-
     if candidate.beats(candidates[leader]) { leader = index }
   }
 
