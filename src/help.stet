@@ -67,8 +67,12 @@ fn convention() {
   )
 
   heading("Spelling")
-  bullet("A side group is numbered from where it's attached, so isopropyl is (1-methylethyl).")
-  bullet("Prefixes are in alphabetical order. Di- and tri- don't count, except inside brackets.")
+  bullet(
+    "A side group is numbered from where it's attached, so isopropyl is (1-methylethyl). The rules above choose its chain, leaving out any COOH, which is carboxy."
+  )
+  bullet(
+    "Prefixes are in alphabetical order. Di- and tri- don't count, except inside brackets. If the letters tie, lower numbers come first."
+  )
   bullet(
     "A chain of one carbon has no numbers. Nor do names like ethanol, propene, cyclohexene, cyclohexanol and methylbenzene, but a second group brings them back: 2-methylcyclohexan-1-ol."
   )

@@ -124,6 +124,13 @@ test "alcohols" {
     """)
 }
 
+test "the e stays before a multiplier that starts with a vowel" {
+  expect_names("""
+    OCC(O)C(O)C(O)C(O)C(O)C(O)CO   octane-1,2,3,4,5,6,7,8-octol
+    C=CC#CC#CC#CC#CC#CC#CC#CC#CC   nonadec-1-ene-3,5,7,9,11,13,15,17-octayne
+    """)
+}
+
 test "aldehydes and ketones" {
   expect_names("""
     C=O                        methanal

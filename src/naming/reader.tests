@@ -3,7 +3,7 @@
 import scan { Scanner }
 import /src/molecule { AtomId, Element, Molecule, Order }
 
-const multipliers = [
+pub const multipliers = [
   "", "di", "tri", "tetra", "penta", "hexa", "hepta", "octa", "nona", "deca", "undeca", "dodeca",
   "trideca", "tetradeca", "pentadeca", "hexadeca", "heptadeca", "octadeca", "nonadeca", "icosa",
   "henicosa", "docosa", "tricosa", "tetracosa", "pentacosa", "hexacosa", "heptacosa", "octacosa",

@@ -51,11 +51,12 @@ fn counted(word: Str, locants: [Int], shows_locants: Bool) -> Text {
   "{numbers}{if is_elided { multiplier.trim_suffix("a") } else { multiplier[..] }}{word}"
 }
 
-// Drops the vowel at the end of `text` if `next` starts with one, as in hex-1-en-3-yne.
-fn elided(text: Str, next: Str) -> Text {
+// Drops the vowel at the end of `text` if `next` starts with one, as in hex-1-en-3-yne. `count` is
+// how many groups `next` stands for. The vowel stays before a multiplier, even octa or icosa.
+fn elided(text: Str, next: Str, count: Int = 1) -> Text {
   is_before_vowel =
     next.bytes.first_where(byte => byte.is_letter()) is some('a' | 'e' | 'i' | 'o' | 'y')
-  if is_before_vowel { text.trim_suffix("e") } else { text }
+  if is_before_vowel and count == 1 { text.trim_suffix("e") } else { text }
 }
 
 // Returns what follows the stem, such as ane or a-1,3-diene.
@@ -66,7 +67,7 @@ fn bond_ending(skeleton: Skeleton, shows_locants: Bool) -> Text {
   ene = if doubles.is_empty() { "" } else { counted("ene", doubles, shows_locants) }
   yne = if triples.is_empty() { "" } else { counted("yne", triples, shows_locants) }
   first_count = if doubles.is_empty() { triples.size } else { doubles.size }
-  "{if first_count > 1 { "a" } else { "" }}{elided(ene, yne)}{yne}"
+  "{if first_count > 1 { "a" } else { "" }}{elided(ene, yne, triples.size)}{yne}"
 }
 
 fn group_count(parent: Skeleton) -> Int { parent.substituents.size + parent.suffixes.size }
@@ -131,7 +132,7 @@ fn base_parts(parent: Skeleton, principal: Group?) -> List<Part> {
 
   ending = suffix(parent, group)
   edit last = parts[parts.size - 1]
-  last.text = elided(last.text, ending)
+  last.text = elided(last.text, ending, parent.suffixes.size)
   parts + [Part { text: ending, role: :suffix(group) }]
 }
 
