@@ -83,3 +83,44 @@ pub fn random_molecule(edit rng: Rng) -> Molecule {
 
   grown
 }
+
+fn one_of(edit rng: Rng, choices: [Str]) -> Text { choices[rng.below(choices.size)] }
+
+// The parts of an arm in SMILES, with a * for each substituent and a % for each multiple bond.
+const segments: List<Str> = ["C", "C(*)", "C(*)", "C(*)(*)", "C%C", "C%C", "C(=O)C", "C(O)"]
+
+// Each @ is a place for an arm.
+const hubs: List<Str> = [
+  "C(@)@", "C(@)(@)@", "C(@)(@)(@)@", "C1C(@)CCC1@", "C1C(@)CC(@)C1@", "C1=CC(@)=CC(@)=C1",
+]
+
+// An acid outranks everything on the hub, and so makes it a side group.
+const anchors: List<Str> = ["", "", "OC(=O)C(C(=O)O)", "OC(=O)CO", "OC(=O)C(C(=O)O)C(=O)"]
+
+// Some of these differ only in their numbers, or in a multiplier that counts toward their order.
+const ornaments: List<Str> = [
+  "F", "Cl", "Br", "C", "OC", "N", "CCl", "C(Cl)Cl", "OCCCl", "OC(Cl)C", "OC(C)C", "OCC",
+]
+
+// Returns a valid molecule whose arms are made of the same segments, often in the same order. So
+// it tends to take one of the later rules to choose among its chains.
+pub fn closely_matched(edit rng: Rng) -> Molecule {
+  var arm = List.filled_by(1 + rng.below(3), _ => one_of(edit rng, segments))
+  var outline = one_of(edit rng, anchors)
+  for char in one_of(edit rng, hubs).chars {
+    if char == '@' and rng.below(2) == 0 { rng.shuffle(edit arm) }
+    if char == '@' { outline += arm.join("") } else { outline.push_char(char) }
+  }
+
+  palette = List.filled_by(2, _ => ornaments[rng.below(ornaments.size)])
+  var structure: Text = ""
+  for char in outline.chars {
+    match char {
+      '*' => structure += one_of(edit rng, palette)
+      '%' => structure += one_of(edit rng, ["=", "#"])
+      else => structure.push_char(char)
+    }
+  }
+
+  shuffled(smiles.read(structure), edit rng)
+}
