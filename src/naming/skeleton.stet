@@ -22,7 +22,11 @@ pub data Skeleton {
   substituents: List<Substituent> = [],
 }
 
-pub fn Skeleton.multiple_bonds(self) -> List<Int> { (@double_bonds + @triple_bonds).sorted() }
+pub fn Skeleton.multiple_bonds(self) -> List<Int> {
+  claim result.is_sorted() and is_permutation(result, @double_bonds + @triple_bonds)
+
+  (@double_bonds + @triple_bonds).sorted()
+}
 
 pub fn Skeleton.is_saturated(self) -> Bool { @double_bonds.is_empty() and @triple_bonds.is_empty() }
 
@@ -61,42 +65,106 @@ pub fn Skeleton.score(self, rule: Rule) -> List<Int> {
   }
 }
 
+// Says whether the help's rule with this number, taken alone, prefers `a` to `b`. This repeats
+// `score` and the order of `Rule` on purpose, so that a slip in either fails a proof.
+pub spec fn prefers(number: Int, a: Skeleton, b: Skeleton) -> Bool {
+  match number {
+    1 => a.suffixes.size > b.suffixes.size
+    2 => a.double_bonds.size + a.triple_bonds.size > b.double_bonds.size + b.triple_bonds.size
+    3 => a.atoms.size > b.atoms.size
+    4 => a.double_bonds.size > b.double_bonds.size
+    5 => a.suffixes < b.suffixes
+    6 => a.multiple_bonds() < b.multiple_bonds()
+    7 => a.double_bonds < b.double_bonds
+    8 => a.substituents.size > b.substituents.size
+    9 => a.substituents.map(each => each.locant).sorted()
+      < b.substituents.map(each => each.locant).sorted()
+    10 => a.substituents.flat_map(each => each.prefix.sort_key)
+      < b.substituents.flat_map(each => each.prefix.sort_key)
+    11 => a.substituents.map(each => each.locant) < b.substituents.map(each => each.locant)
+    else => false
+  }
+}
+
+pub spec fn tie_before(number: Int, a: Skeleton, b: Skeleton) -> Bool {
+  every earlier in 1..number { not prefers(earlier, a, b) and not prefers(earlier, b, a) }
+}
+
+pub spec fn wins_by(number: Int, a: Skeleton, b: Skeleton) -> Bool {
+  prefers(number, a, b) and tie_before(number, a, b)
+}
+
+pub spec fn is_better(a: Skeleton, b: Skeleton) -> Bool {
+  any number in 1..=11 { wins_by(number, a, b) }
+}
+
 // Returns the first rule that tells two skeletons apart. If none does, they're spelled the same.
 pub fn deciding_rule(a: Skeleton, b: Skeleton) -> Rule? {
+  claim match result {
+    some(rule) => wins_by(rule.number(), a, b) or wins_by(rule.number(), b, a)
+    none => tie_before(12, a, b)
+  }
+
   Rule.all.first_where(rule => a.score(rule) != b.score(rule))
 }
 
 pub fn Skeleton.beats(self, other: Skeleton) -> Bool {
-  claim if is_plainly_better(self, other) { result }
-  claim if is_plainly_better(other, self) { not result }
+  claim result == is_better(self, other)
 
   rule = deciding_rule(self, other) else return false
   @score(rule) < other.score(rule)
 }
 
+proof fn rule_is_an_order(number: Int, a: Skeleton, b: Skeleton, c: Skeleton) {
+  claim not (prefers(number, a, b) and prefers(number, b, a))
+  claim if prefers(number, a, c) { prefers(number, a, b) or prefers(number, b, c) }
+  claim if prefers(number, c, a) { prefers(number, c, b) or prefers(number, b, a) }
+  claim if prefers(number, a, b) { prefers(number, a, c) or prefers(number, c, b) }
+  claim if prefers(number, b, c) { prefers(number, b, a) or prefers(number, a, c) }
+}
+
+proof fn better_is_transitive(a: Skeleton, b: Skeleton, c: Skeleton) {
+  claim if is_better(a, b) and is_better(b, c) { is_better(a, c) }
+
+  prove every first in 1..=11 {
+    every second in 1..=11 {
+      if wins_by(first, a, b) and wins_by(second, b, c) { wins_by(min(first, second), a, c) }
+    }
+  } by {
+    prove every number in 1..min(first, second) {
+      not prefers(number, a, c) and not prefers(number, c, a)
+    } by {
+      rule_is_an_order(number, a, b, c)
+    }
+
+    rule_is_an_order(min(first, second), a, b, c)
+  }
+}
+
+pub spec fn is_best(winner: Skeleton, candidates: [Skeleton]) -> Bool {
+  candidates.has(winner) and every other in candidates { not is_better(other, winner) }
+}
+
 pub fn best(candidates: [Skeleton]) -> Skeleton? {
   claim (result is none) == candidates.is_empty()
-  claim if result is some(winner) { candidates.has(winner) }
-  claim if result is some(winner) {
-    every other in candidates { not is_plainly_better(other, winner) }
-  }
+  claim if result is some(winner) { is_best(winner, candidates) }
 
   if candidates.is_empty() { return none }
   var leader = 0
   for index, candidate in candidates {
+    invariant leader < candidates.size
+    invariant every other in candidates[..index] { not is_better(other, candidates[leader]) }
+
+    prove every other in candidates[..index] {
+      if is_better(candidate, candidates[leader]) { not is_better(other, candidate) }
+    } by {
+      better_is_transitive(other, candidate, candidates[leader])
+    }
+
     if candidate.beats(candidates[leader]) { leader = index }
   }
 
   candidates[leader]
-}
-
-// The first three rules, as a student would check them.
-spec fn is_plainly_better(a: Skeleton, b: Skeleton) -> Bool {
-  a_bonds = a.double_bonds.size + a.triple_bonds.size
-  b_bonds = b.double_bonds.size + b.triple_bonds.size
-  if a.suffixes.size != b.suffixes.size { return a.suffixes.size > b.suffixes.size }
-  if a_bonds != b_bonds { return a_bonds > b_bonds }
-  a.atoms.size > b.atoms.size
 }
 
 // How a ring fares against the best chain.
