@@ -4,7 +4,7 @@ import /src/rings
 import ./explanation { Step }
 import ./groups
 import ./scope
-import ./search { Search }
+import ./search
 import ./skeleton { Skeleton }
 import ./spelling { Part }
 
@@ -18,14 +18,20 @@ pub fn Naming.of(molecule: Molecule) -> Naming {
     every atom in molecule.atoms { atom.bonds.sum(bond => bond.order) <= atom.element.valence }
   }
 
+  // The parent is the one that won.
+  claim if succeeds and search.candidates(molecule, rings.find(molecule)) returns found {
+    skeleton.is_parent(result.parent, found.laps, found.chains)
+  }
+
+  // The name is spelled from that parent, as it's numbered on the drawing.
+  claim if succeeds {
+    result.parts == spelling.parent_name(result.parent, groups.principal(groups.find(molecule)))
+  }
+
   found_rings = rings.find(molecule)
   scope.check(molecule, found_rings)
-  var walk = Search(molecule, found_rings)
-  laps = walk.ring_numberings()
-  chains = walk.chains()
-  parent = skeleton.parent_among(skeleton.best(laps), skeleton.best(chains))
-    else panic("the molecule has a carbon")
-
+  search.Candidates { laps, chains } = search.candidates(molecule, found_rings)
+  parent = skeleton.choose_parent(laps, chains) else panic("the molecule has a carbon")
   present = groups.by_priority(groups.find(molecule))
   parts = spelling.parent_name(parent, principal: present.first())
   Naming { steps: explanation.explain(parent, parts, present, chains, laps), parts, parent }

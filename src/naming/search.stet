@@ -8,7 +8,15 @@ import ./scope
 import ./skeleton { Shape, Skeleton, Substituent }
 import ./spelling
 
-pub type Search {
+// The skeletons that compete to be the parent. `laps` are the numberings of the ring.
+pub data Candidates { laps: List<Skeleton>, chains: List<Skeleton> }
+
+pub fn candidates(molecule: Molecule, rings: Rings) -> Candidates {
+  var walk = Search(molecule, rings)
+  Candidates { laps: walk.ring_numberings(), chains: walk.chains() }
+}
+
+type Search {
   molecule: read Molecule,
   rings: read Rings,
   group_of: List<Group?>,
@@ -18,7 +26,7 @@ pub type Search {
   prefixes: Map<(AtomId, AtomId), Prefix> = Map(),
 }
 
-pub fn Search.new(molecule: Molecule, rings: Rings) -> Search {
+fn Search.new(molecule: Molecule, rings: Rings) -> Search {
   group_of = groups.find(molecule)
   Search { molecule, rings, principal: groups.principal(group_of), group_of }
 }
@@ -29,7 +37,7 @@ fn Search.is_chain_carbon(self, atom: AtomId) -> Bool {
 
 // Returns each chain from one end to another, in both directions. A chain that stops short of an
 // end always loses to one that carries on.
-pub fn Search.chains(edit self) -> List<Skeleton> {
+fn Search.chains(edit self) -> List<Skeleton> {
   var found = List<Skeleton>()
   for start, atom in @molecule.atoms {
     if not @is_chain_carbon(start) or atom.bonds.count(bond => @is_chain_carbon(bond.to)) > 1 {
@@ -63,7 +71,7 @@ fn Search.paths(self, start: AtomId, attachment: AtomId?) -> List<List<AtomId>> 
 }
 
 // Returns every way to number the ring, or nothing if there isn't one.
-pub fn Search.ring_numberings(edit self) -> List<Skeleton> {
+fn Search.ring_numberings(edit self) -> List<Skeleton> {
   var found = List<Skeleton>()
   for start in 0..@molecule.atoms.size {
     for lap in @laps(start) { found.push(@skeleton(lap, attachment: none)) }
@@ -165,6 +173,6 @@ fn Search.oxygen_prefix(edit self, from: AtomId, bond: Bond) -> Prefix {
 // A side group is chosen by the same rules as a parent, but always starts where it's attached.
 fn Search.side_skeleton(edit self, attachment: AtomId, start: AtomId) -> Skeleton {
   routes = if @rings.has_atom(start) { @laps(start) } else { @paths(start, attachment) }
-  candidates = routes.map(path => @skeleton(path, attachment))
-  skeleton.best(candidates) else panic("a side group has at least its first atom")
+  rivals = routes.map(path => @skeleton(path, attachment))
+  skeleton.best(rivals) else panic("a side group has at least its first atom")
 }

@@ -176,7 +176,17 @@ pub table RingOutcome      | is_ring_parent: Bool {
   chain_is_larger          | false
 }
 
+// The help's words on a ring and a chain.
+pub spec fn ring_wins(ring: Skeleton, chain: Skeleton) -> Bool {
+  if ring.suffixes.size != chain.suffixes.size { return ring.suffixes.size > chain.suffixes.size }
+  ring_bonds = ring.double_bonds.size + ring.triple_bonds.size
+  chain_bonds = chain.double_bonds.size + chain.triple_bonds.size
+  ring.atoms.size >= chain.atoms.size or (ring_bonds > 0 and chain_bonds == 0)
+}
+
 pub fn ring_or_chain(ring: Skeleton, chain: Skeleton) -> RingOutcome {
+  claim result.is_ring_parent == ring_wins(ring, chain)
+
   if ring.suffixes.size > chain.suffixes.size { return :ring_has_more_groups }
   if ring.suffixes.size < chain.suffixes.size { return :chain_has_more_groups }
   if ring.atoms.size >= chain.atoms.size { return :ring_is_as_large }
@@ -186,7 +196,7 @@ pub fn ring_or_chain(ring: Skeleton, chain: Skeleton) -> RingOutcome {
 
 // Chooses between the best numbering of the ring and the best chain, either of which may be
 // missing.
-pub fn parent_among(ring: Skeleton?, chain: Skeleton?) -> Skeleton? {
+fn parent_among(ring: Skeleton?, chain: Skeleton?) -> Skeleton? {
   claim result == ring or result == chain
   claim if ring is some(other) {
     result is some(parent) and parent.suffixes.size >= other.suffixes.size
@@ -196,6 +206,40 @@ pub fn parent_among(ring: Skeleton?, chain: Skeleton?) -> Skeleton? {
     result is some(parent) and parent.suffixes.size >= other.suffixes.size
   }
 
+  claim if (ring, chain) is (some(a), some(b)) {
+    result == if ring_wins(a, b) { ring } else { chain }
+  }
+
   (some(the_ring), some(the_chain)) = (ring, chain) else return ring else chain
   if ring_or_chain(the_ring, the_chain).is_ring_parent { ring } else { chain }
+}
+
+// Says whether this is the parent that the help's rules choose, out of these numberings of the ring
+// and these numbered chains.
+pub spec fn is_parent(parent: Skeleton, laps: [Skeleton], chains: [Skeleton]) -> Bool {
+  opaque
+
+  if laps.is_empty() { return is_best(parent, chains) }
+  if chains.is_empty() { return is_best(parent, laps) }
+  any ring in laps {
+    any chain in chains {
+      is_best(ring, laps)
+        and is_best(chain, chains)
+        and parent == if ring_wins(ring, chain) { ring } else { chain }
+    }
+  }
+}
+
+pub fn choose_parent(laps: [Skeleton], chains: [Skeleton]) -> Skeleton? {
+  claim match result {
+    some(parent) => is_parent(parent, laps, chains)
+    none => laps.is_empty() and chains.is_empty()
+  }
+
+  // However the rules fall, the name's suffix covers as many principal groups as it could.
+  claim if result is some(parent) {
+    every other in laps + chains { other.suffixes.size <= parent.suffixes.size }
+  }
+
+  parent_among(best(laps), best(chains))
 }
