@@ -12,6 +12,14 @@ pub type Verdict = named(Naming) | withheld(Obstacle)
 pub data Analysis { molecule: Molecule, rings: Rings, formula: Text?, verdict: Verdict }
 
 pub fn Analysis.of(drawing: Drawing) -> Analysis {
+  claim result.molecule == drawing.to_molecule()
+  claim if result.verdict is :named(naming) { naming == Naming.of(result.molecule) }
+
+  // A drawing has no name if too many bonds are drawn to any of its atoms.
+  claim if result.verdict is :named(_) {
+    every point, element in drawing.atoms { drawing.bond_total_at(point) <= element.valence }
+  }
+
   molecule = drawing.to_molecule()
   found = rings.find(molecule)
 

@@ -34,6 +34,8 @@ pub type App {
   // A message about the last key.
   pub notice: Text = "",
 }
+  // The name and the formula are never those of an earlier drawing.
+  claim @analysis == Analysis.of(@history.current.drawing)
 
 pub fn App.new() -> App {
   start = Sketch.new()
@@ -50,15 +52,23 @@ pub fn App.apply(edit self, change: Edit) {
 
   // What's drawn next is a new piece of work, and shouldn't be saved over the old one unasked.
   if change == :wipe { @title = none }
-  @refresh()
+  @follow_change(reanalyze(edit @analysis, @history))
 }
 
 pub fn App.undo(edit self) {
-  if @history.undo() { @refresh() } else { @notice = "There's nothing to undo." }
+  if @history.undo() {
+    @follow_change(reanalyze(edit @analysis, @history))
+  } else {
+    @notice = "There's nothing to undo."
+  }
 }
 
 pub fn App.redo(edit self) {
-  if @history.redo() { @refresh() } else { @notice = "There's nothing to redo." }
+  if @history.redo() {
+    @follow_change(reanalyze(edit @analysis, @history))
+  } else {
+    @notice = "There's nothing to redo."
+  }
 }
 
 // A lone carbon isn't worth asking about.
@@ -80,7 +90,7 @@ pub fn App.start_from(edit self, opened: Drawing, title: Title?) {
   @history = History.new(Sketch.of(opened))
   @baseline = opened
   @title = title
-  @refresh()
+  @follow_change(reanalyze(edit @analysis, @history))
   @previous_name = none
 }
 
@@ -100,11 +110,15 @@ pub fn App.highlight(self) -> Highlight? {
   Highlight { skeleton: naming.parent, is_rival: false }
 }
 
-fn App.refresh(edit self) {
+// Brings the analysis up to date, and returns the name that it had before.
+fn reanalyze(edit analysis: Analysis, history: History) -> Text? {
+  replace(edit analysis, Analysis.of(history.current.drawing)).name()
+}
+
+fn App.follow_change(edit self, old_name: Text?) {
   @notice.clear()
-  before = replace(edit @analysis, Analysis.of(@history.current.drawing))
-  if before.name() != @analysis.name() {
+  if old_name != @analysis.name() {
     @step = 0
-    @previous_name = if @analysis.name() is none { none } else { before.name() }
+    @previous_name = if @analysis.name() is none { none } else { old_name }
   }
 }

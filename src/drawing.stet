@@ -1,7 +1,7 @@
 // Atoms and bonds at places on the grid. A drawing needn't be a possible molecule.
 import json { Json }
 import ./grid { Direction, Link, Point }
-import ./molecule { AtomId, Element, Molecule, Order }
+import ./molecule { AtomId, Bond, Element, Molecule, Order }
 
 pub type Drawing { pub readonly atoms: Map<Point, Element>, pub readonly bonds: Map<Link, Order> }
   claim not @atoms.is_empty()
@@ -68,11 +68,37 @@ pub fn Drawing.bonds_at(self, point: Point) -> List<Link> {
 // Returns the id that the atom at this point has in `to_molecule`.
 pub fn Drawing.id_at(self, point: Point) -> AtomId {
   require @atoms.has(point)
+  claim result < @atoms.size and @atoms.key_at(result) == point
 
   @atoms.position(point) else panic("the point has an atom")
 }
 
+// Adds up the bonds that are drawn to a point.
+pub spec fn Drawing.bond_total_at(self, point: Point) -> Int {
+  @bonds.entry_list().sum(bond => if bond.key.touches(point) { bond.value } else { 0 })
+}
+
 pub fn Drawing.to_molecule(self) -> Molecule {
+  claim result.atoms.size == @atoms.size
+  claim every id, atom in result.atoms { atom.element == @atoms.value_at(id) }
+
+  // Every bond that's drawn is in the molecule.
+  claim every link, order in @bonds {
+    result.atoms[@id_at(link.from)].bonds.has(Bond { to: @id_at(link.to), order })
+  }
+
+  // The molecule has no other bonds.
+  claim every id, atom in result.atoms {
+    every bond in atom.bonds {
+      Link.between(@atoms.key_at(id), @atoms.key_at(bond.to)) is some(link)
+        and @bonds.get(link) == bond.order
+    }
+  }
+
+  claim every id, atom in result.atoms {
+    atom.bonds.sum(bond => bond.order) == @bond_total_at(@atoms.key_at(id))
+  }
+
   var graph = Molecule.new()
   for _, element in @atoms { graph.add_atom(element) }
   for link, order in @bonds { graph.add_bond(@id_at(link.from), @id_at(link.to), order) }

@@ -48,6 +48,21 @@ pub fn Atom.label(self) -> Text {
 }
 
 pub type Molecule { pub readonly atoms: List<Atom> = [] }
+  // Every bond leads to another atom, which has the same bond back.
+  claim every id, atom in @atoms {
+    every bond in atom.bonds {
+      bond.to != id
+        and bond.to < @atoms.size
+        and @atoms[bond.to].bonds.has(Bond { to: id, order: bond.order })
+    }
+  }
+
+  // Two atoms have one bond between them at most.
+  claim every atom in @atoms {
+    every index, bond in atom.bonds {
+      every earlier in atom.bonds[..index] { earlier.to != bond.to }
+    }
+  }
 
 pub fn Molecule.new() -> Molecule { Molecule {} }
 
