@@ -13,7 +13,10 @@ pub data Analysis { molecule: Molecule, rings: Rings, formula: Text?, verdict: V
 
 pub fn Analysis.of(drawing: Drawing) -> Analysis {
   claim result.molecule == drawing.to_molecule()
-  claim if result.verdict is :named(naming) { naming == Naming.of(result.molecule) }
+  claim match result.verdict {
+    :named(naming) => naming == Naming.of(result.molecule)
+    :withheld(obstacle) => scope.is_first_reason(obstacle.reason, result.molecule, result.rings)
+  }
 
   // A drawing has no name if too many bonds are drawn to any of its atoms.
   claim if result.verdict is :named(_) {

@@ -3,7 +3,7 @@ import /src/molecule { Molecule }
 import /src/rings
 import ./explanation { Step }
 import ./groups
-import ./scope
+import ./scope { Obstacle, Reason }
 import ./search
 import ./skeleton { Skeleton }
 import ./spelling { Part }
@@ -12,10 +12,19 @@ pub data Naming { parts: List<Part>, parent: Skeleton, steps: List<Step> }
 
 pub fn Naming.name(self) -> Text { spelling.joined(@parts) }
 
-// Fails with a `scope.Obstacle` if the molecule is invalid or beyond the rules.
+// Fails with an Obstacle if the molecule is invalid or beyond the rules.
 pub fn Naming.of(molecule: Molecule) -> Naming {
   claim if succeeds {
     every atom in molecule.atoms { atom.bonds.sum(bond => bond.order) <= atom.element.valence }
+  }
+
+  // A name is given only if no reason applies, and withheld only for the first that does.
+  claim if succeeds {
+    every reason: Reason { not scope.applies(reason, molecule, rings.find(molecule)) }
+  }
+
+  claim if fails Obstacle { reason, .. } {
+    scope.is_first_reason(reason, molecule, rings.find(molecule))
   }
 
   // The parent is the one that won.
