@@ -2,11 +2,11 @@
 import random
 import /src/molecule { Molecule }
 import ./model { Model, Route }
-import ./naming { Naming }
+import ./reach
 import ./specimens
 
 fn expect_convention(specimen: Molecule) {
-  naming = Naming.of(specimen) catch _ { return }
+  naming = reach.name_if_covered(specimen) else return
   slow = Model(specimen)
   parent = slow.parent()
   expect naming.name() == slow.name(parent)

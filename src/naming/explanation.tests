@@ -1,6 +1,7 @@
 import random
 import /src/smiles
 import ./naming { Naming }
+import ./reach
 import ./specimens
 
 fn explained(structure: Str) -> Text {
@@ -56,7 +57,7 @@ test "each rule is given when it's the one that decided" {
 test "the explanation doesn't depend on how the molecule was drawn" (seed: u64) {
   var rng = random.new(seed)
   specimen = specimens.random_molecule(edit rng)
-  first = Naming.of(specimen) catch _ { return }
+  first = reach.name_if_covered(specimen) else return
   second = Naming.of(specimens.shuffled(specimen, edit rng))
   expect first.steps.map(step => step.text) == second.steps.map(step => step.text)
 }

@@ -2,13 +2,13 @@
 import random
 import /src/molecule { Molecule, Order }
 import /src/smiles
-import ./naming { Naming }
+import ./reach
 import ./reader
 import ./specimens
 
-// Returns none if the molecule is refused.
+// Returns none if the help says that the molecule isn't named.
 fn checked_name(specimen: Molecule) -> Text? {
-  name = (Naming.of(specimen) catch _ { return none }).name()
+  name = (try reach.name_if_covered(specimen)).name()
   if not reader.describes(name, specimen) { panic("{name} is some other molecule") }
   name
 }

@@ -26,7 +26,7 @@ pub table Reason    | is_invalid: Bool | description: Str {
   imine             | false            | "an imine"
   substituted_amine | false            | "a secondary or tertiary amine"
   many_acids        | false            | "three or more acid groups on one branched chain"
-  many_aldehydes    | false            | "three or more aldehyde groups on one branched chain"
+  many_aldehydes    | false            | "three or more aldehyde groups on one branched chain, with no acid"
 }
 
 // `atoms` are the ones at fault. There are none if it's the molecule as a whole.

@@ -124,3 +124,29 @@ pub fn closely_matched(edit rng: Rng) -> Molecule {
 
   shuffled(smiles.read(structure), edit rng)
 }
+
+const oddities: List<(Order, Text)> = [(1, "C"), (3, "N"), (2, "N"), (1, "C(=O)O"), (1, "C=O")]
+
+// Returns a small structure that's often invalid or beyond the rules, and often for several
+// reasons. Pieces go on atoms of any element, and then bonds may be added anywhere.
+pub fn unruly(edit rng: Rng) -> Molecule {
+  choices = pieces + oddities
+  kinds = List.filled_by(1 + rng.below(3), _ => choices[rng.below(choices.size)])
+  var grown =
+    smiles.read(one_of(edit rng, ["C", "C", "CC", "CCC", "CCC", "C1CC1", "O", "N", "C.C"]))
+  for _ in 0..rng.below(10) {
+    (order, piece) = kinds[rng.below(kinds.size)]
+    atom = rng.below(grown.atoms.size)
+    if has_room(grown, atom, order) or rng.below(30) == 0 {
+      grown = attached(grown, atom, order, smiles.read(piece))
+    }
+  }
+
+  for _ in 0..rng.below(4) {
+    (a, b) = (rng.below(grown.atoms.size), rng.below(grown.atoms.size))
+    is_new = a != b and not grown.atoms[a].bonds.any(bond => bond.to == b)
+    if is_new and has_room(grown, a, 1) and has_room(grown, b, 1) { grown.add_bond(a, b, 1) }
+  }
+
+  shuffled(grown, edit rng)
+}
