@@ -40,6 +40,9 @@ fn measure(rule: Rule, subject: Skeleton, other: Skeleton) -> Text {
 }
 
 fn defeat(rule: Rule, winner: Skeleton, loser: Skeleton) -> Text {
+  // The rule that's given is the first that tells them apart, and it favors the winner.
+  proved require skeleton.wins_by(rule.number(), winner, loser)
+
   evidence = "{measure(rule, winner, loser)} against {measure(rule, loser, winner)}"
   "loses by rule {rule.number()}, {rule.statement}: {evidence}."
 }
@@ -82,18 +85,25 @@ fn ring_step(ring: Skeleton, chain: Skeleton) -> Step {
 
 // Returns each chain but the parent, with its better numbering.
 fn other_chains(parent: Skeleton, chains: [Skeleton]) -> List<Skeleton> {
+  claim every other in result { chains.has(other) }
+
   var by_atoms = Map<List<AtomId>, Skeleton>()
   for chain in chains {
+    invariant every _, kept in by_atoms { chains.has(kept) }
+
     edit kept = by_atoms.get_or_insert(chain.atoms.sorted(), chain)
     if chain.beats(kept) { kept = chain }
   }
 
   by_atoms.swap_remove(parent.atoms.sorted())
+  prove every _, kept in by_atoms { chains.has(kept) }
   by_atoms.values()
 }
 
 // There's a step for each rule that knocked out a chain, which shows the best that it knocked out.
 fn chain_steps(parent: Skeleton, others: [Skeleton]) -> List<Step> {
+  proved require every other in others { not skeleton.is_better(other, parent) }
+
   var steps = List<Step>()
   by_rule = others.group_by(other => skeleton.deciding_rule(parent, other))
   for rule in Rule.all {
@@ -179,6 +189,8 @@ pub fn explain(
   chains: [Skeleton],
   laps: [Skeleton],
 ) -> List<Step> {
+  proved require if parent.shape == :chain { skeleton.is_best(parent, chains) }
+
   others = if parent.shape == :chain { other_chains(parent, chains) } else { [] }
   is_unopposed = others.is_empty() and (laps.is_empty() or chains.is_empty())
   remark = if is_unopposed { " There's no other to choose." } else { "" }

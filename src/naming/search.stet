@@ -12,6 +12,8 @@ import ./spelling
 pub data Candidates { laps: List<Skeleton>, chains: List<Skeleton> }
 
 pub fn candidates(molecule: Molecule, rings: Rings) -> Candidates {
+  claim every lap in result.laps { lap.shape != :chain }
+
   var walk = Search(molecule, rings)
   Candidates { laps: walk.ring_numberings(), chains: walk.chains() }
 }
@@ -72,9 +74,17 @@ fn Search.paths(self, start: AtomId, attachment: AtomId?) -> List<List<AtomId>> 
 
 // Returns every way to number the ring, or nothing if there isn't one.
 fn Search.ring_numberings(edit self) -> List<Skeleton> {
+  claim every lap in result { lap.shape != :chain }
+
   var found = List<Skeleton>()
   for start in 0..@molecule.atoms.size {
-    for lap in @laps(start) { found.push(@skeleton(lap, attachment: none)) }
+    invariant every lap in found { lap.shape != :chain }
+
+    for lap in @laps(start) {
+      invariant every each in found { each.shape != :chain }
+
+      found.push(@skeleton(lap, attachment: none))
+    }
   }
 
   found
@@ -86,6 +96,8 @@ fn Search.ring_bonds(self, atom: AtomId) -> List<Bond> {
 
 // Returns the ring's atoms from `start`, once in each direction.
 fn Search.laps(self, start: AtomId) -> List<List<AtomId>> {
+  claim every lap in result { lap.size > 0 and lap[0] == start and @rings.has_atom(start) }
+
   @ring_bonds(start).map(first => {
     var lap: List<AtomId> = [start, first.to]
     while @ring_bonds(lap[lap.size - 1]).first_where(bond => not lap.has(bond.to)) is some(next) {
@@ -104,6 +116,8 @@ fn Search.shape(self, atoms: [AtomId]) -> Shape {
 
 // `attachment` is the atom that a side group hangs from, and is none for a parent.
 fn Search.skeleton(edit self, atoms: [AtomId], attachment: AtomId?) -> Skeleton {
+  claim atoms.size > 0 and (result.shape != :chain) == @rings.has_atom(atoms[0])
+
   var built = Skeleton { shape: @shape(atoms), atoms }
   for index, atom in atoms {
     locant = index + 1

@@ -236,6 +236,8 @@ pub fn choose_parent(laps: [Skeleton], chains: [Skeleton]) -> Skeleton? {
     none => laps.is_empty() and chains.is_empty()
   }
 
+  claim if result is some(parent) { is_best(parent, laps) or is_best(parent, chains) }
+
   // However the rules fall, the name's suffix covers as many principal groups as it could.
   claim if result is some(parent) {
     every other in laps + chains { other.suffixes.size <= parent.suffixes.size }
