@@ -79,15 +79,35 @@ pub fn Molecule.add_bond(edit self, a: AtomId, b: AtomId, order: Order) {
   @atoms[b].bonds.push(Bond { to: a, order })
 }
 
-// Returns the formula in Hill order, or none if an atom has too many bonds. That order is carbon,
-// hydrogen and then the alphabet, or only the alphabet if there's no carbon.
-pub fn Molecule.formula(self) -> Text? {
+// Returns how many atoms there are with each symbol, or none if one has too many bonds.
+fn Molecule.symbol_counts(self) -> Map<Text, Int>? {
+  claim (result is none) == @atoms.any(atom => atom.is_overbonded())
+  claim if result is some(counts) {
+    every element: Element {
+      (counts.get(element.symbol) else 0) == @atoms.count(atom => atom.element == element)
+    }
+  }
+
+  claim if result is some(counts) {
+    (counts.get("H") else 0)
+      == @atoms.sum(atom => atom.element.valence - atom.bonds.sum(bond => bond.order))
+  }
+
   var counts = Map<Text, Int>()
   for atom in @atoms {
     counts.increment(atom.element.symbol)
     counts.get_or_insert("H", 0) += try atom.hydrogens()
   }
 
+  counts
+}
+
+// Returns the formula in Hill order, or none if an atom has too many bonds. That order is carbon,
+// hydrogen and then the alphabet, or only the alphabet if there's no carbon.
+pub fn Molecule.formula(self) -> Text? {
+  claim (result is none) == @atoms.any(atom => atom.is_overbonded())
+
+  counts = try @symbol_counts()
   has_carbon = counts.has("C")
   symbols = counts.keys().sorted_by(symbol => (not (has_carbon and symbol is "C" | "H"), symbol))
   symbols.map(symbol => term(symbol, counts[symbol])).join("")
