@@ -44,7 +44,7 @@ fn crowded(specimen: Molecule, carbons: [AtomId], kind: Kind) -> List<AtomId> {
   )
 }
 
-fn expected_obstacle(specimen: Molecule) -> Obstacle? {
+pub fn expected_obstacle(specimen: Molecule) -> Obstacle? {
   atoms = specimen.atoms
   ids = List.filled_by(atoms.size, id => AtomId(id))
   overbonded = ids.filter(id => atoms[id].label().ends_with("!"))

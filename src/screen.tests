@@ -1,0 +1,163 @@
+// Reads the molecule off the screen, as a student would, and checks everything else that's shown
+// against the slow models. So a slip anywhere between the drawing and the terminal is seen.
+import random { Rng }
+import system { FakeDisk }
+import extra/term_ui as ui
+import ./app { App }
+import ./keys
+import ./molecule { AtomId, Element, Molecule, Order }
+import ./naming/model { Model }
+import ./naming/reach
+import ./sketch { Sketch }
+import ./view
+
+with Fs, Disk, FileInfo, FileControl = FakeDisk.new()
+
+// Returns keys whose drawing fits on the screen. Few of them are allowed to take its name away, so
+// that it can grow.
+fn random_keys(edit rng: Rng) -> Text {
+  choices = "66224488319731977\t\t\t ===-oonlbfix"
+  var pad = Sketch.new(), typed: Text = ""
+  for _ in 0..rng.below(80) {
+    key = Char(choices[rng.below(choices.size)])
+    var next = copy pad
+    next.apply(keys.edit_for(:char(key)) else :next_atom) catch _ { continue }
+    if max(next.cursor.x.abs(), next.cursor.y.abs()) > 7 { continue }
+    if reach.name_if_covered(next.drawing.to_molecule()) is none and rng.below(40) > 0 { continue }
+    pad = next
+    typed.push_char(key)
+  }
+
+  typed
+}
+
+// `labels` has the text at each of the molecule's atoms, and `caption` has the name's panel without
+// its spaces or line breaks.
+data Reading { title: Text, molecule: Molecule, labels: List<Text>, caption: Text }
+
+fn squeezed(text: Str) -> Text { text.replace(" ", "").replace("│", "").replace("\n", "") }
+
+// Returns the order of the bond that's drawn in these cells, if there is one.
+fn order_in(cells: [Char], strokes: Str) -> Order? {
+  Order.of(cells.sum(cell => if not strokes.chars.any(stroke => stroke == cell) {
+    0
+  } else {
+    match cell {
+      '═' | '║' => 2
+      '≡' => 3
+      else => 1
+    }
+  }))
+}
+
+fn label_at(row: [Char], column: Int) -> Text {
+  var label: Text = ""
+  for cell in row[column..] {
+    if cell is ' ' | '─' | '═' | '≡' { break }
+    label.push_char(cell)
+  }
+
+  label
+}
+
+fn read_screen(screen: Str) -> Reading {
+  (drawing, some(caption)) = screen.cut_text("╭ Name") else panic("there's no name's panel")
+  rows = drawing.lines().map(line => line.char_list())
+  var seen = Molecule.new(), labels = List<Text>(), ids = Map<(Int, Int), AtomId>()
+  for y in 1..rows.size {
+    for x in 1..rows[y].size {
+      if rows[y][x] is not 'A'..='Z' or rows[y][x - 1] is 'A'..='Z' | '₂' { continue }
+      label = label_at(rows[y], x)
+      symbol = label.trim_prefix("H").trim_prefix("₂")
+      element = Element.all.last_where(each => symbol.starts_with(each.symbol))
+        else panic("what's {label}?")
+      ids[(x, y)] = seen.add_atom(element)
+      labels.push(label)
+    }
+  }
+
+  for (x, y), id in ids {
+    for (end, order) in [
+      ((x + 6, y), order_in(rows[y][x + 5..x + 6], "─═≡")),
+      ((x, y + 2), order_in(rows[y + 1][x - 1..x + 2], "│║")),
+      ((x + 6, y + 2), order_in(rows[y + 1][x + 2..x + 5], "\u{2572}")),
+      ((x - 6, y + 2), order_in(rows[y + 1][x - 4..x - 1], "\u{2571}")),
+    ] {
+      if order is some(drawn) { seen.add_bond(id, ids[end], drawn) }
+    }
+  }
+
+  Reading { title: drawing.lines()[0], molecule: seen, labels, caption: squeezed(caption) }
+}
+
+type Window { app: App, session: ui.Session }
+
+// The screen is tall enough for every step of an explanation to be seen.
+fn Window.new() -> Window {
+  Window { app: App.new(), session: ui.Session.new((108, 90)) }
+}
+
+fn Window.press(edit self, typed: Str) -> Reading {
+  @session.send_keys(typed, uses_alt: false)
+  frame = @session.render((edit provider) => with ui.View = edit provider {
+    view.show(edit @app, "sketches")
+  })
+
+  read_screen(frame.text())
+}
+
+test "the hydrogens, the flags, the name and the formula are those of what's on the screen" (
+  seed: u64,
+) {
+  var rng = random.new(seed), window = Window.new()
+  Reading { molecule: seen, labels, caption, .. } = window.press(random_keys(edit rng))
+  expect seen.atoms.size == window.app.sketch().drawing.atoms.size
+  for id, atom in seen.atoms {
+    spare = atom.element.valence - atom.bonds.sum(bond => bond.order)
+    hydrogens = if spare < 0 { "!" } else { ["", "H", "H₂", "H₃", "H₄"][spare] }
+    expect labels[id].replace(atom.element.symbol, "") == hydrogens
+  }
+
+  obstacle = reach.expected_obstacle(seen)
+  verdict: Text = match obstacle {
+    some(found) => "No name. {found.message()}"
+    none => Model(seen).name(Model(seen).parent())
+  }
+
+  is_invalid = obstacle?.reason is some(:overbonded | :separate_pieces)
+  formula: Text = if is_invalid { "none" } else { molecule.textbook_formula(seen) }
+  expect caption.contains("╮" + squeezed("{verdict} Formula: {formula} Rings:"))
+}
+
+// Returns the atoms that are labeled C1, C2 and so on.
+fn numbered_atoms(reading: Reading) -> List<AtomId> {
+  count = reading.labels.count(label => label.bytes.any(byte => byte.is_digit()))
+  List.filled_by(
+    count,
+    index => AtomId(reading.labels.find("C{index + 1}") else panic("a number is missing")),
+  )
+}
+
+test "the numbers on the drawing are those in the name, or of the rival that lost" (seed: u64) {
+  var rng = random.new(seed), window = Window.new()
+  seen = window.press(random_keys(edit rng)).molecule
+  if reach.expected_obstacle(seen) is not none { return }
+  slow = Model(seen)
+  first = window.press("e")
+  parent = slow.route(numbered_atoms(first))
+  expect (slow.chains + slow.laps).has(parent.atoms)
+  expect first.caption.contains("╮" + squeezed("{slow.name(parent)} Formula:"))
+
+  for _ in 1..window.app.analysis.steps().size {
+    reading = window.press("j")
+    step = (reading.caption.cut_text("▸").1 else "").cut('.').0
+    shown = slow.route(numbered_atoms(reading))
+    expect reading.title.contains("a rival") == step.contains("loses")
+    expect (shown == parent) == not step.contains("loses")
+    if step.contains("losesbyrule") {
+      expect step.contains("losesbyrule{slow.deciding_rule(parent, shown) else 0},")
+    } else if step.contains("loses") {
+      expect shown.is_ring != parent.is_ring
+    }
+  }
+}
