@@ -1,0 +1,134 @@
+// Two windows share a folder and take random keys. After each key, the test looks at the screens
+// and the files to see that nothing was lost or replaced without a yes.
+import random
+import system { FakeDisk }
+import ./drawing { Drawing }
+import ./view
+
+with Fs, Disk, FileInfo, FileControl = FakeDisk.new()
+
+const folder: Path = "sketches"
+
+fn on_disk() -> Map<Text, Drawing> {
+  Map.of(shelf.titles(folder), title => (Text(title), shelf.load(folder, title)))
+}
+
+// The ways that a drawing may rightly be replaced or left behind.
+type Outcome =
+  | saved_new
+  | saved_over_own
+  | replaced_after_yes
+  | quit_with_nothing_to_lose
+  | quit_after_yes
+  | opened_with_nothing_to_lose
+  | opened_after_yes
+
+type Window {
+  app: App = App.new(),
+  session: ui.Session = ui.Session.new((80, 24)),
+  screen: Text = "",
+  // What this window last opened or saved, and the title that it has until the next wipe.
+  kept: Drawing = Drawing.new(),
+  kept_as: Text? = none,
+  // Whether the user has said to lose the drawing, and hasn't gone back to it since.
+  has_agreed: Bool = false,
+}
+
+fn Window.press(edit self, key: Str) -> Outcome? {
+  (before, files, question) = (copy @app, on_disk(), copy @screen)
+  @session.send_keys(key, uses_alt: false)
+  @screen = @session
+    .render((edit provider) => with ui.View = edit provider { view.show(edit @app, folder) })
+    .text()
+  if key == "w" and before.dialog is none { @kept_as = none }
+  if key == "y" and question.contains("and lose it?") { @has_agreed = true }
+
+  saved = @check_files(files, key, question)
+  left = @check_drawing(before, key, question)
+  if not @screen.contains("Gallery") { @has_agreed = false }
+  saved else left
+}
+
+fn Window.check_files(edit self, before: Map<Text, Drawing>, key: Str, question: Str) -> Outcome? {
+  after = on_disk()
+  drawing = @app.sketch().drawing
+  is_save = (key == "\r" and question.contains("Save as"))
+    or (key == "y" and question.contains("Replace it?"))
+  notice = @screen.cut_text("Saved as “").1
+
+  // The notice of an earlier save may still be showing.
+  if not is_save or @app.dialog is not none or notice is none {
+    expect after == before
+    return none
+  }
+
+  saved_as = (notice else "").cut_text("”").0
+  var expected = copy before
+  expected[saved_as] = drawing
+  expect after == expected
+  is_own = @kept_as == saved_as and before.get(saved_as) == @kept
+  (@kept, @kept_as) = (drawing, saved_as)
+  if not before.has(saved_as) { return :saved_new }
+  if is_own { return :saved_over_own }
+  expect key == "y" and question.contains("already saved as “{saved_as}”")
+  :replaced_after_yes
+}
+
+fn Window.check_drawing(edit self, before: App, key: Str, question: Str) -> Outcome? {
+  (was, now) = (before.sketch().drawing, @app.sketch().drawing)
+  is_opened = key == "\r" and question.contains("Gallery")
+  if not is_opened and not @session.has_quit() {
+    var back = copy @app
+    if key == "u" { back.redo() } else { back.undo() }
+    expect now == was or back.sketch().drawing == was
+    return none
+  }
+
+  is_safe = was == @kept or was == Drawing.new()
+  expect is_safe or @has_agreed
+  if @session.has_quit() {
+    self = Window {}
+    return if is_safe { :quit_with_nothing_to_lose } else { :quit_after_yes }
+  }
+
+  (@kept, @kept_as) = (now, @app.title.map(title => Text(title)))
+  if @kept_as is some(title) { expect on_disk().get(title) == now }
+  if is_safe { :opened_with_nothing_to_lose } else { :opened_after_yes }
+}
+
+// Whole saves and opens are here too, since single keys would seldom add up to one. Any of these
+// may land in the middle of a dialog. A ↓ stands for that arrow, and a ⌫ for Backspace.
+const phrases: List<Str> = [
+  "6", "2", "o", "x", "w", "u", "r", "e", "?", "q", "g", "s", "y", "y", "n", "\r", "\x1b", "\x1b",
+  "s\r", "s⌫a\r", "s⌫a\r", "s⌫b\r", "g\r", "g↓\r", "↓",
+]
+
+fn play(seed: u64) -> Set<Outcome> {
+  var rng = random.new(seed), windows = [Window {}, Window {}], outcomes = Set<Outcome>()
+  var turn = 0
+  for _ in 0..40 {
+    if rng.below(5) == 0 { turn = 1 - turn }
+
+    // A save that fails must leave the work unsaved.
+    Fs.free_bytes = if rng.below(8) == 0 { 0 } else { 1_000_000 }
+    for char in phrases[rng.below(phrases.size)].chars {
+      key = "{char}".replace("↓", "\x1b[B").replace("⌫", "\x7f")
+      if windows[turn].press(key) is some(outcome) { outcomes.add(outcome) }
+    }
+  }
+
+  outcomes
+}
+
+test "no run of keys in two windows loses or replaces a drawing without a yes" (seed: u64) {
+  run_as_written()
+  _ = play(seed)
+}
+
+// Without this, the keys could stop reaching a dialog, and the test above would still pass.
+test "the random keys reach every way to save and to leave" {
+  run_as_written()
+  var met = Set<Outcome>()
+  for seed in 0..20 { met.add_all(play(u64(seed))) }
+  expect Outcome.all.filter(outcome => not met.has(outcome)) == []
+}
