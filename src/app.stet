@@ -37,6 +37,11 @@ pub type App {
   // The name and the formula are never those of an earlier drawing.
   claim @analysis == Analysis.of(@history.current.drawing)
 
+  // Only saving or opening a drawing can make it count as saved.
+  claim every method except [mark_saved, start_from] {
+    @baseline == old @baseline and (@title is none or @title == old @title)
+  }
+
 pub fn App.new() -> App {
   start = Sketch.new()
   App { analysis: Analysis.of(start.drawing), baseline: start.drawing, history: History.new(start) }

@@ -43,6 +43,8 @@ fn save_dialog(edit app: App, folder: Path) {
 }
 
 fn save(edit app: App, folder: Path, title: Title, permission: shelf.Permission) {
+  claim before shelf.save(_, saved_as, _, given) { saved_as == title and given == permission }
+
   app.dialog = none
   shelf.save(folder, title, app.sketch().drawing, permission) catch e {
     match e {

@@ -7,6 +7,7 @@ import screen_io { ScreenIo }
 import terminal
 import extra/term_ui as ui
 import ./app { App }
+import ./dialogs
 import ./shelf
 import ./view
 
@@ -16,6 +17,14 @@ data Options {
 }
 
 Options is cli.Cli { folder as "FOLDER" }
+
+// These keep later code from going around the claims on `view.show`. Only a save changes a file,
+// only `depart` quits or shows the gallery, and only the gallery opens a drawing.
+claim never uses files except [files.read, shelf.save]
+claim never uses shelf.save except [view.show, shelf.rescue]
+claim never uses ui.quit except [dialogs.depart]
+claim never uses dialogs.show_gallery except [dialogs.depart]
+claim never uses App.start_from except [dialogs.gallery_dialog]
 
 // How long the program has to finish after a signal such as SIGTERM.
 const time_to_stop = 5s
@@ -49,6 +58,10 @@ fn rescue_work(app: App, folder: Path) {
 }
 
 fn main() -> u8 {
+  // Unless the user quit, and so was asked, the work is rescued.
+  claim after run_on_screen returned :interrupted { rescue_work called }
+  claim after run_on_screen failed _ { rescue_work called }
+
   options = cli.read<Options>("sketchpad") catch e { return cli.report(e) }
   folder: Path = if options.folder is some(given) { given.path() } else { "sketches" }
   var app = App.new()

@@ -50,16 +50,31 @@ fn Permission.allows(self, contents: [u8]) -> Bool {
   }
 }
 
+// Returns what a save writes in place of the file that it finds, if any.
+fn new_contents(existing: [u8]?, saved: Drawing, permission: Permission) -> List<u8> {
+  claim succeeds == match (existing, permission) {
+    (none, _) | (_, :anything) => true
+    (some(_), :nothing) => false
+    (some(contents), :only(known)) =>
+      contents.utf8() is some(text) and json.try_decode<Drawing>(text) == known
+  }
+
+  if existing is some(contents) and not permission.allows(contents) { fail TitleTaken {} }
+  encode(saved).into_bytes()
+}
+
 pub fn save(folder: Path, title: Title, saved: Drawing, permission: Permission) {
+  claim never uses files except [io.make_folders, io.update]
+  claim before new_contents(_, drawing, given) { drawing == saved and given == permission }
+
   io.make_folders(folder)
-  io.update(path_of(folder, title), wait: 5s, existing => {
-    if existing is some(contents) and not permission.allows(contents) { fail TitleTaken {} }
-    encode(saved).into_bytes()
-  })
+  io.update(path_of(folder, title), wait: 5s, existing => new_contents(existing, saved, permission))
 }
 
 // Saves a drawing under a title that isn't taken, and returns that.
 pub fn rescue(folder: Path, unsaved: Drawing) -> Title {
+  claim before save(_, _, saved, permission) { saved == unsaved and permission is :nothing }
+
   var number = 1
   loop {
     title = Title.of("unsaved {number}") else panic("that's a valid title")

@@ -6,6 +6,7 @@ import ./dialogs
 import ./keys
 import ./naming/spelling { Role }
 import ./picture
+import ./shelf
 
 const muted = Style { dim: true }
 
@@ -35,8 +36,27 @@ const explanation_hints: List<(Text, Text)> = [
   ("q", "quit"),
 ]
 
+// Says whether the last key that the view tested for was y, and it had been pressed.
+spec fn has_said_yes() -> Bool { last ui.is_pressed(key) returned true and key == :char('y') }
+
 // This runs again after every key, so it changes the state only inside a handler.
 pub fn show(edit app: App, folder: Path) {
+  // Unsaved work is left behind only after a y.
+  claim before dialogs.depart(leaving, _, _) { not leaving.has_unsaved_work() or has_said_yes() }
+
+  // Without a y, a save may replace only what this window last opened or saved under that title.
+  claim never uses shelf.save except [dialogs.save]
+  claim before dialogs.save(saving, _, title, permission) {
+    has_said_yes() or permission == saving.permission_for(title)
+  }
+
+  // Work counts as saved only once a save of that drawing under that title has succeeded.
+  claim before App.mark_saved(marked, title) {
+    last shelf.save(_, saved_as, saved, _) returned _
+      and saved_as == title
+      and saved == marked.sketch().drawing
+  }
+
   ui.with_size((columns, _) => if columns >= wide_screen {
     ui.row(height: :fill, () => {
       drawing_panel(app)
