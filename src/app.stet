@@ -78,20 +78,32 @@ pub fn App.redo(edit self) {
 
 // A lone carbon isn't worth asking about.
 pub fn App.has_unsaved_work(self) -> Bool {
+  spec atoms = @history.current.drawing.atoms
+  claim if not result {
+    @history.current.drawing == @baseline
+      or (atoms.size == 1 and every _, element in atoms { element == :carbon })
+  }
+
   @history.current.drawing != @baseline and @history.current.drawing != Drawing.new()
 }
 
 pub fn App.permission_for(self, title: Title) -> Permission {
+  claim result is :nothing or (@title == title and result is :only(known) and known == @baseline)
+
   if @title == title { :only(@baseline) } else { :nothing }
 }
 
 pub fn App.mark_saved(edit self, title: Title) {
+  claim @baseline == @history.current.drawing and @title == title
+
   @title = title
   @baseline = @history.current.drawing
   @notice = "Saved as “{title}”."
 }
 
 pub fn App.start_from(edit self, opened: Drawing, title: Title?) {
+  claim @history.current.drawing == opened and @baseline == opened and @title == title
+
   @history = History.new(Sketch.of(opened))
   @baseline = opened
   @title = title

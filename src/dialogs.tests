@@ -46,8 +46,14 @@ fn Window.press(edit self, key: Str) -> Outcome? {
   saved = @check_files(files, key, question)
   left = @check_drawing(before, key, question)
   if not @screen.contains("Gallery") { @has_agreed = false }
+  if @app.dialog is none and not @screen.is_empty() {
+    expect @screen.contains("(unsaved)") == not @can_leave(@app.sketch().drawing)
+  }
+
   saved else left
 }
+
+fn Window.can_leave(self, drawing: Drawing) -> Bool { drawing == @kept or drawing == Drawing.new() }
 
 fn Window.check_files(edit self, before: Map<Text, Drawing>, key: Str, question: Str) -> Outcome? {
   after = on_disk()
@@ -84,7 +90,7 @@ fn Window.check_drawing(edit self, before: App, key: Str, question: Str) -> Outc
     return none
   }
 
-  is_safe = was == @kept or was == Drawing.new()
+  is_safe = @can_leave(was)
   expect is_safe or @has_agreed
   if @session.has_quit() {
     self = Window {}
@@ -99,8 +105,8 @@ fn Window.check_drawing(edit self, before: App, key: Str, question: Str) -> Outc
 // Whole saves and opens are here too, since single keys would seldom add up to one. Any of these
 // may land in the middle of a dialog. A ↓ stands for that arrow, and a ⌫ for Backspace.
 const phrases: List<Str> = [
-  "6", "2", "o", "x", "w", "u", "r", "e", "?", "q", "g", "s", "y", "y", "n", "\r", "\x1b", "\x1b",
-  "s\r", "s⌫a\r", "s⌫a\r", "s⌫b\r", "g\r", "g↓\r", "↓",
+  "6", "2", "o", "=", "x", "w", "u", "r", "e", "?", "q", "g", "s", "y", "y", "n", "\r", "\x1b",
+  "\x1b", "s\r", "s⌫a\r", "s⌫a\r", "s⌫b\r", "g\r", "g↓\r", "↓",
 ]
 
 fn play(seed: u64) -> Set<Outcome> {

@@ -59,6 +59,8 @@ fn new_contents(existing: [u8]?, saved: Drawing, permission: Permission) -> List
       contents.utf8() is some(text) and json.try_decode<Drawing>(text) == known
   }
 
+  claim if succeeds { result == encode(saved).bytes }
+
   if existing is some(contents) and not permission.allows(contents) { fail TitleTaken {} }
   encode(saved).into_bytes()
 }

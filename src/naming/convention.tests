@@ -1,6 +1,7 @@
 // Compares whole names, and the numbering of their parents, with the slow model's.
 import random
 import /src/molecule { Molecule }
+import /src/smiles
 import ./model { Model, Route }
 import ./reach
 import ./specimens
@@ -25,6 +26,10 @@ test "no chain or numbering is better than the one that was chosen" (seed: u64) 
 test "the same holds where the chains are closely matched" (seed: u64) {
   var rng = random.new(seed)
   for _ in 0..2 { expect_convention(specimens.closely_matched(edit rng)) }
+}
+
+test "side groups that differ only in a number past 9 are ordered by its value" {
+  expect_convention(smiles.read("OC(=O)C(CC(C)CCCCCCCCCC)(CCCCCCCCCC(C)CC)C(=O)O"))
 }
 
 // Returns the rules by which the best of these routes beats the others.

@@ -1,6 +1,7 @@
 // Compares each explanation with one that's worked out from the slow model.
 import random
 import /src/molecule { Molecule }
+import /src/smiles
 import ./explanation { Step }
 import ./model { Kind, Model, Route, with_commas }
 import ./reach
@@ -187,6 +188,10 @@ test "each step gives the rule that decided, with the right figures and rival" (
   var rng = random.new(seed)
   expect_true_explanation(specimens.random_molecule(edit rng))
   expect_true_explanation(specimens.closely_matched(edit rng))
+}
+
+test "a ring's last bond leads back to C1" {
+  expect_true_explanation(smiles.read("OC1C(O)CC(O)CC=1"))
 }
 
 test "routes that tie on every rule do give the same name" (seed: u64) {
