@@ -158,13 +158,7 @@ fn check_groups(molecule: Molecule) {
   }
 
   problems = List.filled_by(molecule.atoms.size, id => group_problem(molecule, id))
-  for index, reason in Reason.all {
-    invariant every problem in problems {
-      if problem is some(found) { Int(found) >= index }
-    }
-
-    refuse_atoms(molecule, reason, id => problems[id] == reason)
-  }
+  for reason in Reason.all { refuse_atoms(molecule, reason, id => problems[id] == reason) }
 }
 
 // Returns the first reason that describes a group with this atom at its center.

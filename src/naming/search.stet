@@ -78,13 +78,7 @@ fn Search.ring_numberings(edit self) -> List<Skeleton> {
 
   var found = List<Skeleton>()
   for start in 0..@molecule.atoms.size {
-    invariant every lap in found { lap.shape != :chain }
-
-    for lap in @laps(start) {
-      invariant every each in found { each.shape != :chain }
-
-      found.push(@skeleton(lap, attachment: none))
-    }
+    for lap in @laps(start) { found.push(@skeleton(lap, attachment: none)) }
   }
 
   found

@@ -131,12 +131,6 @@ proof fn better_is_transitive(a: Skeleton, b: Skeleton, c: Skeleton) {
       if wins_by(first, a, b) and wins_by(second, b, c) { wins_by(min(first, second), a, c) }
     }
   } by {
-    prove every number in 1..min(first, second) {
-      not prefers(number, a, c) and not prefers(number, c, a)
-    } by {
-      rule_is_an_order(number, a, b, c)
-    }
-
     rule_is_an_order(min(first, second), a, b, c)
   }
 }
@@ -152,7 +146,6 @@ pub fn best(candidates: [Skeleton]) -> Skeleton? {
   if candidates.is_empty() { return none }
   var leader = 0
   for index, candidate in candidates {
-    invariant leader < candidates.size
     invariant every other in candidates[..index] { not is_better(other, candidates[leader]) }
 
     prove every other in candidates[..index] {
