@@ -236,5 +236,12 @@ pub fn choose_parent(laps: [Skeleton], chains: [Skeleton]) -> Skeleton? {
     every other in laps + chains { other.suffixes.size <= parent.suffixes.size }
   }
 
-  parent_among(best(laps), best(chains))
+  (ring, chain) = (best(laps), best(chains))
+
+  // This names the pair that `is_parent` asks for, which saves the prover a long search.
+  prove if (ring, chain) is (some(a), some(b)) {
+    if ring_wins(a, b) { is_parent(a, laps, chains) } else { is_parent(b, laps, chains) }
+  }
+
+  parent_among(ring, chain)
 }
