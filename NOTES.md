@@ -7,6 +7,9 @@
   1-methylethyl. The help says so.
 - **Should a drawing that looks cis or trans be named that way?** It isn't, since the same molecule
   has to get the same name however it's drawn, and a straight chain on the grid is neither.
+- **Is a wipe enough of a yes?** `w` doesn't ask, since it can be undone, but then `q` or `g` doesn't
+  ask either. So `w` and then `q` loses an unsaved drawing, and the two keys are side by side. The
+  wipe is taken as the agreement that rule 7 needs.
 
 ## Rules that must always hold
 1. **I'm never shown a wrong name.** A name describes the molecule that I drew, and no other.
@@ -25,6 +28,8 @@
 - A drawing that's overbonded or in separate pieces has no formula. It can still be saved.
 - If several things stop a name, only the first is reported, in the order that the help lists them,
   after overbonding and separate pieces.
+- A name keeps its e before any multiplier, even one that starts with a vowel, as in
+  octane-1,2,3,4,5,6,7,8-octol.
 - The name before the last change is shown only if there's a name both before and after it.
 - Moving the cursor isn't a step to undo. Opening a drawing starts a new undo history.
 - Wiping doesn't ask, since it can be undone. It forgets the title, and a wiped drawing doesn't

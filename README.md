@@ -38,23 +38,48 @@ hydrogen. Names follow the classic textbook rules (IUPAC 1979) with 1993 spellin
 and leave out stereochemistry. For anything else it says what stopped it, and gives no name.
 
 ## How far you can trust it
-**Proved**
+**Proved.** Each of these is about a step that finishes. Nothing proves that the program never
+panics.
+- The molecule that's named has the drawing's atoms and bonds, and no others. The name and the
+  formula are always worked out from the drawing as it is now.
 - An atom's hydrogens make up its valence exactly, and it has no count of hydrogens just when it has
-  too many bonds. A molecule with such an atom is never named.
-- Among the chains that were found, none beats the chosen one on the first three rules: principal
-  groups, multiple bonds and length. Between the ring and that chain, the one with fewer principal
-  groups never wins. Finding the chains and counting what's on them is only tested.
+  too many bonds. A drawing with such an atom is never named.
+- The formula's count of each element is right, hydrogen included. Writing it out is only tested.
+- A name is given only if none of the reasons to withhold it applies, and otherwise the first that
+  applies is the one reported. Finding the rings and the pieces is only tested. So are the two
+  reasons about three acids or aldehydes on a chain, beyond that they need three C=O groups.
+- Among the numbered chains that were found, none beats the best on the help's eleven rules, and the
+  same goes for the ring's numberings. The parent is whichever of those two the help's rule picks,
+  and the name is spelled from it. Finding the chains, counting what's on them, alphabetizing the
+  prefixes and the spelling itself are only tested.
+- When the explanation says that a rival loses by a numbered rule, that's the first rule that tells
+  them apart, and it favors the parent. The figures that it quotes are only tested.
 - Undo after a change gives back the same drawing and cursor, redo reverses an undo, and an edit
   that's refused changes nothing.
 - A drawing never has a dangling bond or two that cross. A file is checked for that as it's opened.
 - The text that's saved for a drawing reads back as the same drawing.
+- With unsaved work, `q` quits and `g` shows the gallery only after a `y`, and work counts as saved
+  only once its save has succeeded. Only a save changes a file, and without a `y` it's only permitted
+  to replace what this window last opened or saved under that title. That the write itself keeps to
+  that permission, and that the `y` answered the right question, are only tested. A wipe doesn't
+  ask (see NOTES.md).
 
 **Only tested**
-- That a name is right. About 170 names worked out by hand are compared, and a separate reader turns
-  names back into molecules, for every very small molecule and for random larger ones. The numbering
-  and the choice of parent are compared with a slow model, apart from the two alphabetical rules,
-  which only have examples. No other chemistry software has been used to check them.
+- That a name is right. A slow model, which shares no code with the naming, tries every path for the
+  parent and for each side group, orders the prefixes and spells the whole name. It's compared on
+  random molecules, some built so that each rule gets to decide. A separate reader turns names back
+  into molecules, for every very small molecule and for random larger ones, and about 170 names were
+  worked out by hand. All of these follow one reading of the convention, and no other chemistry
+  software has been used to check it.
 - That a molecule has one name however it's drawn. Molecules are redrawn in random orders, and the
   numbers of distinct names match the published counts of isomers.
-- The formula, the rings, the other reasons to withhold a name, the explanation and the screen.
-- Files: a crash during a save, a full disk, damaged files, and two windows saving at once.
+- That every molecule that the help covers gets a name. A second model says which reason to expect
+  and which atoms to mark, for every very small structure and for random ones.
+- The explanation's words, figures and rivals, which are compared with the slow model's.
+- The screen. A test reads the molecule back from the terminal's cells, and checks the hydrogens,
+  the flags, the name, the formula and the numbers on the drawing against it.
+- The rings that are reported.
+- That no run of keys loses or replaces a drawing unasked, with random keys in two windows that share
+  a folder, and a disk that's sometimes full.
+- Files: a crash during a save, damaged files, two windows saving at once, and keeping unsaved work
+  after Ctrl-C.
