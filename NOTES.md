@@ -1,15 +1,15 @@
 # Notes
 
 ## Open questions
-- **Which textbook?** The spec asks for one convention and doesn't say which. This uses the IUPAC 1979
-  order of rules with 1993 spelling, which most introductory courses teach. A course on IUPAC 2013
-  would choose a different parent for some alkenes and rings, and write propan-2-yl for
+- **Which textbook?** The spec asks for one convention and doesn't say which. This uses the IUPAC
+  1979 order of rules with 1993 spelling, which most introductory courses teach. A course on IUPAC
+  2013 would choose a different parent for some alkenes and rings, and write propan-2-yl for
   1-methylethyl. The help says so.
 - **Should a drawing that looks cis or trans be named that way?** It isn't, since the same molecule
   has to get the same name however it's drawn, and a straight chain on the grid is neither.
-- **Is a wipe enough of a yes?** `w` doesn't ask, since it can be undone, but then `q` or `g` doesn't
-  ask either. So `w` and then `q` loses an unsaved drawing, and the two keys are side by side. The
-  wipe is taken as the agreement that rule 7 needs.
+- **Is a wipe enough of a yes?** `w` doesn't ask, since it can be undone, but then `q` or `g`
+  doesn't ask either. So `w` and then `q` loses an unsaved drawing, and the two keys are side by
+  side. The wipe is taken as the agreement that rule 7 needs.
 
 ## Rules that must always hold
 1. **I'm never shown a wrong name.** A name describes the molecule that I drew, and no other.

@@ -59,10 +59,10 @@ panics.
 - A drawing never has a dangling bond or two that cross. A file is checked for that as it's opened.
 - The text that's saved for a drawing reads back as the same drawing.
 - With unsaved work, `q` quits and `g` shows the gallery only after a `y`, and work counts as saved
-  only once its save has succeeded. Only a save changes a file, and without a `y` it's only permitted
-  to replace what this window last opened or saved under that title. That the write itself keeps to
-  that permission, and that the `y` answered the right question, are only tested. A wipe doesn't
-  ask (see NOTES.md).
+  only once its save has succeeded. Only a save changes a file, and without a `y` it's only
+  permitted to replace what this window last opened or saved under that title. That the write itself
+  keeps to that permission, and that the `y` answered the right question, are only tested. A wipe
+  doesn't ask (see NOTES.md).
 
 **Only tested**
 - That a name is right. A slow model, which shares no code with the naming, tries every path for the
@@ -79,7 +79,7 @@ panics.
 - The screen. A test reads the molecule back from the terminal's cells, and checks the hydrogens,
   the flags, the name, the formula and the numbers on the drawing against it.
 - The rings that are reported.
-- That no run of keys loses or replaces a drawing unasked, with random keys in two windows that share
-  a folder, and a disk that's sometimes full.
+- That no run of keys loses or replaces a drawing unasked, with random keys in two windows that
+  share a folder, and a disk that's sometimes full.
 - Files: a crash during a save, damaged files, two windows saving at once, and keeping unsaved work
   after Ctrl-C.
