@@ -132,6 +132,18 @@ test "a wiped drawing can be undone, and the next isn't saved over it" {
   expect screen_after("66sa\rw6sa\r").contains("Replace it?")
 }
 
+test "a drawing that's brought back from before a wipe isn't saved over the one after it" {
+  _ = screen_after("66sa\rw6osb\ruuus\r")
+  expect screen_after("g\x1b[B\r").contains("│ methanol")
+}
+
+test "a wipe that's redone starts a new drawing too" {
+  _ = screen_after("66wusa\rr6os\r")
+  expect screen_after("g\r").contains("│ propane")
+}
+
+test "undoing a wipe gives the title back" { expect screen_after("66sa\rwu").contains("╭ a ─") }
+
 test "unsaved work isn't dropped without a yes" {
   _ = screen_after("6osa\r")
   expect screen_after("66q").contains("Quit and lose it?")
