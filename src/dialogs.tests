@@ -23,13 +23,37 @@ type Outcome =
   | opened_with_nothing_to_lose
   | opened_after_yes
 
+// Follows which piece of work is on the screen. Each wipe starts another, and undo and redo go back
+// and forth among them.
+type Pieces { current: Int = 0, newest: Int = 0, undone: List<Int> = [], done: List<Int> = [] }
+
+fn Pieces.follow(edit self, key: Str, has_changed: Bool) {
+  if has_changed {
+    match key {
+      "u" => @undone.push(replace(edit @current, @done.pop() else panic("nothing was done")))
+      "r" => @done.push(replace(edit @current, @undone.pop() else panic("nothing was undone")))
+      else => {
+        @done.push(@current)
+        @undone.clear()
+      }
+    }
+  }
+
+  if key == "w" {
+    @newest += 1
+    @current = @newest
+  }
+}
+
 type Window {
   app: App = App.new(),
   session: ui.Session = ui.Session.new((80, 24)),
   screen: Text = "",
-  // What this window last opened or saved, and the title that it has until the next wipe.
+  pieces: Pieces = Pieces {},
+  // What this window last opened or saved, its title, and which piece of work that was.
   kept: Drawing = Drawing.new(),
   kept_as: Text? = none,
+  kept_piece: Int = 0,
   // Whether the user has said to lose the drawing, and hasn't gone back to it since.
   has_agreed: Bool = false,
 }
@@ -40,17 +64,27 @@ fn Window.press(edit self, key: Str) -> Outcome? {
   @screen = @session
     .render((edit provider) => with ui.View = edit provider { view.show(edit @app, folder) })
     .text()
-  if key == "w" and before.dialog is none { @kept_as = none }
+  if before.dialog is none {
+    @pieces.follow(key, has_changed: @app.sketch().drawing != before.sketch().drawing)
+  }
+
   if key == "y" and question.contains("and lose it?") { @has_agreed = true }
 
   saved = @check_files(files, key, question)
   left = @check_drawing(before, key, question)
   if not @screen.contains("Gallery") { @has_agreed = false }
   if @app.dialog is none and not @screen.is_empty() {
-    expect @screen.contains("(unsaved)") == not @can_leave(@app.sketch().drawing)
+    mark = if @can_leave(@app.sketch().drawing) { "" } else { " (unsaved)" }
+    heading = @screen.trim_prefix("╭ ").cut_text(" ─").0.cut(':').0
+    expect heading == "{@title() else "Sketchpad"}{mark}"
   }
 
   saved else left
+}
+
+// A title belongs to the piece of work that it was given to, and to no other.
+fn Window.title(self) -> Text? {
+  if @pieces.current == @kept_piece { @kept_as } else { none }
 }
 
 fn Window.can_leave(self, drawing: Drawing) -> Bool { drawing == @kept or drawing == Drawing.new() }
@@ -72,8 +106,8 @@ fn Window.check_files(edit self, before: Map<Text, Drawing>, key: Str, question:
   var expected = copy before
   expected[saved_as] = drawing
   expect after == expected
-  is_own = @kept_as == saved_as and before.get(saved_as) == @kept
-  (@kept, @kept_as) = (drawing, saved_as)
+  is_own = @title() == saved_as and before.get(saved_as) == @kept
+  (@kept, @kept_as, @kept_piece) = (drawing, saved_as, @pieces.current)
   if not before.has(saved_as) { return :saved_new }
   if is_own { return :saved_over_own }
   expect key == "y" and question.contains("already saved as “{saved_as}”")
@@ -98,6 +132,7 @@ fn Window.check_drawing(edit self, before: App, key: Str, question: Str) -> Outc
   }
 
   (@kept, @kept_as) = (now, @app.title.map(title => Text(title)))
+  (@pieces, @kept_piece) = (Pieces {}, 0)
   if @kept_as is some(title) { expect on_disk().get(title) == now }
   if is_safe { :opened_with_nothing_to_lose } else { :opened_after_yes }
 }
@@ -109,7 +144,13 @@ const phrases: List<Str> = [
   "\x1b", "s\r", "s⌫a\r", "s⌫a\r", "s⌫b\r", "g\r", "g↓\r", "↓",
 ]
 
-fn play(seed: u64) -> Set<Outcome> {
+// These keep to the drawing, so that undo and redo often cross a wipe and a save.
+const wiping_phrases: List<Str> = [
+  "6", "6o", "x", "w", "6w", "u", "uuu", "r", "rrr", "s\r\x1b", "s⌫a\ry", "s⌫b\ry", "q\x1b",
+  "g\r\x1b",
+]
+
+fn play(seed: u64, choices: [Str]) -> Set<Outcome> {
   var rng = random.new(seed), windows = [Window {}, Window {}], outcomes = Set<Outcome>()
   var turn = 0
   for _ in 0..40 {
@@ -117,7 +158,7 @@ fn play(seed: u64) -> Set<Outcome> {
 
     // A save that fails must leave the work unsaved.
     Fs.free_bytes = if rng.below(8) == 0 { 0 } else { 1_000_000 }
-    for char in phrases[rng.below(phrases.size)].chars {
+    for char in choices[rng.below(choices.size)].chars {
       key = "{char}".replace("↓", "\x1b[B").replace("⌫", "\x7f")
       if windows[turn].press(key) is some(outcome) { outcomes.add(outcome) }
     }
@@ -128,13 +169,18 @@ fn play(seed: u64) -> Set<Outcome> {
 
 test "no run of keys in two windows loses or replaces a drawing without a yes" (seed: u64) {
   run_as_written()
-  _ = play(seed)
+  _ = play(seed, phrases)
+}
+
+test "the same holds when wipes are undone and redone" (seed: u64) {
+  run_as_written()
+  _ = play(seed, wiping_phrases)
 }
 
 // Without this, the keys could stop reaching a dialog, and the test above would still pass.
 test "the random keys reach every way to save and to leave" {
   run_as_written()
   var met = Set<Outcome>()
-  for seed in 0..20 { met.add_all(play(u64(seed))) }
+  for seed in 0..20 { met.add_all(play(u64(seed), phrases)) }
   expect Outcome.all.filter(outcome => not met.has(outcome)) == []
 }
