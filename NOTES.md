@@ -32,8 +32,9 @@
   octane-1,2,3,4,5,6,7,8-octol.
 - The name before the last change is shown only if there's a name both before and after it.
 - Moving the cursor isn't a step to undo. Opening a drawing starts a new undo history.
-- Wiping doesn't ask, since it can be undone. It forgets the title, and a wiped drawing doesn't
-  count as unsaved work.
+- Wiping doesn't ask, since it can be undone, and a wiped drawing doesn't count as unsaved work.
+- A wipe starts a new piece of work. Only the piece that was last opened or saved has a title, which
+  comes and goes as undo and redo cross the wipe.
 - Quitting or opening the gallery asks first if there's unsaved work. Ctrl-C or a closed window
   saves it as "unsaved 1", or the next free number, and prints it if that fails.
 - A save asks before it replaces a file, unless that still holds what this window opened or last

@@ -15,6 +15,10 @@ pub type Entry = saved(Title) | example(Example)
 
 pub type Dialog = save | replace(Title) | open(List<Entry>) | discard(Departure) | help
 
+// The drawing as it was opened or last saved, what it was called, and the history's sheet that it's
+// on.
+data Baseline { drawing: Drawing, title: Title? = none, sheet: Int = 0 }
+
 pub type App {
   history: History,
   pub readonly analysis: Analysis,
@@ -23,10 +27,7 @@ pub type App {
   pub is_explaining: Bool = false,
   // The selected step of the explanation.
   pub readonly step: Size = 0,
-  // What the drawing was opened or last saved as.
-  pub readonly title: Title? = none,
-  // The drawing as it was then.
-  baseline: Drawing,
+  baseline: Baseline,
   pub dialog: Dialog? = none,
   pub typed_title: Text = "",
   // The selected row of the gallery.
@@ -38,16 +39,23 @@ pub type App {
   claim @analysis == Analysis.of(@history.current.drawing)
 
   // Only saving or opening a drawing can make it count as saved.
-  claim every method except [mark_saved, start_from] {
-    @baseline == old @baseline and (@title is none or @title == old @title)
-  }
+  claim every method except [mark_saved, start_from] { @baseline == old @baseline }
 
 pub fn App.new() -> App {
   start = Sketch.new()
-  App { analysis: Analysis.of(start.drawing), baseline: start.drawing, history: History.new(start) }
+  App {
+    analysis: Analysis.of(start.drawing),
+    baseline: Baseline { drawing: start.drawing },
+    history: History.new(start),
+  }
 }
 
 pub fn App.sketch(self) -> read Sketch { @history.current }
+
+// Each sheet is a separate piece of work, which mustn't be saved over another unasked.
+pub fn App.title(self) -> Title? {
+  if @history.sheet == @baseline.sheet { @baseline.title } else { none }
+}
 
 pub fn App.apply(edit self, change: Edit) {
   @history.apply(change) catch refusal {
@@ -55,8 +63,6 @@ pub fn App.apply(edit self, change: Edit) {
     return
   }
 
-  // What's drawn next is a new piece of work, and shouldn't be saved over the old one unasked.
-  if change == :wipe { @title = none }
   @follow_change(reanalyze(edit @analysis, @history))
 }
 
@@ -80,33 +86,33 @@ pub fn App.redo(edit self) {
 pub fn App.has_unsaved_work(self) -> Bool {
   spec atoms = @history.current.drawing.atoms
   claim if not result {
-    @history.current.drawing == @baseline
+    @history.current.drawing == @baseline.drawing
       or (atoms.size == 1 and every _, element in atoms { element == :carbon })
   }
 
-  @history.current.drawing != @baseline and @history.current.drawing != Drawing.new()
+  @history.current.drawing != @baseline.drawing and @history.current.drawing != Drawing.new()
 }
 
 pub fn App.permission_for(self, title: Title) -> Permission {
-  claim result is :nothing or (@title == title and result is :only(known) and known == @baseline)
+  claim result is :nothing
+    or (result is :only(known)
+      and @baseline == Baseline { drawing: known, title, sheet: @history.sheet })
 
-  if @title == title { :only(@baseline) } else { :nothing }
+  if @title() == title { :only(@baseline.drawing) } else { :nothing }
 }
 
 pub fn App.mark_saved(edit self, title: Title) {
-  claim @baseline == @history.current.drawing and @title == title
+  claim @baseline.drawing == @history.current.drawing and @title() == title
 
-  @title = title
-  @baseline = @history.current.drawing
+  @baseline = Baseline { drawing: @history.current.drawing, title, sheet: @history.sheet }
   @notice = "Saved as “{title}”."
 }
 
 pub fn App.start_from(edit self, opened: Drawing, title: Title?) {
-  claim @history.current.drawing == opened and @baseline == opened and @title == title
+  claim @history.current.drawing == opened and @baseline.drawing == opened and @title() == title
 
   @history = History.new(Sketch.of(opened))
-  @baseline = opened
-  @title = title
+  @baseline = Baseline { drawing: opened, title, sheet: @history.sheet }
   @follow_change(reanalyze(edit @analysis, @history))
   @previous_name = none
 }

@@ -25,7 +25,7 @@ fn cancel_on_escape(edit app: App, hint: Str) {
 }
 
 pub fn start_saving(edit app: App) {
-  app.typed_title = app.title else ""
+  app.typed_title = app.title() else ""
   app.dialog = :save
 }
 

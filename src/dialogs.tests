@@ -131,7 +131,7 @@ fn Window.check_drawing(edit self, before: App, key: Str, question: Str) -> Outc
     return if is_safe { :quit_with_nothing_to_lose } else { :quit_after_yes }
   }
 
-  (@kept, @kept_as) = (now, @app.title.map(title => Text(title)))
+  (@kept, @kept_as) = (now, @app.title().map(title => Text(title)))
   (@pieces, @kept_piece) = (Pieces {}, 0)
   if @kept_as is some(title) { expect on_disk().get(title) == now }
   if is_safe { :opened_with_nothing_to_lose } else { :opened_after_yes }

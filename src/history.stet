@@ -1,11 +1,16 @@
 // A sketch and its earlier versions, for undo and redo.
 import ./sketch { Edit, Sketch }
 
-// The versions are Frozen because the screen's loop copies all of its state for each key.
+// The sketch is Frozen because the screen's loop copies all of its state for each key.
+type Version { sketch: Frozen<Sketch>, sheet: Int }
+
 pub type History {
   pub readonly current: Sketch,
-  past: List<Frozen<Sketch>> = [],
-  future: List<Frozen<Sketch>> = [],
+  // Which piece of work the sketch belongs to. Each wipe starts a new sheet.
+  pub readonly sheet: Int = 0,
+  newest_sheet: Int = 0,
+  past: List<Version> = [],
+  future: List<Version> = [],
 }
 
 pub fn History.new(take start: Sketch) -> History { History { current: start } }
@@ -17,24 +22,38 @@ pub fn History.apply(edit self, change: Edit) {
   var next = copy @current
   next.apply(change)
   if next.drawing != @current.drawing {
-    @past.push(Frozen.of(@current))
+    @past.push(Version { sketch: Frozen.of(@current), sheet: @sheet })
     @future.clear()
   }
 
   @current = next
+  if change == :wipe {
+    @newest_sheet += 1
+    @sheet = @newest_sheet
+  }
+}
+
+// Returns the version that it takes the place of.
+fn History.restore(edit self, take version: Version) -> Version {
+  Version {
+    sketch: Frozen.of(replace(edit @current, version.sketch.into_owned())),
+    sheet: replace(edit @sheet, version.sheet),
+  }
 }
 
 // Returns false if there's nothing to undo.
 pub fn History.undo(edit self) -> Bool {
   earlier = @past.pop() else return false
-  @future.push(Frozen.of(replace(edit @current, earlier.into_owned())))
+  undone = @restore(earlier)
+  @future.push(undone)
   true
 }
 
 // Returns false if there's nothing to redo.
 pub fn History.redo(edit self) -> Bool {
   later = @future.pop() else return false
-  @past.push(Frozen.of(replace(edit @current, later.into_owned())))
+  done = @restore(later)
+  @past.push(done)
   true
 }
 
@@ -47,10 +66,13 @@ fn after_edit_and_undo(start: History, change: Edit) -> History? {
   history
 }
 
-// Undo gives back the drawing and the cursor, and leaves every earlier step there to be undone too.
+// Undo gives back the drawing, the cursor and the sheet, and leaves every earlier step there to be
+// undone too.
 pub proof fn undo_reverses_an_edit(start: History, change: Edit) {
   claim if after_edit_and_undo(start, change) is some(undone) {
-    identical(undone.current, start.current) and identical(undone.past, start.past)
+    identical(undone.current, start.current)
+      and undone.sheet == start.sheet
+      and identical(undone.past, start.past)
   }
 }
 

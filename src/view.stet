@@ -82,7 +82,7 @@ fn drawing_panel(app: App) {
   }
 
   unsaved = if app.has_unsaved_work() { " (unsaved)" } else { "" }
-  ui.panel("{app.title else "Sketchpad"}{unsaved}{remark}", width: :fill, height: :fill, () => {
+  ui.panel("{app.title() else "Sketchpad"}{unsaved}{remark}", width: :fill, height: :fill, () => {
     ui.canvas((edit frame) => picture.paint(edit frame, app.sketch(), app.analysis, highlight))
   })
 }
