@@ -45,6 +45,13 @@ test "unsaved work is kept after Ctrl-C or a hangup, and doesn't replace what wa
   expect shelf.load("sketches", "unsaved 2").atoms.size == 3
 }
 
+test "unsaved work that was just wiped is kept too" {
+  run_as_written()
+  Stdin.after(1s, "66w\x03")
+  _ = main()
+  expect shelf.load("sketches", "unsaved 1").atoms.size == 3
+}
+
 test "unsaved work that can't be kept is printed" {
   run_as_written()
   Fs.free_bytes = 0

@@ -153,6 +153,11 @@ test "unsaved work isn't dropped without a yes" {
   expect screen_after("66gy\r").contains("methanol")
 }
 
+test "a wipe isn't a yes, since w is next to q" {
+  expect screen_after(each("66wq", "66wwq", "66w6uq")).contains("Quit and lose it?")
+  expect screen_after("66wg").contains("Open another and lose it?")
+}
+
 test "a bad title, a damaged file and a full disk are reported, and the drawing is kept" {
   expect screen_after("6s../a\r").contains("A title can't")
   Fs.files["sketches/a.sketch"] = copy "shopping list".bytes
