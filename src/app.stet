@@ -58,6 +58,9 @@ pub fn App.title(self) -> Title? {
 }
 
 pub fn App.apply(edit self, change: Edit) {
+  // A wipe doesn't ask, so it can't stand for the yes that losing work needs.
+  claim if change == :wipe and (old self).has_unsaved_work() { @has_unsaved_work() }
+
   @history.apply(change) catch refusal {
     @notice = refusal.message
     return

@@ -54,6 +54,8 @@ type Window {
   kept: Drawing = Drawing.new(),
   kept_as: Text? = none,
   kept_piece: Int = 0,
+  // What a wipe took off the screen, until anything else changes the drawing.
+  wiped: Drawing? = none,
   // Whether the user has said to lose the drawing, and hasn't gone back to it since.
   has_agreed: Bool = false,
 }
@@ -121,10 +123,14 @@ fn Window.check_drawing(edit self, before: App, key: Str, question: Str) -> Outc
     var back = copy @app
     if key == "u" { back.redo() } else { back.undo() }
     expect now == was or back.sketch().drawing == was
+    if now != was {
+      @wiped = if key == "w" { was } else { none }
+    }
+
     return none
   }
 
-  is_safe = @can_leave(was)
+  is_safe = @can_leave(@wiped.take() else was)
   expect is_safe or @has_agreed
   if @session.has_quit() {
     self = Window {}
@@ -147,7 +153,7 @@ const phrases: List<Str> = [
 // These keep to the drawing, so that undo and redo often cross a wipe and a save.
 const wiping_phrases: List<Str> = [
   "6", "6o", "x", "w", "6w", "u", "uuu", "r", "rrr", "s\r\x1b", "s⌫a\ry", "s⌫b\ry", "q\x1b",
-  "g\r\x1b",
+  "qs\x1b", "g\r\x1b",
 ]
 
 fn play(seed: u64, choices: [Str]) -> Set<Outcome> {
