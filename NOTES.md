@@ -7,9 +7,6 @@
   1-methylethyl. The help says so.
 - **Should a drawing that looks cis or trans be named that way?** It isn't, since the same molecule
   has to get the same name however it's drawn, and a straight chain on the grid is neither.
-- **Is a wipe enough of a yes?** `w` doesn't ask, since it can be undone, but then `q` or `g`
-  doesn't ask either. So `w` and then `q` loses an unsaved drawing, and the two keys are side by
-  side. The wipe is taken as the agreement that rule 7 needs.
 
 ## Rules that must always hold
 1. **I'm never shown a wrong name.** A name describes the molecule that I drew, and no other.
@@ -32,7 +29,8 @@
   octane-1,2,3,4,5,6,7,8-octol.
 - The name before the last change is shown only if there's a name both before and after it.
 - Moving the cursor isn't a step to undo. Opening a drawing starts a new undo history.
-- Wiping doesn't ask, since it can be undone, and a wiped drawing doesn't count as unsaved work.
+- Wiping doesn't ask, since it can be undone. An unsaved drawing that's wiped still counts as unsaved
+  work while the grid is blank and one undo would bring it back. Drawing something else gives it up.
 - A wipe starts a new piece of work. Only the piece that was last opened or saved has a title, which
   comes and goes as undo and redo cross the wipe.
 - Quitting or opening the gallery asks first if there's unsaved work. Ctrl-C or a closed window

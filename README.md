@@ -61,8 +61,8 @@ panics.
 - With unsaved work, `q` quits and `g` shows the gallery only after a `y`, and work counts as saved
   only once its save has succeeded. Only a save changes a file, and without a `y` it's only
   permitted to replace what this window last opened or saved under that title. That the write itself
-  keeps to that permission, and that the `y` answered the right question, are only tested. A wipe
-  doesn't ask (see NOTES.md).
+  keeps to that permission, and that the `y` answered the right question, are only tested. Work is
+  still unsaved after a wipe.
 
 **Only tested**
 - That a name is right. A slow model, which shares no code with the naming, tries every path for the

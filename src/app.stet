@@ -85,6 +85,12 @@ pub fn App.redo(edit self) {
   }
 }
 
+pub fn App.is_wiped(self) -> Bool { @history.wiped() is not none }
+
+// Returns the drawing that leaving would lose. A wipe may have been a slip, so that's the wiped
+// drawing until another is begun.
+pub fn App.work(self) -> read Drawing { @history.wiped() else @history.current.drawing }
+
 // A lone carbon isn't worth asking about.
 pub fn App.has_unsaved_work(self) -> Bool {
   spec atoms = @history.current.drawing.atoms
@@ -93,7 +99,7 @@ pub fn App.has_unsaved_work(self) -> Bool {
       or (atoms.size == 1 and every _, element in atoms { element == :carbon })
   }
 
-  @history.current.drawing != @baseline.drawing and @history.current.drawing != Drawing.new()
+  @work() != @baseline.drawing and @work() != Drawing.new()
 }
 
 pub fn App.permission_for(self, title: Title) -> Permission {

@@ -97,11 +97,16 @@ fn show_gallery(edit app: App, folder: Path) {
 }
 
 fn discard_dialog(edit app: App, folder: Path, departure: Departure) {
-  ui.dialog("discard", "This drawing isn't saved", gap: 1, () => {
+  subject = if app.is_wiped() { "The drawing that you wiped" } else { "This drawing" }
+  ui.dialog("discard", "{subject} isn't saved", gap: 1, () => {
     ui.text(if departure == :quit { "Quit and lose it?" } else { "Open another and lose it?" })
     if ui.is_pressed(:char('y')) { depart(edit app, folder, departure) }
     if ui.is_pressed(:char('n')) { app.dialog = none }
-    if ui.is_pressed(:char('s')) { start_saving(edit app) }
+    if ui.is_pressed(:char('s')) {
+      if app.is_wiped() { app.undo() }
+      start_saving(edit app)
+    }
+
     cancel_on_escape(edit app, "y yes  s save it")
   })
 }

@@ -66,14 +66,17 @@ fn Window.press(edit self, key: Str) -> Outcome? {
   @screen = @session
     .render((edit provider) => with ui.View = edit provider { view.show(edit @app, folder) })
     .text()
-  if before.dialog is none {
-    @pieces.follow(key, has_changed: @app.sketch().drawing != before.sketch().drawing)
+
+  // Choosing to save a wiped drawing undoes the wipe.
+  meaning = if key == "s" and question.contains("that you wiped") { "u" } else { key }
+  if before.dialog is none or meaning != key {
+    @pieces.follow(meaning, has_changed: @app.sketch().drawing != before.sketch().drawing)
   }
 
   if key == "y" and question.contains("and lose it?") { @has_agreed = true }
 
   saved = @check_files(files, key, question)
-  left = @check_drawing(before, key, question)
+  left = @check_drawing(before, meaning, question)
   if not @screen.contains("Gallery") { @has_agreed = false }
   if @app.dialog is none and not @screen.is_empty() {
     mark = if @can_leave(@app.sketch().drawing) { "" } else { " (unsaved)" }

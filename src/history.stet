@@ -1,4 +1,5 @@
 // A sketch and its earlier versions, for undo and redo.
+import ./drawing { Drawing }
 import ./sketch { Edit, Sketch }
 
 // The sketch is Frozen because the screen's loop copies all of its state for each key.
@@ -12,6 +13,9 @@ pub type History {
   past: List<Version> = [],
   future: List<Version> = [],
 }
+  // So a wipe's sheet is one that no version has.
+  claim @sheet <= @newest_sheet
+  claim every version in @past + @future { version.sheet <= @newest_sheet }
 
 pub fn History.new(take start: Sketch) -> History { History { current: start } }
 
@@ -33,8 +37,17 @@ pub fn History.apply(edit self, change: Edit) {
   }
 }
 
+// Returns the drawing that undo would bring back, if the grid is blank because it was wiped.
+pub fn History.wiped(self) -> read Drawing? {
+  earlier = try @past.last()
+  if earlier.sheet == @sheet or @current.drawing != Drawing.new() { return none }
+  earlier.sketch.drawing
+}
+
 // Returns the version that it takes the place of.
 fn History.restore(edit self, take version: Version) -> Version {
+  proved require version.sheet <= @newest_sheet
+
   Version {
     sketch: Frozen.of(replace(edit @current, version.sketch.into_owned())),
     sheet: replace(edit @sheet, version.sheet),

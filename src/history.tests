@@ -1,5 +1,3 @@
-import ./drawing { Drawing }
-
 type Step = change(Edit) | undo | redo
 
 test "undo and redo agree with a plain list of drawings" (steps: List<Step>) {

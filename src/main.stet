@@ -48,7 +48,7 @@ fn run_on_screen(edit app: App, folder: Path) -> ui.Ending {
 // There's no chance to ask after Ctrl-C or when the window is closed, so unsaved work is kept.
 fn rescue_work(app: App, folder: Path) {
   if not app.has_unsaved_work() { return }
-  drawing = app.sketch().drawing
+  drawing = app.work()
   title = shelf.rescue(folder, drawing) catch e {
     Log.line("sketchpad: can't save your drawing, so it's printed as a .sketch file: {e}")
     return Console.print(shelf.encode(drawing))

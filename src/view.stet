@@ -81,7 +81,7 @@ fn drawing_panel(app: App) {
     some(shown) => if shown.is_rival { ": a rival, which lost" } else { ": the parent" }
   }
 
-  unsaved = if app.has_unsaved_work() { " (unsaved)" } else { "" }
+  unsaved = if app.has_unsaved_work() and not app.is_wiped() { " (unsaved)" } else { "" }
   ui.panel("{app.title() else "Sketchpad"}{unsaved}{remark}", width: :fill, height: :fill, () => {
     ui.canvas((edit frame) => picture.paint(edit frame, app.sketch(), app.analysis, highlight))
   })

@@ -158,6 +158,17 @@ test "a wipe isn't a yes, since w is next to q" {
   expect screen_after("66wg").contains("Open another and lose it?")
 }
 
+test "the question after a wipe offers to save what was wiped" {
+  expect screen_after("66wq").contains("The drawing that you wiped isn't saved")
+  _ = screen_after("66wqsa\r")
+  expect screen_after("g\r").contains("│ propane")
+}
+
+test "there's no question if what was wiped is saved, or another drawing has been begun" {
+  expect not screen_after("66sa\rwq").contains("lose it?")
+  expect not screen_after("66w6sb\rq").contains("lose it?")
+}
+
 test "a bad title, a damaged file and a full disk are reported, and the drawing is kept" {
   expect screen_after("6s../a\r").contains("A title can't")
   Fs.files["sketches/a.sketch"] = copy "shopping list".bytes
