@@ -104,6 +104,13 @@ test "the explanation numbers the parent, and a rival when its step is selected"
   expect screen_after("{chlorobutane}ee") == screen_after(chlorobutane)
 }
 
+test "the explanation shows the parent, even if the cursor is far from it" {
+  screen = screen_after("o663147988888e")
+  expect screen.contains("│ 1-pentylcyclohexan-1-ol") and screen.contains("the numbered ring")
+  drawing = screen.cut_text("╭ Name").0
+  for locant in 1..=6 { expect drawing.contains("C{locant}") }
+}
+
 test "the explanation follows an edit, and has nothing to say about an invalid drawing" {
   expect screen_after("66ejjjjjjj6o").contains("C3────C2────C1────OH")
   expect screen_after("6ejl6").contains("No name.") and not screen_after("6ejl6").contains("Parent")
