@@ -3,7 +3,9 @@
 import random { Rng }
 import system { FakeDisk }
 import extra/term_ui as ui
+import extra/tui { Frame }
 import ./app { App }
+import ./grid { Point }
 import ./keys
 import ./molecule { AtomId, Element, Molecule, Order }
 import ./naming/model { Model }
@@ -97,14 +99,14 @@ fn Window.new() -> Window {
   Window { app: App.new(), session: ui.Session.new((108, 90)) }
 }
 
-fn Window.press(edit self, typed: Str) -> Reading {
+fn Window.frame_after(edit self, typed: Str) -> Frame {
   @session.send_keys(typed, uses_alt: false)
-  frame = @session.render((edit provider) => with ui.View = edit provider {
+  @session.render((edit provider) => with ui.View = edit provider {
     view.show(edit @app, "sketches")
   })
-
-  read_screen(frame.text())
 }
+
+fn Window.press(edit self, typed: Str) -> Reading { read_screen(@frame_after(typed).text()) }
 
 test "the hydrogens, the flags, the name and the formula are those of what's on the screen" (
   seed: u64,
@@ -158,6 +160,39 @@ test "the numbers on the drawing are those in the name, or of the rival that los
       expect step.contains("losesbyrule{slow.deciding_rule(parent, shown) else 0},")
     } else if step.contains("loses") {
       expect shown.is_ring != parent.is_ring
+    }
+  }
+}
+
+// Returns the rows between the top and the bottom of the drawing's panel.
+fn canvas_rows(screen: Str) -> List<Text> {
+  screen.cut_text("╰").0.lines()[1..].map(line => Text(line))
+}
+
+// Says whether these atoms, with their labels, would fit on a canvas of this many rows.
+fn would_fit(points: [Point], rows: Int) -> Bool {
+  points.all(a => points.all(b => (a.x - b.x) * 6 + 3 <= 78 and (a.y - b.y) * 2 + 1 <= rows))
+}
+
+test "on a small screen, each step shows what it numbers, and a key that draws shows the cursor" (
+  seed: u64,
+) {
+  var rng = random.new(seed), window = Window { app: App.new(), session: ui.Session.new((80, 24)) }
+  tail = ["6", "2", "8", "3", "7"][rng.below(5)].repeat(rng.below(15))
+  _ = window.frame_after(random_keys(edit rng) + tail + "\t".repeat(rng.below(4)))
+  for key in ["e", "j", "j", "j", "k"] {
+    rows = canvas_rows(window.frame_after(key).text())
+    numbered = (window.app.highlight() else return).skeleton.atoms
+    labels = rows.join(" ").replace("─", " ").replace("═", " ").replace("≡", " ").replace("│", " ")
+    is_shown = List.filled_by(numbered.size, index => labels.words().has("C{index + 1}"))
+    points = numbered.map(id => window.app.sketch().drawing.atoms.key_at(id))
+    expect if would_fit(points, rows.size) { not is_shown.has(false) } else { is_shown.has(true) }
+
+    if rng.below(3) == 0 {
+      moved = window.frame_after(["\t", "6", "u"][rng.below(3)])
+
+      // The cursor is the only thing in reverse video that's as short as an atom's label.
+      expect ui.highlighted_text(moved).lines().first() is some(cursor) and cursor.char_count() <= 3
     }
   }
 }
