@@ -24,7 +24,9 @@ pub type App {
   pub readonly analysis: Analysis,
   // The name before the last change to the molecule, if there was one both then and now.
   pub readonly previous_name: Text? = none,
-  pub is_explaining: Bool = false,
+  pub readonly is_explaining: Bool = false,
+  // Whether the explanation was used more recently than the cursor.
+  is_following_step: Bool = false,
   // The selected step of the explanation.
   pub readonly step: Size = 0,
   baseline: Baseline,
@@ -61,6 +63,7 @@ pub fn App.apply(edit self, change: Edit) {
   // A wipe doesn't ask, so it can't stand for the yes that losing work needs.
   claim if change == :wipe and (old self).has_unsaved_work() { @has_unsaved_work() }
 
+  @is_following_step = false
   @history.apply(change) catch refusal {
     @notice = refusal.message
     return
@@ -70,6 +73,7 @@ pub fn App.apply(edit self, change: Edit) {
 }
 
 pub fn App.undo(edit self) {
+  @is_following_step = false
   if @history.undo() {
     @follow_change(reanalyze(edit @analysis, @history))
   } else {
@@ -78,6 +82,7 @@ pub fn App.undo(edit self) {
 }
 
 pub fn App.redo(edit self) {
+  @is_following_step = false
   if @history.redo() {
     @follow_change(reanalyze(edit @analysis, @history))
   } else {
@@ -124,10 +129,17 @@ pub fn App.start_from(edit self, opened: Drawing, title: Title?) {
   @baseline = Baseline { drawing: opened, title, sheet: @history.sheet }
   @follow_change(reanalyze(edit @analysis, @history))
   @previous_name = none
+  @is_following_step = true
+}
+
+pub fn App.set_explaining(edit self, is_on: Bool) {
+  @is_explaining = is_on
+  @is_following_step = true
 }
 
 // Stops at the first and last steps.
 pub fn App.move_step(edit self, distance: Int) {
+  @is_following_step = true
   if Size.of(@step + distance) is some(next) and next < @analysis.steps().size { @step = next }
 }
 
@@ -135,11 +147,12 @@ pub fn App.move_step(edit self, distance: Int) {
 pub fn App.highlight(self) -> Highlight? {
   :named(naming) = @analysis.verdict else return none
   if not @is_explaining { return none }
-  if naming.steps[@step].rival is some(rival) {
-    return Highlight { skeleton: rival, is_rival: true }
+  rival = naming.steps[@step].rival
+  Highlight {
+    skeleton: rival else naming.parent,
+    is_rival: rival is not none,
+    is_followed: @is_following_step,
   }
-
-  Highlight { skeleton: naming.parent, is_rival: false }
 }
 
 // Brings the analysis up to date, and returns the name that it had before.

@@ -1,6 +1,7 @@
 // Paints a sketch on the terminal's cells.
 import extra/tui { Color, Frame, Style }
 import ./analysis { Analysis }
+import ./drawing { Drawing }
 import ./grid { Link, Point }
 import ./molecule { AtomId, Element, Order }
 import ./naming/skeleton { Skeleton }
@@ -20,37 +21,39 @@ fn Viewport.cell(self, point: Point) -> (Int, Int) {
   (@column + point.x * columns_per_step, @row + point.y * rows_per_step)
 }
 
-// Returns the shift, along one axis, that centers the cells from `low` to `high`. If they don't
-// fit, it keeps `cursor` as near the middle as it can without showing much empty space.
-fn centering_shift(low: Int, high: Int, cursor: Int, room: Int, margin: Int) -> Int {
-  if high - low < room { return (room - 1 - (high - low)) / 2 - low }
-  border = min(margin, room / 4)
-  max(min(room / 2 - cursor, border - low), room - 1 - border - high)
+// A run of cells along one axis, including both ends.
+data Span { low: Int, high: Int }
+
+fn Span.fits(self, room: Int) -> Bool { @high - @low < room }
+
+fn Span.centering_shift(self, room: Int) -> Int { (room - 1 - (@high - @low)) / 2 - @low }
+
+// One axis of the canvas. `label` is how many cells an atom takes along it.
+data Axis { room: Int, step: Int, label: Int }
+
+fn Axis.span(self, coordinates: [Int]) -> Span {
+  (some(low), some(high)) = (coordinates.min(), coordinates.max()) else panic("there's an atom")
+  Span { low: low * @step, high: high * @step + @label - 1 }
 }
 
-fn viewport_for(sketch: Sketch, frame: Frame) -> Viewport {
-  cursor = sketch.cursor
-  var left = cursor.x, right = cursor.x, top = cursor.y, bottom = cursor.y
-  for point, _ in sketch.drawing.atoms {
-    (left, right) = (min(left, point.x), max(right, point.x))
-    (top, bottom) = (min(top, point.y), max(bottom, point.y))
-  }
+// Returns the shift that centers all of the atoms. If they don't fit, it keeps the subject, or else
+// just its first atom, as near the middle as it can without showing much empty space.
+fn Axis.shift(self, atoms: [Int], subject: [Int]) -> Int {
+  whole = @span(atoms)
+  if whole.fits(@room) { return whole.centering_shift(@room) }
+  shown = if @span(subject).fits(@room) { @span(subject) } else { @span(subject[..1]) }
+  border = min(@step, @room / 4)
+  max(min(shown.centering_shift(@room), border - whole.low), @room - 1 - border - whole.high)
+}
 
+// `subject` has the atoms to keep in view.
+fn viewport_for(drawing: Drawing, subject: [Point], frame: Frame) -> Viewport {
+  atoms = drawing.atoms.keys()
+  across = Axis { room: frame.columns, step: columns_per_step, label: label_columns }
+  down = Axis { room: frame.rows, step: rows_per_step, label: 1 }
   Viewport {
-    column: centering_shift(
-      left * columns_per_step,
-      right * columns_per_step + label_columns - 1,
-      cursor.x * columns_per_step,
-      frame.columns,
-      margin: columns_per_step,
-    ),
-    row: centering_shift(
-      top * rows_per_step,
-      bottom * rows_per_step,
-      cursor.y * rows_per_step,
-      frame.rows,
-      margin: rows_per_step,
-    ),
+    column: across.shift(atoms.map(point => Int(point.x)), subject.map(point => Int(point.x))),
+    row: down.shift(atoms.map(point => Int(point.y)), subject.map(point => Int(point.y))),
   }
 }
 
@@ -106,7 +109,12 @@ fn bond_style(sketch: Sketch, analysis: Analysis, link: Link) -> Style {
 }
 
 // A chain or ring to number, and to pick out from the rest of the drawing.
-pub data Highlight { skeleton: Skeleton, is_rival: Bool }
+pub data Highlight {
+  skeleton: Skeleton,
+  is_rival: Bool,
+  // Whether a drawing that doesn't fit is scrolled to this, and not to the cursor.
+  is_followed: Bool,
+}
 
 // Bold and dim keep the difference visible on a terminal with no colors.
 fn Highlight.style(self, atoms: [AtomId]) -> Style {
@@ -124,7 +132,13 @@ fn atom_label(analysis: Analysis, id: AtomId, highlight: Highlight?) -> Text {
 
 pub fn paint(edit frame: Frame, sketch: Sketch, analysis: Analysis, highlight: Highlight?) {
   drawing = sketch.drawing
-  viewport = viewport_for(sketch, frame)
+  subject: List<Point> = if highlight is some(shown) and shown.is_followed {
+    shown.skeleton.atoms.map(id => drawing.atoms.key_at(id))
+  } else {
+    [sketch.cursor]
+  }
+
+  viewport = viewport_for(drawing, subject, frame)
   if highlight is none { paint_dots(edit frame, viewport) }
   for link, order in drawing.bonds {
     style = match highlight {

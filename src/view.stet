@@ -148,8 +148,8 @@ fn handle_drawing_keys(edit app: App, folder: Path) {
   if ui.is_pressed(:tab, mods: :shift) { app.apply(:previous_atom) }
   if ui.is_pressed(:char('u')) { app.undo() }
   if ui.is_pressed(:char('r')) { app.redo() }
-  if ui.is_pressed(:char('e')) { app.is_explaining = not app.is_explaining }
-  if ui.is_pressed(:escape) { app.is_explaining = false }
+  if ui.is_pressed(:char('e')) { app.set_explaining(not app.is_explaining) }
+  if ui.is_pressed(:escape) { app.set_explaining(false) }
   if ui.is_pressed(:char('j')) and app.is_explaining { app.move_step(1) }
   if ui.is_pressed(:char('k')) and app.is_explaining { app.move_step(-1) }
   if ui.is_pressed(:char('s')) { dialogs.start_saving(edit app) }
