@@ -186,6 +186,11 @@ test "a bad title, a damaged file and a full disk are reported, and the drawing 
   expect full.contains("Not saved") and full.contains("(unsaved)")
 }
 
+test "the gallery says so if it can't list the saved drawings" {
+  Fs.files["sketches"] = copy "a file, where the folder should be".bytes
+  expect screen_after("g").contains("Can't list your saved drawings")
+}
+
 test "the gallery has the examples, after the user's own drawings" {
   expect screen_after("g\r").contains("3-methylhexane")
   _ = screen_after("6sa\r")
