@@ -191,6 +191,18 @@ test "the gallery says so if it can't list the saved drawings" {
   expect screen_after("g").contains("Can't list your saved drawings")
 }
 
+test "whichever use of the folder fails, the reason can be read at any usual size" (
+  extra_columns: u8,
+  extra_rows: u8,
+) {
+  run_as_written()
+  _ = screen_after("6sa\r")
+  (path, typed) = each(("sketches", "g"), ("sketches/a.sketch", "g\r"), ("sketches", "6sb\r"))
+  Fs.denied = [path]
+  screen = frame_after(typed, (80 + Int(extra_columns) / 2, 24 + Int(extra_rows) / 8)).text()
+  for word in "\"{path}\": access is denied".words() { expect screen.contains(word) }
+}
+
 test "the gallery has the examples, after the user's own drawings" {
   expect screen_after("g\r").contains("3-methylhexane")
   _ = screen_after("6sa\r")
