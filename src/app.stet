@@ -13,7 +13,11 @@ pub type Departure = quit | open
 // A row of the gallery.
 pub type Entry = saved(Title) | example(Example)
 
-pub type Dialog = save | replace(Title) | open(List<Entry>) | discard(Departure) | help
+// `problem` says why the saved drawings are missing. It can't be a notice, which the gallery
+// covers.
+pub data Gallery { entries: List<Entry>, problem: Text? }
+
+pub type Dialog = save | replace(Title) | open(Gallery) | discard(Departure) | help
 
 // The drawing as it was opened or last saved, what it was called, and the history's sheet that it's
 // on.

@@ -3,7 +3,7 @@
 import io
 import extra/term_ui as ui
 import extra/tui { Style }
-import ./app { App, Departure, Entry }
+import ./app { App, Departure, Entry, Gallery }
 import ./examples { Example }
 import ./help
 import ./shelf { Title }
@@ -13,7 +13,7 @@ pub fn show(edit app: App, folder: Path) {
   match dialog {
     :save => save_dialog(edit app, folder)
     :replace(title) => replace_dialog(edit app, folder, title)
-    :open(entries) => gallery_dialog(edit app, folder, entries)
+    :open(gallery) => gallery_dialog(edit app, folder, gallery)
     :discard(departure) => discard_dialog(edit app, folder, departure)
     :help => if help.show() { app.dialog = none }
   }
@@ -85,15 +85,16 @@ fn depart(edit app: App, folder: Path, departure: Departure) {
 }
 
 fn show_gallery(edit app: App, folder: Path) {
+  var problem: Text? = none
   titles = shelf.titles(folder) catch e {
-    app.notice = "Can't list your saved drawings: {e}"
+    problem = "Can't list your saved drawings: {e}"
     List<Title>()
   }
 
-  app.choice = 0
-  app.dialog = :open(
+  entries =
     titles.map(title => Entry.saved(title)) + Example.all.map(example => Entry.example(example))
-  )
+  app.choice = 0
+  app.dialog = :open(Gallery { entries, problem })
 }
 
 fn discard_dialog(edit app: App, folder: Path, departure: Departure) {
@@ -111,8 +112,10 @@ fn discard_dialog(edit app: App, folder: Path, departure: Departure) {
   })
 }
 
-fn gallery_dialog(edit app: App, folder: Path, entries: [Entry]) {
+fn gallery_dialog(edit app: App, folder: Path, gallery: Gallery) {
+  entries = gallery.entries
   ui.dialog("gallery", "Gallery", width: :fixed(60), height: :percent(85), gap: 1, () => {
+    if gallery.problem is some(problem) { ui.text(problem, style: Style { color: :yellow }) }
     app.choice = ui.list(
       "drawings",
       entries.size,
