@@ -57,6 +57,7 @@ fn convention() {
     "Every chain is tried from both ends, and the first rule that tells two apart decides. Prefer:"
   )
   for rule in Rule.all { item("{rule.number()}.", rule.statement, mark_width: 4) }
+  ui.text("Only double and triple bonds between the chain's own carbons count, so a C=O doesn't.")
   ui.text(
     "“Lowest” means at the first point of difference, so 2,7,8 beats 3,4,9. A ring is numbered by the same rules."
   )

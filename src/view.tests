@@ -218,6 +218,11 @@ test "the help states the convention, and numbers its rules as the explanation d
   expect screen_after("?6o\x1b") == screen_after("")
 }
 
+test "a C=O doesn't count as one of a chain's double bonds, as the help says" {
+  expect frame_after("?", (100, 120)).text().contains("so a C=O doesn't")
+  expect screen_after("o68o=2666644422o=86").contains("│ 2-acetylpentanoic acid")
+}
+
 test "the help's rings are what it says" {
   expect screen_after("631479").contains("│ cyclohexane")
   expect screen_after("93148").contains("│ cyclopentane")
