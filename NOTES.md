@@ -7,6 +7,12 @@
   1-methylethyl. The help says so.
 - **Should a drawing that looks cis or trans be named that way?** It isn't, since the same molecule
   has to get the same name however it's drawn, and a straight chain on the grid is neither.
+- **Is a drawing still saved if its file has since changed?** It counts as saved, so `q` doesn't
+  ask, even if the file was deleted, damaged or replaced from another window, and the screen has the
+  only copy. The alternative is to read the file again before leaving.
+- **Should undo have a limit?** It has none, and keeps a whole drawing for each step. That's nothing
+  for homework, but holding an arrow down for 3,000 atoms takes 600 MB. A limit would forget the
+  oldest steps.
 
 ## Rules that must always hold
 1. **I'm never shown a wrong name.** A name describes the molecule that I drew, and no other.

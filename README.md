@@ -39,7 +39,7 @@ and leave out stereochemistry. For anything else it says what stopped it, and gi
 
 ## How far you can trust it
 **Proved.** Each of these is about a step that finishes. Nothing proves that the program never
-panics.
+panics, or that a key is wired to the right action.
 - The molecule that's named has the drawing's atoms and bonds, and no others. The name and the
   formula are always worked out from the drawing as it is now.
 - An atom's hydrogens make up its valence exactly, and it has no count of hydrogens just when it has
@@ -57,12 +57,14 @@ panics.
 - Undo after a change gives back the same drawing and cursor, redo reverses an undo, and an edit
   that's refused changes nothing.
 - A drawing never has a dangling bond or two that cross. A file is checked for that as it's opened.
+  Which bonds count as crossing is only tested.
 - The text that's saved for a drawing reads back as the same drawing.
-- With unsaved work, `q` quits and `g` shows the gallery only after a `y`, and work counts as saved
-  only once its save has succeeded. Only a save changes a file, and without a `y` it's only
-  permitted to replace what this window last opened or saved under that title. That the write itself
-  keeps to that permission, and that the `y` answered the right question, are only tested. Work is
-  still unsaved after a wipe.
+- With unsaved work, `q` quits and `g` shows the gallery only after a `y`. Work that was unsaved
+  just before a wipe is unsaved just after it. Work is marked as saved only once its save has
+  succeeded, though nothing watches the file afterward (see NOTES.md).
+- Only a save changes a file, and without a `y` it's only permitted to replace what this window last
+  opened or saved under that title. That the write itself keeps to that permission, and that a `y`
+  answered the right question, are only tested.
 
 **Only tested**
 - That a name is right. A slow model, which shares no code with the naming, tries every path for the
@@ -77,9 +79,11 @@ panics.
   and which atoms to mark, for every very small structure and for random ones.
 - The explanation's words, figures and rivals, which are compared with the slow model's.
 - The screen. A test reads the molecule back from the terminal's cells, and checks the hydrogens,
-  the flags, the name, the formula and the numbers on the drawing against it.
+  the flags, the name, the formula and the numbers on the drawing against it. On a small screen,
+  it checks that what's numbered is scrolled into view.
 - The rings that are reported.
 - That no run of keys loses or replaces a drawing unasked, with random keys in two windows that
-  share a folder, and a disk that's sometimes full.
+  share a folder, and a disk that's sometimes full. That includes keeping each title with its own
+  drawing when a wipe is undone or redone.
 - Files: a crash during a save, damaged files, two windows saving at once, and keeping unsaved work
   after Ctrl-C.
