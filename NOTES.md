@@ -34,11 +34,12 @@
 - A name keeps its e before any multiplier, even one that starts with a vowel, as in
   octane-1,2,3,4,5,6,7,8-octol.
 - The name before the last change is shown only if there's a name both before and after it.
-- A drawing that doesn't fit scrolls to the cursor, or after `e`, `j` or `k` to the numbered chain or
-  ring. If that doesn't fit either, its C1 is shown.
+- A drawing that doesn't fit scrolls to the cursor, or after `e`, `j` or `k` to the numbered chain
+  or ring. If that doesn't fit either, its C1 is shown.
 - Moving the cursor isn't a step to undo. Opening a drawing starts a new undo history.
-- Wiping doesn't ask, since it can be undone. An unsaved drawing that's wiped still counts as unsaved
-  work while the grid is blank and one undo would bring it back. Drawing something else gives it up.
+- Wiping doesn't ask, since it can be undone. An unsaved drawing that's wiped still counts as
+  unsaved work while the grid is blank and one undo would bring it back. Drawing something else
+  gives it up.
 - A wipe starts a new piece of work. Only the piece that was last opened or saved has a title, which
   comes and goes as undo and redo cross the wipe.
 - Quitting or opening the gallery asks first if there's unsaved work. Ctrl-C or a closed window
