@@ -115,7 +115,10 @@ fn Window.check_files(edit self, before: Map<Text, Drawing>, key: Str, question:
   (@kept, @kept_as, @kept_piece) = (drawing, saved_as, @pieces.current)
   if not before.has(saved_as) { return :saved_new }
   if is_own { return :saved_over_own }
-  expect key == "y" and question.contains("already saved as “{saved_as}”")
+
+  // The title may be on the question's next line.
+  asked_about = question.cut_text("already saved as").1?.cut_text("“").1?.cut_text("”").0
+  expect key == "y" and asked_about == saved_as
   :replaced_after_yes
 }
 
@@ -179,6 +182,11 @@ fn play(seed: u64, choices: [Str]) -> Set<Outcome> {
 test "no run of keys in two windows loses or replaces a drawing without a yes" (seed: u64) {
   run_as_written()
   _ = play(seed, phrases)
+}
+
+test "a run that replaces a drawing whose title wraps in the question" {
+  run_as_written()
+  expect play(917519, phrases).has(:replaced_after_yes)
 }
 
 test "the same holds when wipes are undone and redone" (seed: u64) {
