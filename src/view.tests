@@ -236,6 +236,7 @@ test "a molecule has one name, whichever atom it's started from and whichever wa
 const any_keys = "66224831979conflbi==- \txwurrejjk?sgyna\r\x1b"
 
 test "after any keys, the screen has the name of the drawing as it is now" (choices: List<u8>) {
+  set_time_limit(120s)
   var app = App.new(), session = ui.Session.new((120, 30))
   for choice in choices {
     index = choice % any_keys.size
