@@ -1,7 +1,9 @@
 // These tests run the real main on a fake terminal. Time is simulated, so waiting takes no time.
 import sockets { FakeSignals }
 import system { FakeDisk, FakeEnv, FakeLog, FakeStdin, FakeStdout }
+import tasks
 import unix { FakeTerminal }
+import ./analysis { Analysis }
 
 with Env = FakeEnv.new(),
   Fs, Disk, FileInfo, FileControl = FakeDisk.new(),
@@ -50,6 +52,44 @@ test "unsaved work that was just wiped is kept too" {
   Stdin.after(1s, "66w\x03")
   _ = main()
   expect shelf.load("sketches", "unsaved 1").atoms.size == 3
+}
+
+fn name_of(title: shelf.Title) -> Text? { Analysis.of(shelf.load("sketches", title)).name() }
+
+// Runs the program, and after two seconds does something behind its back.
+fn run_while<E>(meddle: concurrent fn() fails E) {
+  _ = tasks.all(
+    () => main(),
+    () => {
+      _ = tasks.sleep(2s)
+      meddle()
+    },
+  )
+}
+
+fn type_in_another_window(typed: Str) {
+  var app = App.new(), session = ui.Session.new((80, 24))
+  session.send_keys(typed, uses_alt: false)
+  _ = session.render((edit provider) => with ui.View = edit provider {
+    view.show(edit app, "sketches")
+  })
+}
+
+test "Ctrl-C keeps a drawing whose file another window has replaced" {
+  run_as_written()
+  Stdin.after(1s, "668o26sp4\r")
+  Stdin.after(3s, "g\x1b")
+  Stdin.after(4s, "\x03")
+  run_while(() => type_in_another_window("6osp4\ry"))
+  expect shelf.titles("sketches") == ["p4", "unsaved 1"]
+  expect name_of("unsaved 1") == "butan-2-ol" and name_of("p4") == "methanol"
+}
+
+test "Ctrl-C adds nothing if the drawing's file still holds it" {
+  run_as_written()
+  Stdin.after(1s, "668o26sp4\r\x03")
+  _ = main()
+  expect io.list_names("sketches") == ["p4.sketch"]
 }
 
 test "unsaved work that can't be kept is printed" {

@@ -1,14 +1,23 @@
 // A Session runs the view with no terminal.
+import io
 import system { FakeDisk }
 import extra/tui { Frame }
 import ./analysis { Analysis }
 
 with Fs, Disk, FileInfo, FileControl = FakeDisk.new()
 
+type Window { app: App = App.new(), session: ui.Session = ui.Session.new((80, 24)) }
+
+fn Window.frame_after(edit self, typed: Str) -> Frame {
+  @session.send_keys(typed, uses_alt: false)
+  @session.render((edit provider) => with ui.View = edit provider { show(edit @app, "sketches") })
+}
+
+fn Window.press(edit self, typed: Str) -> Text { @frame_after(typed).text() }
+
 fn frame_after(typed: Str, size: (Int, Int) = (80, 24)) -> Frame {
-  var app = App.new(), session = ui.Session.new(size)
-  session.send_keys(typed, uses_alt: false)
-  session.render((edit provider) => with ui.View = edit provider { show(edit app, "sketches") })
+  var window = Window { session: ui.Session.new(size) }
+  window.frame_after(typed)
 }
 
 fn screen_after(typed: Str) -> Text { frame_after(typed).text() }
@@ -174,6 +183,60 @@ test "the question after a wipe offers to save what was wiped" {
 test "there's no question if what was wiped is saved, or another drawing has been begun" {
   expect not screen_after("66sa\rwq").contains("lose it?")
   expect not screen_after("66w6sb\rq").contains("lose it?")
+}
+
+const lost_copy = "The saved copy is missing or has changed."
+
+test "q asks if the drawing's file was deleted, and s saves it again" {
+  run_as_written()
+  var window = Window {}
+  _ = window.press("668o26sp4\r")
+  io.remove("sketches/p4.sketch")
+  question = window.press("q")
+  expect question.contains("Quit and lose it?") and question.contains(lost_copy)
+  expect not question.contains("Saved as")
+  expect window.press("s\r").contains("Saved as “p4”.")
+  _ = window.press("q")
+  expect window.session.has_quit()
+  expect screen_after("g\r").contains("│ butan-2-ol")
+}
+
+test "g asks if another window has replaced the drawing's file, and so does saving over that" {
+  run_as_written()
+  var window = Window {}
+  _ = window.press("668o26sp4\r")
+  _ = screen_after("6osp4\ry")
+  question = window.press("g")
+  expect question.contains("Open another and lose it?") and question.contains(lost_copy)
+  expect window.press("s\r").contains("Replace it?")
+}
+
+test "q asks about a wiped drawing whose file was damaged, and a yes leaves the file alone" {
+  run_as_written()
+  _ = screen_after("668o26sp4\r")
+  var window = Window {}
+  _ = window.press("g\r")
+  io.save("sketches/p4.sketch", "junk")
+  question = window.press("wq")
+  expect question.contains("The drawing that you wiped") and question.contains(lost_copy)
+  _ = window.press("y")
+  expect window.session.has_quit() and io.read_text("sketches/p4.sketch") == "junk"
+}
+
+test "the gallery asks if the drawing's file was deleted while it was open" {
+  run_as_written()
+  var window = Window {}
+  expect window.press("668o26sp4\rg").contains("Gallery")
+  io.remove("sketches/p4.sketch")
+  expect window.press("\x1b[B\r").contains(lost_copy)
+  expect window.press("y\r").contains("│ 3-methylhexane")
+}
+
+test "q quits at once if the file still holds the drawing, or it's an untouched example" {
+  run_as_written()
+  var window = Window {}
+  _ = window.press(each("668o26sp4\rq", "g\rq", "g\rwq"))
+  expect window.session.has_quit()
 }
 
 test "a bad title, a damaged file and a full disk are reported, and the drawing is kept" {
