@@ -111,6 +111,11 @@ pub fn App.has_unsaved_work(self) -> Bool {
   @work() != @baseline.drawing and @work() != Drawing.new()
 }
 
+// Says whether the work is the blank grid or an untouched example, which can always be had again.
+pub spec fn App.needs_no_file(self) -> Bool {
+  @work() == Drawing.new() or (@work() == @baseline.drawing and @baseline.title is none)
+}
+
 pub fn App.permission_for(self, title: Title) -> Permission {
   claim result is :nothing
     or (result is :only(known)

@@ -54,14 +54,13 @@ type Window {
   kept: Drawing = Drawing.new(),
   kept_as: Text? = none,
   kept_piece: Int = 0,
-  // What a wipe took off the screen, until anything else changes the drawing.
-  wiped: Drawing? = none,
   // Whether the user has said to lose the drawing, and hasn't gone back to it since.
   has_agreed: Bool = false,
 }
 
 fn Window.press(edit self, key: Str) -> Outcome? {
   (before, files, question) = (copy @app, on_disk(), copy @screen)
+  work = @work()
   @session.send_keys(key, uses_alt: false)
   @screen = @session
     .render((edit provider) => with ui.View = edit provider { view.show(edit @app, folder) })
@@ -76,10 +75,15 @@ fn Window.press(edit self, key: Str) -> Outcome? {
   if key == "y" and question.contains("and lose it?") { @has_agreed = true }
 
   saved = @check_files(files, key, question)
-  left = @check_drawing(before, meaning, question)
+  left = @check_drawing(before, work, meaning, question)
+  if @screen.contains("and lose it?") and not question.contains("and lose it?") {
+    expect not @has_another_copy(work)
+    expect @screen.contains("is missing or has changed") == (work == @kept)
+  }
+
   if not @screen.contains("Gallery") { @has_agreed = false }
   if @app.dialog is none and not @screen.is_empty() {
-    mark = if @can_leave(@app.sketch().drawing) { "" } else { " (unsaved)" }
+    mark = if @is_kept_or_blank(@app.sketch().drawing) { "" } else { " (unsaved)" }
     heading = @screen.trim_prefix("╭ ").cut_text(" ─").0.cut(':').0
     expect heading == "{@title() else "Sketchpad"}{mark}"
   }
@@ -92,7 +96,24 @@ fn Window.title(self) -> Text? {
   if @pieces.current == @kept_piece { @kept_as } else { none }
 }
 
-fn Window.can_leave(self, drawing: Drawing) -> Bool { drawing == @kept or drawing == Drawing.new() }
+// On a grid that's blank because of a wipe, the work is what one undo would bring back.
+fn Window.work(self) -> Drawing {
+  var back = copy @app
+  is_after_wipe = @pieces.done.last() is some(earlier) and earlier != @pieces.current
+  if is_after_wipe and @app.sketch().drawing == Drawing.new() { back.undo() }
+  back.sketch().drawing
+}
+
+fn Window.is_kept_or_blank(self, drawing: Drawing) -> Bool {
+  drawing == @kept or drawing == Drawing.new()
+}
+
+// What was kept with no title is an example.
+fn Window.has_another_copy(self, drawing: Drawing) -> Bool {
+  if drawing == Drawing.new() { return true }
+  title = @kept_as else return drawing == @kept
+  drawing == @kept and on_disk().get(title) == drawing
+}
 
 fn Window.check_files(edit self, before: Map<Text, Drawing>, key: Str, question: Str) -> Outcome? {
   after = on_disk()
@@ -122,21 +143,23 @@ fn Window.check_files(edit self, before: Map<Text, Drawing>, key: Str, question:
   :replaced_after_yes
 }
 
-fn Window.check_drawing(edit self, before: App, key: Str, question: Str) -> Outcome? {
+fn Window.check_drawing(
+  edit self,
+  before: App,
+  work: Drawing,
+  key: Str,
+  question: Str,
+) -> Outcome? {
   (was, now) = (before.sketch().drawing, @app.sketch().drawing)
-  is_opened = key == "\r" and question.contains("Gallery")
+  is_opened = key == "\r" and question.contains("Gallery") and not @screen.contains("and lose it?")
   if not is_opened and not @session.has_quit() {
     var back = copy @app
     if key == "u" { back.redo() } else { back.undo() }
     expect now == was or back.sketch().drawing == was
-    if now != was {
-      @wiped = if key == "w" { was } else { none }
-    }
-
     return none
   }
 
-  is_safe = @can_leave(@wiped.take() else was)
+  is_safe = @has_another_copy(work)
   expect is_safe or @has_agreed
   if @session.has_quit() {
     self = Window {}
@@ -162,6 +185,16 @@ const wiping_phrases: List<Str> = [
   "qs\x1b", "g\r\x1b",
 ]
 
+// These often leave a saved drawing whose file has since gone. A ✂ deletes one of the files.
+const deleting_phrases: List<Str> = [
+  "6", "6o", "w", "u", "s⌫a\ry", "s⌫a\ry", "s⌫b\ry", "✂", "q\x1b", "✂q\x1b", "qs\r", "qy",
+  "g\r\x1b", "g✂↓\r\x1b", "g↓\ry\r", "gy\r",
+]
+
+fn delete_a_file(edit rng: random.Rng) {
+  if rng.choice(shelf.titles(folder)) is some(title) { io.remove("{folder}/{title}.sketch") }
+}
+
 fn play(seed: u64, choices: [Str]) -> Set<Outcome> {
   var rng = random.new(seed), windows = [Window {}, Window {}], outcomes = Set<Outcome>()
   var turn = 0
@@ -171,6 +204,11 @@ fn play(seed: u64, choices: [Str]) -> Set<Outcome> {
     // A save that fails must leave the work unsaved.
     Fs.free_bytes = if rng.below(8) == 0 { 0 } else { 1_000_000 }
     for char in choices[rng.below(choices.size)].chars {
+      if char == '✂' {
+        delete_a_file(edit rng)
+        continue
+      }
+
       key = "{char}".replace("↓", "\x1b[B").replace("⌫", "\x7f")
       if windows[turn].press(key) is some(outcome) { outcomes.add(outcome) }
     }
@@ -192,6 +230,11 @@ test "a run that replaces a drawing whose title wraps in the question" {
 test "the same holds when wipes are undone and redone" (seed: u64) {
   run_as_written()
   _ = play(seed, wiping_phrases)
+}
+
+test "the same holds when files are deleted behind the windows' backs" (seed: u64) {
+  run_as_written()
+  _ = play(seed, deleting_phrases)
 }
 
 // Without this, the keys could stop reaching a dialog, and the test above would still pass.

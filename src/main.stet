@@ -47,6 +47,8 @@ fn run_on_screen(edit app: App, folder: Path) -> ui.Ending {
 
 // There's no chance to ask after Ctrl-C or when the window is closed, so unsaved work is kept.
 fn rescue_work(app: App, folder: Path) {
+  claim view.has_another_copy(app) or shelf.rescue(_, app.work()) called
+
   if not app.has_unsaved_work() { return }
   drawing = app.work()
   title = shelf.rescue(folder, drawing) catch e {

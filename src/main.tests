@@ -1,9 +1,11 @@
 // These tests run the real main on a fake terminal. Time is simulated, so waiting takes no time.
+import file_details
 import sockets { FakeSignals }
 import system { FakeDisk, FakeEnv, FakeLog, FakeStdin, FakeStdout }
 import tasks
 import unix { FakeTerminal }
 import ./analysis { Analysis }
+import ./examples { Example }
 
 with Env = FakeEnv.new(),
   Fs, Disk, FileInfo, FileControl = FakeDisk.new(),
@@ -83,6 +85,47 @@ test "Ctrl-C keeps a drawing whose file another window has replaced" {
   run_while(() => type_in_another_window("6osp4\ry"))
   expect shelf.titles("sketches") == ["p4", "unsaved 1"]
   expect name_of("unsaved 1") == "butan-2-ol" and name_of("p4") == "methanol"
+}
+
+type Mishap =
+  | deleted
+  | folder_deleted
+  | emptied
+  | damaged
+  | replaced
+  | unreadable
+  | now_a_folder
+  | now_a_dangling_link
+  | now_a_pipe
+
+fn Mishap.befall(self, file: Path) {
+  io.remove(file)
+  match self {
+    :deleted => {}
+    :folder_deleted => io.remove_tree("sketches")
+    :emptied => io.save(file, "")
+    :damaged => io.save(file, "junk")
+    :replaced => io.save(file, shelf.encode(Example.menthol.drawing()))
+    :unreadable => Fs.denied = [file.display()]
+    :now_a_folder => io.make_folders(file)
+    :now_a_dangling_link => file_details.make_symlink("nowhere", file)
+    :now_a_pipe => file_details.make_pipe(file, 0o600)
+  }
+}
+
+test "whatever befalls a drawing's file, no way of leaving loses the drawing without a yes" {
+  run_as_written()
+  set_time_limit(120s)
+
+  // The drawing was saved, or opened after a look at an example. It may have been wiped since.
+  Stdin.after(1s, "668o26sp4\r" + each("", "g\x1b[B\rg\r") + each("", "w"))
+  mishap = each(Mishap.all)
+
+  // With no Ctrl-C, the window is closed.
+  Stdin.after(3s, each("\x03", "q", "g\x1b[B\r", ""))
+  Signals.after(4s, :hup)
+  run_while(() => mishap.befall("sketches/p4.sketch"))
+  expect name_of("unsaved 1") == "butan-2-ol"
 }
 
 test "Ctrl-C adds nothing if the drawing's file still holds it" {

@@ -39,10 +39,19 @@ const explanation_hints: List<(Text, Text)> = [
 // Says whether the last key that the view tested for was y, and it had been pressed.
 spec fn has_said_yes() -> Bool { last ui.is_pressed(key) returned true and key == :char('y') }
 
+// Says whether the screen can be left without losing anything. For the user's own work, that takes
+// a file that has just been read, and had the same drawing.
+pub spec fn has_another_copy(app: App) -> Bool {
+  app.needs_no_file() or any shelf.load(_, _) returned found { found == app.work() }
+}
+
 // This runs again after every key, so it changes the state only inside a handler.
 pub fn show(edit app: App, folder: Path) {
   // Unsaved work is left behind only after a y.
   claim before dialogs.depart(leaving, _, _) { not leaving.has_unsaved_work() or has_said_yes() }
+
+  // So is the only copy of any work, whatever has been saved before.
+  claim before dialogs.depart(leaving, _, _) { has_another_copy(leaving) or has_said_yes() }
 
   // Without a y, a save may replace only what this window last opened or saved under that title.
   claim never uses shelf.save except [dialogs.save]
