@@ -7,9 +7,6 @@
   1-methylethyl. The help says so.
 - **Should a drawing that looks cis or trans be named that way?** It isn't, since the same molecule
   has to get the same name however it's drawn, and a straight chain on the grid is neither.
-- **Is a drawing still saved if its file has since changed?** It counts as saved, so `q` doesn't
-  ask, even if the file was deleted, damaged or replaced from another window, and the screen has the
-  only copy. The alternative is to read the file again before leaving.
 - **Should undo have a limit?** It has none, and keeps a whole drawing for each step. That's nothing
   for homework, but holding an arrow down for 3,000 atoms takes 600 MB. A limit would forget the
   oldest steps.
@@ -24,6 +21,7 @@
 6. **Undo gives me back exactly what I had.**
 7. **I don't lose a drawing.** A saved one reopens as it was, and nothing is replaced or thrown
    away unless I agree.
+8. **Leaving never throws away the only copy of my work without my yes.**
 
 ## Other rules
 - An edit may overbond an atom, which is then marked with `!`. A bond that would cross another is
@@ -44,6 +42,12 @@
   comes and goes as undo and redo cross the wipe.
 - Quitting or opening the gallery asks first if there's unsaved work. Ctrl-C or a closed window
   saves it as "unsaved 1", or the next free number, and prints it if that fails.
+- At the moment of leaving, a drawing that was saved or opened, even one that was just wiped, counts
+  as saved only if its file can be read and still holds it. If not, the question says that the saved
+  copy is missing or has changed. Choosing from the gallery is such a moment too, unless I've just
+  said yes. Nothing watches the file in between, so the heading doesn't say "(unsaved)".
+- An untouched example is never unsaved work. Nor is the lone carbon of a blank grid, even if it was
+  saved and its file has gone.
 - A save asks before it replaces a file, unless that still holds what this window opened or last
   saved under that title.
 - A title can't be empty, start with a dot, or contain a slash, a backslash or a control character.

@@ -10,14 +10,17 @@ import ./sketch { Edit, Sketch }
 // The ways to leave a drawing behind.
 pub type Departure = quit | open
 
+// Why leaving would throw away the only copy of the work.
+pub type Risk = unsaved | saved_copy_lost
+
 // A row of the gallery.
 pub type Entry = saved(Title) | example(Example)
 
 // `problem` says why the saved drawings are missing. It can't be a notice, which the gallery
-// covers.
-pub data Gallery { entries: List<Entry>, problem: Text? }
+// covers. `has_agreed` says whether the user said yes to losing the drawing, on the way here.
+pub data Gallery { entries: List<Entry>, problem: Text?, has_agreed: Bool }
 
-pub type Dialog = save | replace(Title) | open(Gallery) | discard(Departure) | help
+pub type Dialog = save | replace(Title) | open(Gallery) | discard(Departure, Risk) | help
 
 // The drawing as it was opened or last saved, what it was called, and the history's sheet that it's
 // on.
@@ -100,7 +103,8 @@ pub fn App.is_wiped(self) -> Bool { @history.wiped() is not none }
 // drawing until another is begun.
 pub fn App.work(self) -> read Drawing { @history.wiped() else @history.current.drawing }
 
-// A lone carbon isn't worth asking about.
+// This goes by what the window last opened or saved, and doesn't look at the file. A lone carbon
+// isn't worth asking about.
 pub fn App.has_unsaved_work(self) -> Bool {
   spec atoms = @history.current.drawing.atoms
   claim if not result {
@@ -109,6 +113,11 @@ pub fn App.has_unsaved_work(self) -> Bool {
   }
 
   @work() != @baseline.drawing and @work() != Drawing.new()
+}
+
+// Returns the title of the file that ought to hold the work, if it has been saved.
+pub fn App.work_saved_as(self) -> Title? {
+  if @work() == @baseline.drawing and @work() != Drawing.new() { @baseline.title } else { none }
 }
 
 // Says whether the work is the blank grid or an untouched example, which can always be had again.

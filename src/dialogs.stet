@@ -3,7 +3,7 @@
 import io
 import extra/term_ui as ui
 import extra/tui { Style }
-import ./app { App, Departure, Entry, Gallery }
+import ./app { App, Departure, Entry, Gallery, Risk }
 import ./examples { Example }
 import ./help
 import ./shelf { Title }
@@ -14,7 +14,7 @@ pub fn show(edit app: App, folder: Path) {
     :save => save_dialog(edit app, folder)
     :replace(title) => replace_dialog(edit app, folder, title)
     :open(gallery) => gallery_dialog(edit app, folder, gallery)
-    :discard(departure) => discard_dialog(edit app, folder, departure)
+    :discard(departure, risk) => discard_dialog(edit app, folder, departure, risk)
     :help => if help.show() { app.dialog = none }
   }
 }
@@ -67,24 +67,38 @@ fn replace_dialog(edit app: App, folder: Path, title: Title) {
   })
 }
 
-// Asks first if that would lose unsaved work.
+// Returns none if nothing would be lost. Saved work is read back, since anything may have happened
+// to its file.
+pub fn risk_of_leaving(app: App, folder: Path) -> Risk? {
+  if app.has_unsaved_work() { return :unsaved }
+  title = try app.work_saved_as()
+  on_disk = shelf.load(folder, title) catch _ { return :saved_copy_lost }
+  if on_disk == app.work() { none } else { :saved_copy_lost }
+}
+
+// Asks first if that would lose the only copy of the work.
 pub fn leave_drawing(edit app: App, folder: Path, departure: Departure) {
-  if app.has_unsaved_work() {
-    app.dialog = :discard(departure)
-  } else {
-    depart(edit app, folder, departure)
+  match risk_of_leaving(app, folder) {
+    some(risk) => ask_before_leaving(edit app, departure, risk)
+    none => depart(edit app, folder, departure, has_agreed: false)
   }
 }
 
-fn depart(edit app: App, folder: Path, departure: Departure) {
+fn ask_before_leaving(edit app: App, departure: Departure, risk: Risk) {
+  // The notice may still say that the drawing is saved.
+  if risk is :saved_copy_lost { app.notice.clear() }
+  app.dialog = :discard(departure, risk)
+}
+
+fn depart(edit app: App, folder: Path, departure: Departure, has_agreed: Bool) {
   app.dialog = none
   match departure {
     :quit => ui.quit()
-    :open => show_gallery(edit app, folder)
+    :open => show_gallery(edit app, folder, has_agreed)
   }
 }
 
-fn show_gallery(edit app: App, folder: Path) {
+fn show_gallery(edit app: App, folder: Path, has_agreed: Bool) {
   var problem: Text? = none
   titles = shelf.titles(folder) catch e {
     problem = "Can't list your saved drawings: {e}"
@@ -94,14 +108,15 @@ fn show_gallery(edit app: App, folder: Path) {
   entries =
     titles.map(title => Entry.saved(title)) + Example.all.map(example => Entry.example(example))
   app.choice = 0
-  app.dialog = :open(Gallery { entries, problem })
+  app.dialog = :open(Gallery { entries, problem, has_agreed })
 }
 
-fn discard_dialog(edit app: App, folder: Path, departure: Departure) {
+fn discard_dialog(edit app: App, folder: Path, departure: Departure, risk: Risk) {
   subject = if app.is_wiped() { "The drawing that you wiped" } else { "This drawing" }
   ui.dialog("discard", "{subject} isn't saved", gap: 1, () => {
+    if risk is :saved_copy_lost { ui.text("The saved copy is missing or has changed.") }
     ui.text(if departure == :quit { "Quit and lose it?" } else { "Open another and lose it?" })
-    if ui.is_pressed(:char('y')) { depart(edit app, folder, departure) }
+    if ui.is_pressed(:char('y')) { depart(edit app, folder, departure, has_agreed: true) }
     if ui.is_pressed(:char('n')) { app.dialog = none }
     if ui.is_pressed(:char('s')) {
       if app.is_wiped() { app.undo() }
@@ -127,15 +142,24 @@ fn gallery_dialog(edit app: App, folder: Path, gallery: Gallery) {
     )
 
     if ui.is_pressed(:enter) {
-      app.dialog = none
-      match entries[app.choice] {
-        :saved(title) => open(edit app, folder, title)
-        :example(example) => app.start_from(example.drawing(), title: none)
+      // The drawing's file may have gone while the gallery was open.
+      if not gallery.has_agreed and risk_of_leaving(app, folder) is some(risk) {
+        ask_before_leaving(edit app, :open, risk)
+      } else {
+        open_entry(edit app, folder, entries[app.choice])
       }
     }
 
     cancel_on_escape(edit app, "↑↓ choose  Enter open")
   })
+}
+
+fn open_entry(edit app: App, folder: Path, entry: Entry) {
+  app.dialog = none
+  match entry {
+    :saved(title) => open(edit app, folder, title)
+    :example(example) => app.start_from(example.drawing(), title: none)
+  }
 }
 
 fn open(edit app: App, folder: Path, title: Title) {

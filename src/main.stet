@@ -24,7 +24,8 @@ claim never uses files except [files.read, shelf.save]
 claim never uses shelf.save except [view.show, shelf.rescue]
 claim never uses ui.quit except [dialogs.depart]
 claim never uses dialogs.show_gallery except [dialogs.depart]
-claim never uses App.start_from except [dialogs.gallery_dialog]
+claim never uses App.start_from except [dialogs.open_entry]
+claim never uses dialogs.open_entry except [dialogs.gallery_dialog]
 
 // How long the program has to finish after a signal such as SIGTERM.
 const time_to_stop = 5s
@@ -49,7 +50,7 @@ fn run_on_screen(edit app: App, folder: Path) -> ui.Ending {
 fn rescue_work(app: App, folder: Path) {
   claim view.has_another_copy(app) or shelf.rescue(_, app.work()) called
 
-  if not app.has_unsaved_work() { return }
+  if dialogs.risk_of_leaving(app, folder) is none { return }
   drawing = app.work()
   title = shelf.rescue(folder, drawing) catch e {
     Log.line("sketchpad: can't save your drawing, so it's printed as a .sketch file: {e}")

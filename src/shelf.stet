@@ -1,4 +1,5 @@
 // The folder of saved drawings. Each is a JSON file that's named after its title.
+import file_details
 import io
 import json
 import ./drawing { Drawing }
@@ -28,9 +29,10 @@ pub fn titles(folder: Path) -> List<Title> {
   names.filter_map(name => Title.of(try name.strip_suffix(extension)))
 }
 
-// Reading tests a Drawing's claims, so a damaged file is refused and never drawn.
+// Reading tests a Drawing's claims, so a damaged file is refused and never drawn. So is a named
+// pipe, which `io.read` would wait on forever.
 pub fn load(folder: Path, title: Title) -> Drawing {
-  json.decode<Drawing>(io.read(path_of(folder, title)))
+  json.decode<Drawing>(file_details.open_regular_file(path_of(folder, title)).read_all())
 }
 
 // What a save may replace.

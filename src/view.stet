@@ -48,10 +48,17 @@ pub spec fn has_another_copy(app: App) -> Bool {
 // This runs again after every key, so it changes the state only inside a handler.
 pub fn show(edit app: App, folder: Path) {
   // Unsaved work is left behind only after a y.
-  claim before dialogs.depart(leaving, _, _) { not leaving.has_unsaved_work() or has_said_yes() }
+  claim before dialogs.depart(leaving, _, _, _) { not leaving.has_unsaved_work() or has_said_yes() }
 
   // So is the only copy of any work, whatever has been saved before.
-  claim before dialogs.depart(leaving, _, _) { has_another_copy(leaving) or has_said_yes() }
+  claim before dialogs.depart(leaving, _, _, has_agreed) {
+    if has_agreed { has_said_yes() } else { has_another_copy(leaving) }
+  }
+
+  // Unless it was reached by that y, the gallery looks again before it opens another drawing.
+  claim before dialogs.open_entry(leaving, _, _) {
+    has_another_copy(leaving) or (leaving.dialog is some(:open(gallery)) and gallery.has_agreed)
+  }
 
   // Without a y, a save may replace only what this window last opened or saved under that title.
   claim never uses shelf.save except [dialogs.save]
