@@ -135,6 +135,19 @@ test "Ctrl-C adds nothing if the drawing's file still holds it" {
   expect io.list_names("sketches") == ["p4.sketch"]
 }
 
+test "a closed window keeps the drawing though a folder and a dangling link have the first names" {
+  run_as_written()
+  io.make_folders("sketches/unsaved 1.sketch")
+  file_details.make_symlink("nowhere", "sketches/unsaved 2.sketch")
+  Stdin.after(1s, "668o26")
+  Signals.after(2s, :hup)
+  _ = main()
+  expect name_of("unsaved 3") == "butan-2-ol"
+  expect io.list_names("sketches") == ["unsaved 1.sketch", "unsaved 2.sketch", "unsaved 3.sketch"]
+  expect io.list_names("sketches/unsaved 1.sketch").is_empty()
+  expect file_details.link_target("sketches/unsaved 2.sketch") == "nowhere".bytes
+}
+
 test "unsaved work that can't be kept is printed" {
   run_as_written()
   Fs.free_bytes = 0
