@@ -1,3 +1,4 @@
+import file_details
 import sim
 import system { FakeDisk }
 import tasks
@@ -63,6 +64,85 @@ test "a crash or a power cut during a save leaves the old drawing or the new one
   Disk.restart(Sim.below(9))
   reopened = load("work", "mine")
   expect reopened == before or reopened == after
+}
+
+// What may be found under the name that a rescue wants.
+type Occupant =
+  | nothing
+  | drawing
+  | empty_file
+  | unreadable_file
+  | folder
+  | pipe
+  | dangling_link
+  | link_to_a_file
+  | link_out_of_the_folder
+  | link_to_a_loop
+
+fn Occupant.put_at(self, path: Path) {
+  match self {
+    :nothing => {}
+    :drawing => io.save(path, encode(drawn([:stroke(:up)])))
+    :empty_file => io.save(path, "")
+    :unreadable_file => {
+      io.save(path, "private")
+      file_details.chmod(path, 0)
+    }
+    :folder => io.make_folders(path)
+    :pipe => file_details.make_pipe(path, 0o600)
+    :dangling_link => file_details.make_symlink("nowhere", path)
+    :link_to_a_file => file_details.make_symlink("notes.txt", path)
+    :link_out_of_the_folder => file_details.make_symlink("../elsewhere", path)
+    :link_to_a_loop => file_details.make_symlink("loop", path)
+  }
+}
+
+// Returns the kind, size, time and identity of each thing in the folder.
+fn inventory() -> Map<Text, io.Stat?> {
+  Map.of(io.list_names("work"), name => (name, io.stat_no_follow("work/{name}")))
+}
+
+test "a rescue takes the first free name, and leaves whatever has the others as it was" (
+  occupants: List<Occupant>,
+) {
+  run_as_written()
+  io.make_folders("work")
+  io.save("work/notes.txt", "notes")
+  file_details.make_symlink("loop", "work/loop")
+  for index, occupant in occupants { occupant.put_at("work/unsaved {index + 1}.sketch") }
+  before = inventory()
+
+  title = rescue("work", drawn([:stroke(:up)]))
+  expect title == "unsaved {(occupants.find(:nothing) else occupants.size) + 1}"
+  expect load("work", title) == drawn([:stroke(:up)])
+  var after = inventory()
+  after.swap_remove("{title}.sketch")
+  expect after == before and not io.exists("elsewhere")
+}
+
+test "two windows that are closed at once both keep their drawings" {
+  run_as_written()
+  versions = [drawn([:stroke(:up)]), drawn([:stroke(:down)])]
+  kept_as = tasks.map(versions, version => rescue("work", version))
+  expect kept_as.map(title => load("work", title)) == versions
+}
+
+test "a rescue fails at once if the folder can't be written" {
+  run_as_written()
+  save("work", "unsaved 1", drawn([]), :nothing)
+  match each("full", "read-only", "denied", "a file") {
+    "full" => Fs.free_bytes = 0
+    "read-only" => file_details.chmod("work", 0o500)
+    "denied" => Fs.denied = ["work"]
+    else => {
+      io.remove_tree("work")
+      io.save("work", "a file, where the folder should be")
+    }
+  }
+
+  start = Clock.monotonic()
+  expect rescue("work", drawn([:stroke(:up)])) fails io.Error { .. }
+  expect Clock.monotonic() - start < 1s
 }
 
 test "only drawings are listed" {
