@@ -22,6 +22,7 @@
 7. **I don't lose a drawing.** A saved one reopens as it was, and nothing is replaced or thrown
    away unless I agree.
 8. **Leaving never throws away the only copy of my work without my yes.**
+9. **Keeping my work never replaces or changes anything that's already in the folder.**
 
 ## Other rules
 - An edit may overbond an atom, which is then marked with `!`. A bond that would cross another is
@@ -41,7 +42,8 @@
 - A wipe starts a new piece of work. Only the piece that was last opened or saved has a title, which
   comes and goes as undo and redo cross the wipe.
 - Quitting or opening the gallery asks first if there's unsaved work. Ctrl-C or a closed window
-  saves it as "unsaved 1", or the next free number, and prints it if that fails.
+  saves it as "unsaved 1", or the next free number, and prints it if that fails. A name is taken
+  whatever has it, even a folder or a dangling link.
 - At the moment of leaving, a drawing that was saved or opened, even one that was just wiped, counts
   as saved only if its file can be read and still holds it. If not, the question says that the saved
   copy is missing or has changed. Choosing from the gallery is such a moment too, unless I've just

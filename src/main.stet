@@ -18,10 +18,10 @@ data Options {
 
 Options is cli.Cli { folder as "FOLDER" }
 
-// These keep later code from going around the claims on `view.show`. Only a save changes a file,
-// only `depart` quits or shows the gallery, and only the gallery opens a drawing.
-claim never uses files except [files.read, shelf.save]
-claim never uses shelf.save except [view.show, shelf.rescue]
+// These keep later code from going around the claims on `view.show`. Only a save or a rescue writes
+// a file, only `depart` quits or shows the gallery, and only the gallery opens a drawing.
+claim never uses files except [files.read, shelf.save, shelf.rescue]
+claim never uses shelf.save except [view.show]
 claim never uses ui.quit except [dialogs.depart]
 claim never uses dialogs.show_gallery except [dialogs.depart]
 claim never uses App.start_from except [dialogs.open_entry]

@@ -75,15 +75,26 @@ pub fn save(folder: Path, title: Title, saved: Drawing, permission: Permission) 
   io.update(path_of(folder, title), wait: 5s, existing => new_contents(existing, saved, permission))
 }
 
-// Saves a drawing under a title that isn't taken, and returns that.
+// Saves a drawing under the first title whose name nothing has, and returns that.
 pub fn rescue(folder: Path, unsaved: Drawing) -> Title {
-  claim before save(_, _, saved, permission) { saved == unsaved and permission is :nothing }
+  // Neither of these can replace or change what's already there.
+  claim never uses files except [io.make_folders, io.save_new]
+  claim before io.save_new(_, contents, _) { contents == encode(unsaved).bytes }
+  claim if succeeds { io.save_new returned _ }
 
+  io.make_folders(folder)
   var number = 1
   loop {
     title = Title.of("unsaved {number}") else panic("that's a valid title")
     number += 1
-    save(folder, title, unsaved, :nothing) catch TitleTaken(_) { continue }
+    io.save_new(
+      path_of(folder, title),
+      encode(unsaved),
+      wait: 5s,
+    ) catch io.Error { reason: :exists, .. } {
+      continue
+    }
+
     return title
   }
 }
