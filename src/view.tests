@@ -40,6 +40,24 @@ test "the cursor stays in view when the drawing is larger than the screen" {
   expect ui.highlighted_text(frame_after(out)).contains("C")
 }
 
+test "an upright triple bond at the left edge has three strokes" {
+  (columns, length, name) =
+    each((77, 12, "tetradec-1-yne"), (78, 12, "tetradec-1-yne"), (83, 13, "pentadec-1-yne"))
+  typed = "8==2" + "6".repeat(length) + each("", "e", "\t", "\te")
+  screen = frame_after(typed, (columns, 24)).text()
+  expect screen.contains("│ {name} ")
+
+  // The top atom is alone in its row, so the bond is the only thing in the next.
+  rows = screen.cut_text("╰").0.lines()[1..].map(row => Text(row["│".size..].trim_suffix("│")))
+  top = rows.find_where(row => row.contains("C")) else panic("there's no atom")
+  if rows.count(row => row.contains("C")) == 2 {
+    expect rows[top + 1].trim() == "│││"
+  } else {
+    // The chain is a column too long, so the view has scrolled to the cursor at its other end.
+    expect columns != 78 and not typed.ends_with("e") and not typed.ends_with("\t")
+  }
+}
+
 test "hydrogens and the formula follow each edit" {
   expect screen_after("66o").contains("CH₃───CH₂───OH")
   expect screen_after("66o=").contains("CH₃───CH════O")
