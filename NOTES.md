@@ -23,6 +23,7 @@
    away unless I agree.
 8. **Leaving never throws away the only copy of my work without my yes.**
 9. **Keeping my work never replaces or changes anything that's already in the folder.**
+10. **The bonds that I see are the bonds that are named.**
 
 ## Other rules
 - An edit may overbond an atom, which is then marked with `!`. A bond that would cross another is
@@ -35,6 +36,9 @@
 - The name before the last change is shown only if there's a name both before and after it.
 - A drawing that doesn't fit scrolls to the cursor, or after `e`, `j` or `k` to the numbered chain
   or ring. If that doesn't fit either, its C1 is shown.
+- At any width from 40 columns up, a bond between two atoms that are wholly on the screen shows all
+  of its strokes. An upright triple bond at the drawing's left side counts as one more column to
+  fit. A bond to an atom that's off the screen shows all of its strokes or none.
 - Moving the cursor isn't a step to undo. Opening a drawing starts a new undo history.
 - Wiping doesn't ask, since it can be undone. An unsaved drawing that's wiped still counts as
   unsaved work while the grid is blank and one undo would bring it back. Drawing something else

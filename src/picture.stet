@@ -28,12 +28,18 @@ fn Span.fits(self, room: Int) -> Bool { @high - @low < room }
 
 fn Span.centering_shift(self, room: Int) -> Int { (room - 1 - (@high - @low)) / 2 - @low }
 
-// One axis of the canvas. `label` is how many cells an atom takes along it.
-data Axis { room: Int, step: Int, label: Int }
+// One axis of the canvas. `label` is how many cells an atom takes along it. At the coordinates in
+// `overhangs`, a bond also takes the cell on each side of the grid's point.
+data Axis { room: Int, step: Int, label: Int, overhangs: List<Int> = [] }
 
 fn Axis.span(self, coordinates: [Int]) -> Span {
   (some(low), some(high)) = (coordinates.min(), coordinates.max()) else panic("there's an atom")
-  Span { low: low * @step, high: high * @step + @label - 1 }
+  overhang = if @overhangs.has(low) { 1 } else { 0 }
+  Span { low: low * @step - overhang, high: high * @step + @label - 1 }
+}
+
+fn Axis.cuts_a_bond(self, shift: Int) -> Bool {
+  @overhangs.any(coordinate => [0, @room - 1].has(shift + coordinate * @step))
 }
 
 // Returns the shift that centers all of the atoms. If they don't fit, it keeps the subject, or else
@@ -43,13 +49,31 @@ fn Axis.shift(self, atoms: [Int], subject: [Int]) -> Int {
   if whole.fits(@room) { return whole.centering_shift(@room) }
   shown = if @span(subject).fits(@room) { @span(subject) } else { @span(subject[..1]) }
   border = min(@step, @room / 4)
-  max(min(shown.centering_shift(@room), border - whole.low), @room - 1 - border - whole.high)
+  var shift =
+    max(min(shown.centering_shift(@room), border - whole.low), @room - 1 - border - whole.high)
+
+  // This takes two cells at most. If there's an atom beyond the subject, it has that many to spare.
+  while @cuts_a_bond(shift) { shift -= 1 }
+  shift
+}
+
+// An upright triple bond has a stroke on each side of its atoms' column.
+fn upright_triple_columns(drawing: Drawing) -> List<Int> {
+  drawing.bonds.filter_map((link, order) => {
+    if order == 3 and link.from.x == link.to.x { Int(link.from.x) } else { none }
+  })
 }
 
 // `subject` has the atoms to keep in view.
 fn viewport_for(drawing: Drawing, subject: [Point], frame: Frame) -> Viewport {
   atoms = drawing.atoms.keys()
-  across = Axis { room: frame.columns, step: columns_per_step, label: label_columns }
+  across = Axis {
+    room: frame.columns,
+    step: columns_per_step,
+    label: label_columns,
+    overhangs: upright_triple_columns(drawing),
+  }
+
   down = Axis { room: frame.rows, step: rows_per_step, label: 1 }
   Viewport {
     column: across.shift(atoms.map(point => Int(point.x)), subject.map(point => Int(point.x))),
@@ -68,9 +92,9 @@ fn paint_dots(edit frame: Frame, viewport: Viewport) {
 // By order. These are box-drawing characters, and the diagonals are escaped because they look like
 // slashes.
 const level_bonds = ["─", "═", "≡"]
-const upright_bonds = [" │", " ║", "│││"]
-const falling_bonds = [" \u{2572}", " \u{2572}\u{2572}", "\u{2572}\u{2572}\u{2572}"]
-const rising_bonds = [" \u{2571}", " \u{2571}\u{2571}", "\u{2571}\u{2571}\u{2571}"]
+const upright_bonds = ["│", "║", "│││"]
+const falling_bonds = ["\u{2572}", "\u{2572}\u{2572}", "\u{2572}\u{2572}\u{2572}"]
+const rising_bonds = ["\u{2571}", "\u{2571}\u{2571}", "\u{2571}\u{2571}\u{2571}"]
 
 fn paint_bond(edit frame: Frame, viewport: Viewport, link: Link, order: Order, style: Style) {
   (column, row) = viewport.cell(link.from)
@@ -81,7 +105,12 @@ fn paint_bond(edit frame: Frame, viewport: Viewport, link: Link, order: Order, s
 
   slope = link.to.x - link.from.x
   glyphs = if slope > 0 { falling_bonds } else if slope < 0 { rising_bonds } else { upright_bonds }
-  frame.put(column + slope * columns_per_step / 2 - 1, row + 1, glyphs[order - 1], style)
+  strokes = glyphs[order - 1]
+  width = strokes.char_count()
+  first = column + slope * columns_per_step / 2 - (width - 1) / 2
+
+  // With only some of its strokes, a bond that runs off the canvas would pass for a lower order.
+  if 0 <= first <= frame.columns - width { frame.put(first, row + 1, strokes, style) }
 }
 
 table element_color(element: Element) -> Color {
