@@ -1,0 +1,48 @@
+// Sends the bytes that a terminal sends for each key, and looks at what's drawn.
+import system { FakeDisk }
+import extra/term_ui as ui
+import ./app { App }
+import ./view
+
+with Fs, Disk, FileInfo, FileControl = FakeDisk.new()
+
+fn screen_after(typed: Str) -> Text {
+  var app = App.new(), session = ui.Session.new((80, 24))
+  session.send_keys(typed, uses_alt: false)
+  session
+    .render((edit provider) => with ui.View = edit provider { view.show(edit app, "sketches") })
+    .text()
+}
+
+// Returns the column and the row where this label first appears.
+fn place_of(screen: Str, label: Str) -> (Int, Int) {
+  before = screen.cut_text(label).0
+  (before.cut_last('\n').1?.char_count() else panic("it's in the heading"), before.count("\n"))
+}
+
+table Arrow | sent: Str | digit: Str | rightward: Int | downward: Int {
+  up        | "\x1b[A"  | "8"        | 0              | -1
+  down      | "\x1b[B"  | "2"        | 0              | 1
+  left      | "\x1b[D"  | "4"        | -1             | 0
+  right     | "\x1b[C"  | "6"        | 1              | 0
+  home      | "\x1b[H"  | "7"        | -1             | -1
+  page_up   | "\x1b[5~" | "9"        | 1              | -1
+  end       | "\x1b[F"  | "1"        | -1             | 1
+  page_down | "\x1b[6~" | "3"        | 1              | 1
+}
+
+test "each arrow, each corner of the number pad and each digit draws the way that it points" {
+  arrow = each(Arrow.all)
+  screen = screen_after("o" + each(arrow.sent, arrow.digit))
+  (oxygen, carbon) = (place_of(screen, "OH"), place_of(screen, "CH₃"))
+  expect screen.contains("│ methanol ")
+  expect (carbon.0 - oxygen.0, carbon.1 - oxygen.1) == (arrow.rightward * 6, arrow.downward * 2)
+}
+
+test "x, Backspace and Delete each erase the atom" {
+  expect screen_after("66" + each("x", "\x7f", "\x1b[3~")).contains("│ ethane ")
+}
+
+test "= and + raise the bond, and - lowers it" {
+  expect screen_after("6" + each("=", "+", "==-")).contains("│ ethene ")
+}
