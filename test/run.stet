@@ -1,6 +1,8 @@
 // Types into the built program, PROGRAM, on a terminal of its own, and checks what it draws. This
 // covers real files and the largest drawings. Whole screens are tested in src/view.tests.
 import exec
+import file_details
+import io
 import net
 import settings
 import tasks
@@ -19,8 +21,7 @@ fn Window.press(edit self, keys: Str, expected: Str) {
   }
 }
 
-// Starts the program, plays the scene and quits.
-fn with_window<E>(scene: fn(edit Window) fails E) {
+fn start() -> (exec.Child, Window) {
   program = settings.program("PROGRAM") else panic("PROGRAM isn't set")
   options = exec.Start {
     input: :terminal,
@@ -34,6 +35,12 @@ fn with_window<E>(scene: fn(edit Window) fails E) {
   terminal = Exec.stream(child, :input) else panic("it has no terminal")
   var window = Window { terminal, screen: tui.Pane.new(80, 24, 0) }
   window.press("", "methane")
+  (child, window)
+}
+
+// Starts the program, plays the scene and quits.
+fn with_window<E>(scene: fn(edit Window) fails E) {
+  var (child, window) = start()
   scene(edit window)
   window.terminal.add("qy".bytes)
 
@@ -50,6 +57,20 @@ fn save_and_reopen() {
   })
 
   with_window((edit window) => window.press("g\r", "butan-2-ol"))
+}
+
+// The drawing's file is deleted, and a folder and a dangling link have the rescue's first names.
+fn rescue_the_only_copy() {
+  io.make_folders("sketches/unsaved 1.sketch")
+  file_details.make_symlink("nowhere", "sketches/unsaved 2.sketch")
+  var (child, window) = start()
+  window.press("668o26sp4\r", "Saved as")
+  saved = io.read("sketches/p4.sketch")
+  io.remove("sketches/p4.sketch")
+  window.press("q", "The saved copy is missing or has changed.")
+  if exec.stop(child, :hup, 10s) is not :killed(1) { panic("it didn't end by the hangup") }
+  if io.read("sketches/unsaved 3.sketch") != saved { panic("another drawing was kept") }
+  if io.exists("sketches/nowhere") { panic("it wrote through the link") }
 }
 
 fn largest_drawings() {
@@ -71,4 +92,5 @@ fn largest_drawings() {
 fn main() {
   save_and_reopen()
   largest_drawings()
+  rescue_the_only_copy()
 }
