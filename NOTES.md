@@ -1,15 +1,7 @@
 # Notes
 
 ## Open questions
-- **Which textbook?** The spec asks for one convention and doesn't say which. This uses the IUPAC
-  1979 order of rules with 1993 spelling, which most introductory courses teach. A course on IUPAC
-  2013 would choose a different parent for some alkenes and rings, and write propan-2-yl for
-  1-methylethyl. The help says so.
-- **Should a drawing that looks cis or trans be named that way?** It isn't, since the same molecule
-  has to get the same name however it's drawn, and a straight chain on the grid is neither.
-- **Should undo have a limit?** It has none, and keeps a whole drawing for each step. That's nothing
-  for homework, but holding an arrow down for 3,000 atoms takes 600 MB. A limit would forget the
-  oldest steps.
+None.
 
 ## Rules that must always hold
 1. **I'm never shown a wrong name.** A name describes the molecule that I drew, and no other.
@@ -26,6 +18,9 @@
 10. **The bonds that I see are the bonds that are named.**
 
 ## Other rules
+- The convention is the IUPAC 1979 order of rules, with 1993 spelling.
+- The way that a double bond is drawn never means cis or trans.
+- Undo has no limit.
 - An edit may overbond an atom, which is then marked with `!`. A bond that would cross another is
   refused, and so is erasing the only atom.
 - A drawing that's overbonded or in separate pieces has no formula. It can still be saved.

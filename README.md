@@ -15,6 +15,8 @@ CH₃───CH₂───CH₂───C2────C3────C4──�
 ## Running it
 Build it with `stet build`, and run `tmp/main`. Drawings are saved in ./sketches, or in another
 folder with `tmp/main FOLDER`. It needs a UTF-8 terminal, and is best at 80 by 24 or larger.
+A name of many lines needs a window larger than 80 by 24. Undo has no limit, so it takes much memory
+on drawings of thousands of atoms: about 600 MB for a chain of 3,000.
 
 | Keys | What they do |
 |-|-|
@@ -61,10 +63,18 @@ panics, or that a key is wired to the right action.
 - The text that's saved for a drawing reads back as the same drawing.
 - With unsaved work, `q` quits and `g` shows the gallery only after a `y`. Work that was unsaved
   just before a wipe is unsaved just after it. Work is marked as saved only once its save has
-  succeeded, though nothing watches the file afterward (see NOTES.md).
-- Only a save changes a file, and without a `y` it's only permitted to replace what this window last
-  opened or saved under that title. That the write itself keeps to that permission, and that a `y`
-  answered the right question, are only tested.
+  succeeded.
+- Without a `y`, `q` quits and `g` shows the gallery only if a file that has just been read has the
+  same drawing, or if that's the blank grid or an untouched example. The gallery checks the same
+  before it opens another, unless it was reached by a `y`. If there's no such copy after Ctrl-C or a
+  closed window, the program tries to keep the drawing. Reading the file, telling an example from
+  your own work, which drawing is at stake after a wipe, and that the gallery remembers the `y`
+  rightly are only tested.
+- Keeping a drawing that way writes that drawing, and only by the library's calls that make a folder
+  or a new file, which replace nothing. That it finds a free name is only tested.
+- Otherwise only a save changes a file, and without a `y` it's only permitted to replace what this
+  window last opened or saved under that title. That the write itself keeps to that permission, and
+  that a `y` answered the right question, are only tested.
 
 **Only tested**
 - That a name is right. A slow model, which shares no code with the naming, tries every path for the
@@ -81,9 +91,12 @@ panics, or that a key is wired to the right action.
 - The screen. A test reads the molecule back from the terminal's cells, and checks the hydrogens,
   the flags, the name, the formula and the numbers on the drawing against it. On a small screen,
   it checks that what's numbered is scrolled into view.
+- That a bond shows all of its strokes at the edges of the screen, for random drawings at each width
+  from 40 to 109 columns.
+- What each key does, including the arrows and the number pad's corners.
 - The rings that are reported.
 - That no run of keys loses or replaces a drawing unasked, with random keys in two windows that
-  share a folder, and a disk that's sometimes full. That includes keeping each title with its own
-  drawing when a wipe is undone or redone.
+  share a folder, a disk that's sometimes full, and files that are deleted. That includes keeping
+  each title with its own drawing when a wipe is undone or redone, and asking no needless question.
 - Files: a crash during a save, damaged files, two windows saving at once, and keeping unsaved work
-  after Ctrl-C.
+  after Ctrl-C or a closed window, whatever has befallen its file or has taken the first names.
