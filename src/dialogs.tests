@@ -151,7 +151,14 @@ fn Window.check_drawing(
   question: Str,
 ) -> Outcome? {
   (was, now) = (before.sketch().drawing, @app.sketch().drawing)
-  is_opened = key == "\r" and question.contains("Gallery") and not @screen.contains("and lose it?")
+  is_chosen = key == "\r" and question.contains("Gallery")
+  refused = @screen.cut_text("Can't open “").1?.cut_text("”").0
+  is_opened = is_chosen and refused is none and not @screen.contains("and lose it?")
+  if is_chosen and not is_opened {
+    expect now == was and @app.title() == before.title()
+    if @app.dialog is none and refused is some(title) { expect not on_disk().has(title) }
+  }
+
   if not is_opened and not @session.has_quit() {
     var back = copy @app
     if key == "u" { back.redo() } else { back.undo() }
@@ -235,6 +242,11 @@ test "the same holds when wipes are undone and redone" (seed: u64) {
 test "the same holds when files are deleted behind the windows' backs" (seed: u64) {
   run_as_written()
   _ = play(seed, deleting_phrases)
+}
+
+test "a run that chooses a drawing whose file was deleted while the gallery was open" {
+  run_as_written()
+  _ = play(32, deleting_phrases)
 }
 
 // Without this, the keys could stop reaching a dialog, and the test above would still pass.
