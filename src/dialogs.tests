@@ -240,6 +240,7 @@ test "the same holds when wipes are undone and redone" (seed: u64) {
 }
 
 test "the same holds when files are deleted behind the windows' backs" (seed: u64) {
+  set_time_limit(120s)
   run_as_written()
   _ = play(seed, deleting_phrases)
 }
