@@ -1,7 +1,8 @@
 # Notes
 
 ## Open questions
-None.
+- Does "it means 1 in a ring, ethanol or propene" cover their relatives? It's taken at its word, so
+  2-chloroethanamine and 3-chloropropyne get "Can't tell", since a number is missing.
 
 ## Rules that must always hold
 1. **I'm never shown a wrong name.** A name describes the molecule that I drew, and no other.
@@ -16,6 +17,13 @@ None.
 8. **Leaving never throws away the only copy of my work without my yes.**
 9. **Keeping my work never replaces or changes anything that's already in the folder.**
 10. **The bonds that I see are the bonds that are named.**
+11. **I'm told "Right" only for a correct name of the molecule that I drew,** and always for the
+    program's own name.
+12. **A mistake that I'm told of is really in my answer,** and is the same however I drew the
+    molecule.
+13. **A verdict on the screen is always about the drawing as it is now.**
+14. **Checking an answer changes nothing** in the drawing, in undo or in what counts as saved.
+15. **No answer crashes the program,** or keeps me waiting for more than a second or two.
 
 ## Other rules
 - The convention is the IUPAC 1979 order of rules, with 1993 spelling.
@@ -52,3 +60,20 @@ None.
 - A save asks before it replaces a file, unless that still holds what this window opened or last
   saved under that title.
 - A title can't be empty, start with a dot, or contain a slash, a backslash or a control character.
+- Each figure that compares a rival or my answer with the winner says whose it is.
+- On a drawing with no name, `a` gives the reason and doesn't open the line.
+- The answer that's offered is the last that was checked, whatever drawing it was for. Canceling the
+  line keeps any verdict that was showing. Checking closes the explanation. Answers aren't saved.
+- Leaving one of the parent's principal groups as a prefix (4-hydroxybutan-1-ol), or using a ring's
+  suffix on a chain (ethanecarboxylic acid), is a mistake in the suffix.
+- Any mistake inside a side group, but for its hyphens, is a mistake in that group's name. A
+  misnamed group is alphabetized by its right name for rules 10 and 11.
+- A wrong hyphen, bracket, vowel or order of numbers is a mistake in the spelling. Brackets around
+  isopropyl and the other book names are optional.
+- A rival's group takes a book name for rules 10 and 11 if I used that name. If the letters tie,
+  butyl comes before sec-butyl, and that before tert-butyl.
+- An aldehyde keeps its hydrogen, so butan-2-al is impossible. A ketone's number that's left out
+  goes where it makes a ketone, if there's such a place.
+- Each side group's ending may leave out one number too. A prefix's number can be left out only
+  where the program leaves it out, so methylpropane gets "Can't tell". So does a number too many.
+- An answer with brackets over 100 deep, or of over 100,000 atoms, gets "Can't tell".
