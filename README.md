@@ -8,7 +8,7 @@ to see the parent chain numbered, the chains that it beat, and the rule that dec
                   OH                      3-methyl-2-propylpentan-1-ol
                   │
                   C1    CH₃               Another chain loses by rule 8, the most
-                  │     │                 substituents: 2 against 1.
+                  │     │                 substituents: its 1 against the winner's 2.
 CH₃───CH₂───CH₂───C2────C3────C4────C5
 ```
 

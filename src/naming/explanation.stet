@@ -39,11 +39,13 @@ fn measure(rule: Rule, subject: Skeleton, other: Skeleton) -> Text {
   }
 }
 
-fn defeat(rule: Rule, winner: Skeleton, loser: Skeleton) -> Text {
+// `whose` goes before the loser's figure, as "its" does.
+fn defeat(rule: Rule, winner: Skeleton, loser: Skeleton, whose: Str = "its") -> Text {
   // The rule that's given is the first that tells them apart, and it favors the winner.
   proved require skeleton.wins_by(rule.number(), winner, loser)
 
-  evidence = "{measure(rule, winner, loser)} against {measure(rule, loser, winner)}"
+  evidence =
+    "{whose} {measure(rule, loser, winner)} against the winner's {measure(rule, winner, loser)}"
   "loses by rule {rule.number()}, {rule.statement}: {evidence}."
 }
 
@@ -68,15 +70,15 @@ fn group_step(present: [Group]) -> Step {
 fn ring_step(ring: Skeleton, chain: Skeleton) -> Step {
   outcome = skeleton.ring_or_chain(ring, chain)
   (winner, loser) = if outcome.is_ring_parent { (ring, chain) } else { (chain, ring) }
+  against = if outcome.is_ring_parent { "against the ring's" } else { "against the chain's" }
+  sizes = "its {loser.atoms.size} {against} {winner.atoms.size}"
   reason: Text = match outcome {
     :ring_has_more_groups | :chain_has_more_groups => {
-      "it has fewer principal groups, {loser.suffixes.size} against {winner.suffixes.size}"
+      "it has fewer principal groups: its {loser.suffixes.size} {against} {winner.suffixes.size}"
     }
-    :ring_is_as_large =>
-      "it has no more carbons than the ring, {chain.atoms.size} against {ring.atoms.size}"
+    :ring_is_as_large => "it has no more carbons than the ring: {sizes}"
     :only_ring_is_unsaturated => "only the ring has a multiple bond"
-    :chain_is_larger =>
-      "it has fewer carbons than the chain, {ring.atoms.size} against {chain.atoms.size}"
+    :chain_is_larger => "it has fewer carbons than the chain: {sizes}"
   }
 
   subject = if outcome.is_ring_parent { "The best chain" } else { "The ring" }

@@ -10,12 +10,12 @@ import ./specimens
 
 data Expected { text: Text, rival: Route? = none }
 
-// Returns the figures that a rule compared, the winner's first.
+// Returns the figures that a rule compared, the loser's first.
 fn evidence(slow: Model, rule: Int, winner: Route, loser: Route) -> Text {
   if rule < 10 {
-    return [winner, loser]
+    return [loser, winner]
       .map(route => with_commas(route.figures()[rule - 1].map(figure => figure.abs())))
-      .join(" against ")
+      .join(" against the winner's ")
   }
 
   sides = [winner, loser].map(route => slow.cited(route).map(((prefix, locant)) => {
@@ -24,14 +24,14 @@ fn evidence(slow: Model, rule: Int, winner: Route, loser: Route) -> Text {
 
   var at = 0
   while sides[0][at] == sides[1][at] { at += 1 }
-  "{sides[0][at]} against {sides[1][at]}"
+  "{sides[1][at]} against the winner's {sides[0][at]}"
 }
 
 fn loss(slow: Model, subject: Str, parent: Route, rival: Route) -> Expected {
   rule = slow.deciding_rule(parent, rival) else panic("the rival lost")
   figures = evidence(slow, rule, parent, rival)
   Expected {
-    text: "{subject} loses by rule {rule}, {Rule.all[rule - 1].statement}: {figures}.",
+    text: "{subject} loses by rule {rule}, {Rule.all[rule - 1].statement}: its {figures}.",
     rival,
   }
 }
@@ -69,13 +69,14 @@ fn other_chains(slow: Model, parent: Route) -> List<Route> {
 
 fn ring_contest(parent: Route, ring: Route, chain: Route) -> Expected {
   rival = if parent.is_ring { chain } else { ring }
-  sizes = "{rival.atoms.size} against {parent.atoms.size}"
+  owner = if parent.is_ring { "the ring's" } else { "the chain's" }
+  sizes = "its {rival.atoms.size} against {owner} {parent.atoms.size}"
   reason: Text = if rival.suffixes.size < parent.suffixes.size {
-    "it has fewer principal groups, {rival.suffixes.size} against {parent.suffixes.size}"
+    "it has fewer principal groups: its {rival.suffixes.size} against {owner} {parent.suffixes.size}"
   } else if not parent.is_ring {
-    "it has fewer carbons than the chain, {sizes}"
+    "it has fewer carbons than the chain: {sizes}"
   } else if chain.atoms.size <= ring.atoms.size {
-    "it has no more carbons than the ring, {sizes}"
+    "it has no more carbons than the ring: {sizes}"
   } else {
     "only the ring has a multiple bond"
   }
