@@ -1,0 +1,91 @@
+// A name as it was written, whether or not that follows the convention. Each Str is a piece of the
+// bare answer.
+import /src/molecule { Element, Order }
+import /src/naming/groups { Group }
+import /src/naming/skeleton { Shape }
+
+// What can follow a stem. `bonds` is how many of its carbon's spare bonds it takes, which for an
+// aldehyde includes the hydrogen's.
+pub table Kind    | word: Str        | bonds: Int | group: Group? {
+  double_bond     | "en"             | 1          | none
+  triple_bond     | "yn"             | 2          | none
+  acid            | "oicacid"        | 3          | :acid
+  aldehyde        | "al"             | 3          | :aldehyde
+  ketone          | "one"            | 2          | :ketone
+  alcohol         | "ol"             | 1          | :alcohol
+  amine           | "amine"          | 1          | :amine
+  carboxylic_acid | "carboxylicacid" | 1          | :acid
+  carbaldehyde    | "carbaldehyde"   | 1          | :aldehyde
+  ylidene         | "ylidene"        | 2          | none
+  yl              | "yl"             | 1          | none
+  oyl             | "oyl"            | 3          | none
+}
+
+pub fn Kind.is_bond(self) -> Bool { self is :double_bond | :triple_bond }
+
+// Says whether this is how a side group is attached.
+pub fn Kind.is_joint(self) -> Bool { self is :ylidene | :yl | :oyl }
+
+// Such as 1,3-diene. There may be fewer locants than the count.
+pub data Ending { kind: Kind, count: Int = 1, locants: List<Int> = [] }
+
+// A side group is numbered from where it's attached, so the 2 of propan-2-yl has no meaning here.
+pub fn Ending.has_stray_number(self) -> Bool {
+  @locants.size > @count or (@kind.is_joint() and @locants.any(locant => locant != 1))
+}
+
+// A parent, or the chain or ring of a side group. `base` is what follows its prefixes.
+pub data Backbone {
+  shape: Shape,
+  size: Int,
+  endings: List<Ending> = [],
+  mentions: List<Mention> = [],
+  base: Str = "",
+}
+
+pub fn Backbone.suffix(self) -> read Ending? {
+  @endings.first_where(ending => ending.kind.group is not none)
+}
+
+// The prefixes that have no chain or ring of their own.
+pub table Simple | element: Element | order: Order {
+  fluoro         | :fluorine        | 1
+  chloro         | :chlorine        | 1
+  bromo          | :bromine         | 1
+  iodo           | :iodine          | 1
+  amino          | :nitrogen        | 1
+  hydroxy        | :oxygen          | 1
+  oxo            | :oxygen          | 2
+  carboxy        | :carbon          | 1
+}
+
+pub type Core = simple(Simple) | carbons(Backbone)
+
+// What a side group can be attached through.
+pub type Link = oxy | carbonyl
+
+// `links` lead from the core toward the parent. `tail` is the part of `text` after any prefixes.
+pub data Side { core: Core, links: List<Link> = [], text: Str = "", tail: Str = "" }
+
+// Returns the order of the bond that attaches the side group.
+pub fn Side.order(self) -> Order {
+  match @core {
+    :simple(simple) => simple.order
+    :carbons(backbone) => if backbone.endings.any(ending => ending.kind == :ylidene) {
+      2
+    } else {
+      1
+    }
+  }
+}
+
+// One prefix with its numbers and its multiplier, such as 2,3-dimethyl. There may be fewer
+// locants than the count.
+pub data Mention {
+  locants: List<Int>,
+  count: Int,
+  multiplier: Str,
+  is_bracketed: Bool,
+  side: Side,
+  text: Str,
+}
