@@ -18,7 +18,7 @@ pub fn candidates(molecule: Molecule, rings: Rings) -> Candidates {
   Candidates { laps: walk.ring_numberings(), chains: walk.chains() }
 }
 
-type Search {
+pub type Search {
   molecule: read Molecule,
   rings: read Rings,
   group_of: List<Group?>,
@@ -28,7 +28,7 @@ type Search {
   prefixes: Map<(AtomId, AtomId), Prefix> = Map(),
 }
 
-fn Search.new(molecule: Molecule, rings: Rings) -> Search {
+pub fn Search.new(molecule: Molecule, rings: Rings) -> Search {
   group_of = groups.find(molecule)
   Search { molecule, rings, principal: groups.principal(group_of), group_of }
 }
@@ -89,7 +89,7 @@ fn Search.ring_bonds(self, atom: AtomId) -> List<Bond> {
 }
 
 // Returns the ring's atoms from `start`, once in each direction.
-fn Search.laps(self, start: AtomId) -> List<List<AtomId>> {
+pub fn Search.laps(self, start: AtomId) -> List<List<AtomId>> {
   claim every lap in result { lap.size > 0 and lap[0] == start and @rings.has_atom(start) }
 
   @ring_bonds(start).map(first => {
@@ -102,7 +102,7 @@ fn Search.laps(self, start: AtomId) -> List<List<AtomId>> {
   })
 }
 
-fn Search.shape(self, atoms: [AtomId]) -> Shape {
+pub fn Search.shape(self, atoms: [AtomId]) -> Shape {
   if not @rings.has_atom(atoms[0]) { return :chain }
   alternates = atoms.all(atom => @ring_bonds(atom).sum(bond => bond.order) == 3)
   if atoms.size == 6 and alternates { :benzene } else { :ring }
