@@ -43,6 +43,11 @@ pub data Backbone {
   base: Str = "",
 }
 
+// Counts the bonds between the backbone's own carbons.
+pub fn Backbone.bond_count(self) -> Int {
+  if @shape == :chain { @size - 1 } else { @size }
+}
+
 pub fn Backbone.suffix(self) -> read Ending? {
   @endings.first_where(ending => ending.kind.group is not none)
 }
