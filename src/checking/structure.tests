@@ -20,9 +20,8 @@ pub fn molecule_for(answer: Str) -> Molecule {
 pub fn expect_readings(lines: Str) {
   for line in lines.lines() {
     (structure, some(answer)) = line.cut(' ') else panic("a line has no name")
-    if fingerprint.of(molecule_for(answer)) != fingerprint.of(smiles.read(structure)) {
-      panic("{answer} was misread")
-    }
+    expect (answer, fingerprint.of(molecule_for(answer)))
+      == (answer, fingerprint.of(smiles.read(structure)))
   }
 }
 

@@ -94,3 +94,6 @@ pub data Mention {
   side: Side,
   text: Str,
 }
+
+// Says whether the answer gave it any locants.
+pub fn Mention.is_numbered(self) -> Bool { @text.bytes.first() is some('0'..='9') }

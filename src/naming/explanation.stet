@@ -40,7 +40,7 @@ fn measure(rule: Rule, subject: Skeleton, other: Skeleton) -> Text {
 }
 
 // `whose` goes before the loser's figure, as "its" does.
-fn defeat(rule: Rule, winner: Skeleton, loser: Skeleton, whose: Str = "its") -> Text {
+pub fn defeat(rule: Rule, winner: Skeleton, loser: Skeleton, whose: Str = "its") -> Text {
   // The rule that's given is the first that tells them apart, and it favors the winner.
   proved require skeleton.wins_by(rule.number(), winner, loser)
 
@@ -67,7 +67,7 @@ fn group_step(present: [Group]) -> Step {
   }
 }
 
-fn ring_step(ring: Skeleton, chain: Skeleton) -> Step {
+pub fn ring_step(ring: Skeleton, chain: Skeleton) -> Step {
   outcome = skeleton.ring_or_chain(ring, chain)
   (winner, loser) = if outcome.is_ring_parent { (ring, chain) } else { (chain, ring) }
   against = if outcome.is_ring_parent { "against the ring's" } else { "against the chain's" }

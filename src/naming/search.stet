@@ -39,7 +39,7 @@ fn Search.is_chain_carbon(self, atom: AtomId) -> Bool {
 
 // Returns each chain from one end to another, in both directions. A chain that stops short of an
 // end always loses to one that carries on.
-fn Search.chains(edit self) -> List<Skeleton> {
+pub fn Search.chains(edit self) -> List<Skeleton> {
   var found = List<Skeleton>()
   for start, atom in @molecule.atoms {
     if not @is_chain_carbon(start) or atom.bonds.count(bond => @is_chain_carbon(bond.to)) > 1 {
@@ -73,7 +73,7 @@ fn Search.paths(self, start: AtomId, attachment: AtomId?) -> List<List<AtomId>> 
 }
 
 // Returns every way to number the ring, or nothing if there isn't one.
-fn Search.ring_numberings(edit self) -> List<Skeleton> {
+pub fn Search.ring_numberings(edit self) -> List<Skeleton> {
   claim every lap in result { lap.shape != :chain }
 
   var found = List<Skeleton>()
@@ -109,7 +109,7 @@ pub fn Search.shape(self, atoms: [AtomId]) -> Shape {
 }
 
 // `attachment` is the atom that a side group hangs from, and is none for a parent.
-fn Search.skeleton(edit self, atoms: [AtomId], attachment: AtomId?) -> Skeleton {
+pub fn Search.skeleton(edit self, atoms: [AtomId], attachment: AtomId?) -> Skeleton {
   claim atoms.size > 0 and (result.shape != :chain) == @rings.has_atom(atoms[0])
 
   var built = Skeleton { shape: @shape(atoms), atoms }
@@ -153,7 +153,7 @@ fn Search.is_acid_hydroxyl(self, bond: Bond) -> Bool {
 }
 
 // Names whatever is across a bond from an atom.
-fn Search.prefix(edit self, from: AtomId, bond: Bond) -> Prefix {
+pub fn Search.prefix(edit self, from: AtomId, bond: Bond) -> Prefix {
   if @prefixes.get((from, bond.to)) is some(known) { return known }
   named = match @molecule.atoms[bond.to].element {
     :fluorine => Prefix("fluoro", :halogen)
@@ -179,8 +179,12 @@ fn Search.oxygen_prefix(edit self, from: AtomId, bond: Bond) -> Prefix {
 }
 
 // A side group is chosen by the same rules as a parent, but always starts where it's attached.
-fn Search.side_skeleton(edit self, attachment: AtomId, start: AtomId) -> Skeleton {
+pub fn Search.side_rivals(edit self, attachment: AtomId, start: AtomId) -> List<Skeleton> {
   routes = if @rings.has_atom(start) { @laps(start) } else { @paths(start, attachment) }
-  rivals = routes.map(path => @skeleton(path, attachment))
-  skeleton.best(rivals) else panic("a side group has at least its first atom")
+  routes.map(path => @skeleton(path, attachment))
+}
+
+fn Search.side_skeleton(edit self, attachment: AtomId, start: AtomId) -> Skeleton {
+  skeleton.best(@side_rivals(attachment, start))
+    else panic("a side group has at least its first atom")
 }

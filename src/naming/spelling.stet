@@ -27,11 +27,13 @@ fn citations(skeleton: Skeleton) -> List<Citation> {
   found.values()
 }
 
+// With no locant between two prefixes, the first could be read as part of the second.
+pub fn could_merge(index: Int, prefix: Prefix) -> Bool { index > 0 and prefix.form != :halogen }
+
 fn prefix_parts(skeleton: Skeleton, shows_locants: Bool) -> List<Part> {
   var parts = List<Part>()
   for index, citation in citations(skeleton) {
-    // With no locant between two prefixes, the first could be read as part of the second.
-    needs_brackets = not shows_locants and index > 0 and citation.prefix.form != :halogen
+    needs_brackets = not shows_locants and could_merge(index, citation.prefix)
     word = citation.prefix.multiplied(citation.locants.size, needs_brackets)
     hyphen = if index > 0 { "-" } else { "" }
     text = if shows_locants { "{hyphen}{locant_list(citation.locants)}-{word}" } else { word }
@@ -117,7 +119,7 @@ table benzene_with(group: Group) -> (Str, Str)? {
 }
 
 // Returns the parts of the name that follow its prefixes.
-fn base_parts(parent: Skeleton, principal: Group?) -> List<Part> {
+pub fn base_parts(parent: Skeleton, principal: Group?) -> List<Part> {
   var parts: List<Part> = [Part { text: stem(parent), role: :stem }]
   if parent.shape != :benzene {
     parts.push(Part { text: bond_ending(parent, needs_bond_locants(parent)), role: :bonds })

@@ -1,0 +1,182 @@
+// Finds the first mistake in an answer that describes the right molecule. It looks only at the
+// molecule that was built from the answer, so it can't depend on how that was drawn.
+import /src/naming/explanation
+import /src/naming/groups { Group }
+import /src/naming/prefix { Prefix }
+import /src/naming/search { Search }
+import /src/naming/skeleton { Rule, Skeleton }
+import /src/naming/spelling
+import /src/rings
+import ./structure { Branch, Placement, Structure }
+import ./typing { Bare, hyphenated, outline }
+import ./written { Backbone, Mention, Side }
+
+// In the order that they're looked for.
+pub type Topic = suffix | ring_or_chain | rule(Rule) | side_group | order | spelling
+
+pub data Mistake { topic: Topic, text: Text }
+
+// `parent` and `built` are what was made of the answer. The molecule has to be one that has a name.
+pub fn first(answer: Str, parent: Backbone, built: Structure) -> Mistake? {
+  found_rings = rings.find(built.molecule)
+  principal = groups.principal(groups.find(built.molecule))
+  var walk = Search(built.molecule, found_rings)
+  mine = walk.skeleton(built.parent.atoms, attachment: none)
+  if suffix_mistake(parent, mine, principal) is some(text) {
+    return Mistake { topic: :suffix, text }
+  }
+
+  sides = judge_sides(edit walk, parent, built.parent)
+  parent_mistake(mine, walk.ring_numberings(), walk.chains())
+    else prefix_mistake(parent, sides)
+    else ending_mistake(parent, mine, principal)
+    else hyphen_mistake(answer)
+}
+
+fn suffix_mistake(parent: Backbone, mine: Skeleton, principal: Group?) -> Text? {
+  group = try principal
+  advice = "The {group.title} is the principal group, so it should be the suffix"
+  suffix = parent.suffix() else return "{advice}, and you gave none."
+  if suffix.kind.group is some(given) and given != group {
+    return "{advice}, and not the {given.title}."
+  }
+
+  if mine.shape == :chain and suffix.kind is :carboxylic_acid | :carbaldehyde {
+    return "The suffix “{group.ring_suffix}” is only for rings. A chain takes in that group's carbon, and ends in “{group.suffix}”."
+  }
+
+  if suffix.count == mine.suffixes.size { return none }
+  "Every {group.title} on your parent belongs in the suffix. It has {mine.suffixes.size}, and your suffix counts {suffix.count}."
+}
+
+fn parent_mistake(mine: Skeleton, laps: [Skeleton], chains: [Skeleton]) -> Mistake? {
+  (best_ring, best_chain) = (skeleton.best(laps), skeleton.best(chains))
+  is_ring = mine.shape != :chain
+  if (best_ring, best_chain) is (some(ring), some(chain))
+      and skeleton.ring_or_chain(ring, chain).is_ring_parent != is_ring {
+    subject = if is_ring { "A chain" } else { "The ring" }
+    reason = explanation.ring_step(ring, chain).text
+    return Mistake { topic: :ring_or_chain, text: "{subject} should be the parent. {reason}" }
+  }
+
+  winner = try if is_ring { best_ring } else { best_chain }
+  rule = try losing_rule(mine, winner)
+  is_right_parent =
+    is_ring or chains.any(other => other.atoms == mine.atoms.reversed() and not winner.beats(other))
+  subject = if is_right_parent { "Your numbering" } else { "Your chain" }
+  Mistake { topic: :rule(rule), text: "{subject} {explanation.defeat(rule, winner, mine, "your")}" }
+}
+
+fn losing_rule(mine: Skeleton, winner: Skeleton) -> Rule? {
+  claim match result {
+    some(rule) => skeleton.wins_by(rule.number(), winner, mine)
+    none => not skeleton.is_better(winner, mine)
+  }
+
+  if winner.beats(mine) { skeleton.deciding_rule(winner, mine) } else { none }
+}
+
+// One of the answer's side groups. `prefix` is its right name, and `is_right` says whether that's
+// what the answer has.
+data Judged { prefix: Prefix, is_right: Bool }
+
+fn judge_sides(edit walk: Search, backbone: Backbone, placement: Placement) -> List<Judged> {
+  List.filled_by(backbone.mentions.size, index => {
+    judge(edit walk, backbone.mentions[index].side, placement.branches[index])
+  })
+}
+
+fn judge(edit walk: Search, side: Side, branch: Branch) -> Judged {
+  prefix = walk.prefix(branch.from, branch.bond)
+  is_right = outline(prefix.text).ends_with(outline(side.tail)) and match side.core {
+    :simple(_) => true
+    :carbons(backbone) => is_well_made(edit walk, backbone, branch.placement)
+  }
+
+  Judged { prefix, is_right }
+}
+
+// Says whether a side group has the right chain, numbers and prefixes.
+fn is_well_made(edit walk: Search, backbone: Backbone, placement: Placement) -> Bool {
+  anchor = placement.anchor else panic("a side group hangs from an atom")
+  sides = judge_sides(edit walk, backbone, placement)
+  mine = walk.skeleton(placement.atoms, anchor)
+  rivals = walk.side_rivals(anchor, placement.atoms[0])
+  winner = skeleton.best(rivals) else panic("a side group has at least its first atom")
+  skeleton.deciding_rule(winner, mine) is none
+    and prefix_mistake(backbone, sides) is none
+    and has_ordered_endings(backbone)
+}
+
+fn prefix_mistake(backbone: Backbone, sides: [Judged]) -> Mistake? {
+  mentions = backbone.mentions
+  if sides.find_where(side => not side.is_right) is some(index) {
+    given = hyphenated(mentions[index].side.text)
+    return Mistake {
+      topic: :side_group,
+      text: "Your side group “{given}” should be “{sides[index].prefix.text}”.",
+    }
+  }
+
+  for index in 1..sides.size {
+    (earlier, later) = (sides[index - 1].prefix, sides[index].prefix)
+    if later.sort_key < earlier.sort_key {
+      return Mistake {
+        topic: :order,
+        text: "The prefixes are out of alphabetical order: “{later.text}” should come before “{earlier.text}”.",
+      }
+    }
+  }
+
+  for index, mention in mentions {
+    prefix = sides[index].prefix
+    same = List.filled_by(sides.size, other => other).filter(other => sides[other].prefix == prefix)
+    if same.size == 1 and is_well_spelled(mention, prefix, index, backbone) { continue }
+    given = same.map(other => hyphenated(mentions[other].text)).join("” and “")
+    locants = same.flat_map(other => mentions[other].locants).sorted()
+    is_numbered = backbone.size > 1 and mention.is_numbered()
+    numbers: Text = if is_numbered { "{spelling.locant_list(locants)}-" } else { "" }
+    word = prefix.multiplied(locants.size, not is_numbered and spelling.could_merge(index, prefix))
+    return Mistake { topic: :spelling, text: "Your “{given}” should be “{numbers}{word}”." }
+  }
+
+  none
+}
+
+// Says whether a prefix has the right multiplier and brackets, and its numbers in order.
+fn is_well_spelled(mention: Mention, prefix: Prefix, index: Int, backbone: Backbone) -> Bool {
+  given = mention.multiplier + if mention.is_bracketed { "({prefix.text})" } else { prefix.text }
+  could_merge = backbone.size == 1 and spelling.could_merge(index, prefix)
+  var allowed: List<Text> = [prefix.multiplied(mention.count, could_merge)]
+
+  // Brackets aren't needed to part two prefixes that a number parts, or to hold a number that's
+  // left out.
+  if mention.is_numbered() {
+    allowed.push(prefix.multiplied(mention.count, needs_brackets: false))
+  }
+
+  if prefix.form == :numbered and not mention.side.text.bytes.any(byte => byte.is_digit()) {
+    allowed.push(Prefix(prefix.text, :simple).multiplied(mention.count, could_merge))
+  }
+
+  mention.locants.is_sorted() and allowed.any(each => outline(each) == outline(given))
+}
+
+fn has_ordered_endings(backbone: Backbone) -> Bool {
+  backbone.endings.all(ending => ending.locants.is_sorted())
+}
+
+fn ending_mistake(parent: Backbone, mine: Skeleton, principal: Group?) -> Mistake? {
+  base = spelling.joined(spelling.base_parts(mine, principal))
+  if outline(base) == outline(parent.base) and has_ordered_endings(parent) { return none }
+  Mistake { topic: :spelling, text: "Your “{hyphenated(parent.base)}” should be “{base}”." }
+}
+
+fn hyphen_mistake(answer: Str) -> Mistake? {
+  if typing.has_right_hyphens(answer) { return none }
+  right = hyphenated(Bare.of(answer).text)
+  Mistake {
+    topic: :spelling,
+    text: "Hyphens go just between numbers and words, so yours should be “{right}”.",
+  }
+}
