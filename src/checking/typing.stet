@@ -69,3 +69,13 @@ pub fn has_right_hyphens(typed: Str) -> Bool {
 pub fn outline(name: Str) -> Text { plain(name).split_in(numbers_and_hyphens).list().join("") }
 
 const numbers_and_hyphens = ascii_set("0123456789,-")
+
+// Says whether there's a cis, trans, E, Z, R or S, as in (2R,3S)- or trans-2-butene.
+pub fn has_stereochemistry(typed: Str) -> Bool {
+  text = plain(typed)
+  if text.contains("cis") or text.contains("trans") { return true }
+  words = text.replace("s-butyl", "butyl").split_in(not_letters).list()
+  words.size > 1 and words.any(word => word is "e" | "z" | "r" | "s" | "ez" | "rs")
+}
+
+const not_letters = ascii_set_where(byte => not byte.is_letter())

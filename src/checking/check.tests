@@ -1,0 +1,144 @@
+import random { Rng }
+import /src/naming/reach
+import /src/naming/reader
+import /src/naming/specimens
+import /src/smiles
+
+pub fn outcome_for(answer: Str, drawn: Molecule) -> Outcome {
+  Check.of(answer, drawn, Naming.of(drawn).name()).outcome
+}
+
+fn said(outcome: Outcome) -> Text { "{heading(outcome)}. {reason(outcome)}" }
+
+fn verdict(answer: Str, structure: Str = "CCC(C)O") -> Text {
+  said(outcome_for(answer, smiles.read(structure)))
+}
+
+test "a right name is Right, in either spelling" {
+  expect verdict(each("butan-2-ol", " 2-Butanol ")).starts_with("Right. ")
+}
+
+test "a wrong name's parent is found on the drawing, numbered its way" {
+  :wrong_name(_, parent) =
+    outcome_for("butan-3-ol", smiles.read("OC(C)CC")) else panic("it's wrong")
+  expect parent.atoms == [4, 3, 1, 2]
+}
+
+test "a different molecule gets its formula, its name or why it has none, and whether it's an isomer" {
+  for (answer, formula, relation, naming) in [
+    ("1-butanol", "C₄H₁₀O", "an", "That other molecule is butan-1-ol."),
+    ("butanone", "C₄H₈O", "not an", "That other molecule is butan-2-one."),
+    ("1-methoxyethan-1-one", "C₃H₆O₂", "not an", "don't cover an ester or an anhydride."),
+    ("phenylbenzene", "C₁₂H₁₀", "not an", "don't cover more than one ring."),
+    ("3-hectylcyclohexene", "C₁₀₆H₂₁₀", "not an", "don't cover a molecule of over 100 atoms"),
+  ] {
+    text = verdict(answer)
+    expect text.starts_with(
+      "A different molecule. Your answer describes {formula}, which is {relation} isomer of your drawing."
+    )
+    expect text.contains(naming)
+  }
+}
+
+test "an impossible answer says why" {
+  expect verdict("butan-5-ol").starts_with("Impossible. There's no C5")
+}
+
+test "Can't tell says where the reading stopped, or what's in the way" {
+  for (answer, words) in [
+    ("Butan-2-oll", "The reading stopped after “Butan-2-ol”, at “l”."),
+    (" qwux6", "The reading stopped at the start, “qwux6”."),
+    (
+      "2-methyl",
+      "The reading stopped at the end, after “2-methyl”, since the name isn't finished.",
+    ),
+    ("2,2-methylpropane", "The reading stopped at the start, “2,2-methylpropane”. A number there"),
+    ("butan–2–ol", "The reading stopped after “butan”, at “–2–ol”."),
+    ("s-butylbenzene", "The reading stopped at the start"),
+    ("(".repeat(5000), "The reading stopped after “…{"(".repeat(24)}”, at “{"(".repeat(24)}…”."),
+    ("  ", "There's no answer to read."),
+    ("butanol", "A number is missing for “butanol”."),
+    (
+      "tris(".repeat(30) + "methyl" + ")methyl".repeat(29) + ")methane",
+      "The reading stopped, since that would have over 100,000 atoms.",
+    ),
+  ] {
+    expect verdict(answer).starts_with("Can't tell. {words}")
+  }
+}
+
+test "stereochemistry can't be checked" {
+  answer = each(
+    "(R)-butan-2-ol",
+    "(2S)-2-butanol",
+    "S-butan-2-ol",
+    "butan-2-ol (R)",
+    "(2E,4Z)-hexa-2,4-diene",
+    "cis-but-2-ene",
+    "Trans 2-butene",
+    "[(1E)-prop-1-enyl]benzene",
+  )
+
+  expect verdict(answer)
+    == "Can't tell. Cis, trans, E, Z, R and S can't be checked against a drawing."
+}
+
+test "the name of another molecule is never Right, and is given back" (seed: u64) {
+  var rng = random.new(seed)
+  drawn = specimens.closely_matched(edit rng)
+  own = (reach.name_if_covered(drawn) else return).name()
+  expect outcome_of(own, drawn) is :right
+
+  // Changing one number mostly gives an isomer, or else a wrong or impossible name.
+  for at, byte in own.bytes {
+    if not byte.is_digit() or rng.below(4) > 0 { continue }
+    answer = "{own[..at]}{1 + rng.below(6)}{own[at + 1..]}"
+    match outcome_of(answer, drawn) {
+      :right => expect answer == own
+      :wrong_name(_, _) => expect answer != own and reader.describes(answer, drawn)
+      :different(described) => {
+        expect described.is_isomer
+        :named(name) = described.identity else continue
+        expect name != own and not reader.describes(name, drawn)
+      }
+      :impossible(_) | :cant_tell(_) => expect answer != own
+    }
+  }
+}
+
+const pieces: List<Str> = [
+  "(", ")", "[", "-", ",", "1", "2", "3", "0", "di", "bis", "tri", "meth", "eth", "prop", "cyclo",
+  "an", "en", "yn", "e", "a", "ol", "one", "al", "yl", "oxy", "oyl", "ylidene", "carbonyl", "oxo",
+  "2-methyl", "hydroxy", "carboxy", "phenyl", "benzene", "é", " ",
+]
+
+fn damaged(name: Str, edit rng: Rng) -> Text {
+  at = rng.below(name.size + 1)
+  end = min(name.size, at + rng.below(2) * rng.below(8))
+  insertion = if rng.below(3) == 0 { "" } else { pieces[rng.below(pieces.size)] }
+  "{name[..at]}{insertion}{name[end..]}"
+}
+
+test "a damaged name is Right only if its words are whole, and its verdict isn't the drawing's doing" (
+  seed: u64,
+) {
+  var rng = random.new(seed)
+  drawn = specimens.random_molecule(edit rng)
+  own = (reach.name_if_covered(drawn) else return).name()
+  redrawn = specimens.shuffled(drawn, edit rng)
+  for _ in 0..20 {
+    answer = damaged(own, edit rng)
+    outcome = outcome_of(answer, drawn)
+    expect said(outcome_of(answer, redrawn)) == said(outcome)
+    if outcome is :right {
+      expect answer.bytes.filter(byte => byte.is_letter())
+        == own.bytes.filter(byte => byte.is_letter())
+    }
+  }
+}
+
+test "any text at all gets a verdict" (text: Text, choices: List<u8>) {
+  for answer in [text, choices.map(choice => pieces[choice % pieces.size]).join("")] {
+    expect not verdict(answer).is_empty()
+  }
+}
