@@ -7,6 +7,7 @@ import /src/naming/search { Search }
 import /src/naming/skeleton { Rule, Skeleton }
 import /src/naming/spelling
 import /src/rings
+import ./books
 import ./structure { Branch, Placement, Structure }
 import ./typing { Bare, hyphenated, outline }
 import ./written { Backbone, Mention, Side }
@@ -20,14 +21,15 @@ pub data Mistake { topic: Topic, text: Text }
 pub fn first(answer: Str, parent: Backbone, built: Structure) -> Mistake? {
   found_rings = rings.find(built.molecule)
   principal = groups.principal(groups.find(built.molecule))
-  var walk = Search(built.molecule, found_rings)
-  mine = walk.skeleton(built.parent.atoms, attachment: none)
+  var walk = Search(built.molecule, found_rings, books.used_in(answer))
+  var mine = walk.skeleton(built.parent.atoms, attachment: none)
   if suffix_mistake(parent, mine, principal) is some(text) {
     return Mistake { topic: :suffix, text }
   }
 
   sides = judge_sides(edit walk, parent, built.parent)
-  parent_mistake(mine, walk.ring_numberings(), walk.chains())
+  respell(edit mine, sides)
+  parent_mistake(mine, respelled(walk.ring_numberings(), sides), respelled(walk.chains(), sides))
     else prefix_mistake(parent, sides)
     else ending_mistake(parent, mine, principal)
     else hyphen_mistake(answer)
@@ -76,9 +78,28 @@ fn losing_rule(mine: Skeleton, winner: Skeleton) -> Rule? {
   if winner.beats(mine) { skeleton.deciding_rule(winner, mine) } else { none }
 }
 
-// One of the answer's side groups. `prefix` is its right name, and `is_right` says whether that's
-// what the answer has.
-data Judged { prefix: Prefix, is_right: Bool }
+// One of the answer's side groups. `prefix` is its right name, with the book names that the answer
+// has there, and `is_right` says whether that's what it has. `standard` is the search's name for
+// the group, which differs if the answer uses a book's name in one place and the program's in
+// another.
+data Judged { prefix: Prefix, standard: Prefix, is_right: Bool }
+
+// Alphabetizes a skeleton's substituents as the answer spells them.
+fn respell(edit subject: Skeleton, sides: [Judged]) {
+  if sides.all(side => side.prefix == side.standard) { return }
+  for edit each in subject.substituents {
+    if sides.first_where(side => side.standard == each.prefix) is some(side) {
+      each.prefix = side.prefix
+    }
+  }
+
+  subject.substituents.sort_by(each => (each.prefix.sort_key[..], each.locant))
+}
+
+fn respelled(take rivals: List<Skeleton>, sides: [Judged]) -> List<Skeleton> {
+  for edit rival in rivals { respell(edit rival, sides) }
+  rivals
+}
 
 fn judge_sides(edit walk: Search, backbone: Backbone, placement: Placement) -> List<Judged> {
   List.filled_by(backbone.mentions.size, index => {
@@ -87,21 +108,31 @@ fn judge_sides(edit walk: Search, backbone: Backbone, placement: Placement) -> L
 }
 
 fn judge(edit walk: Search, side: Side, branch: Branch) -> Judged {
-  prefix = walk.prefix(branch.from, branch.bond)
-  is_right = outline(prefix.text).ends_with(outline(side.tail)) and match side.core {
+  standard = walk.prefix(branch.from, branch.bond)
+  if is_book_name(side) { return Judged { prefix: standard, standard, is_right: true } }
+  systematic = walk.systematic_prefix(branch.from, branch.bond)
+  is_right = outline(systematic.text).ends_with(outline(side.tail)) and match side.core {
     :simple(_) => true
     :carbons(backbone) => is_well_made(edit walk, backbone, branch.placement)
   }
 
-  Judged { prefix, is_right }
+  is_respelled = is_right and letters(side.text) != letters(systematic.text)
+  prefix = if is_respelled { Prefix(hyphenated(side.text), systematic.form) } else { systematic }
+  Judged { prefix, standard, is_right }
 }
+
+fn letters(text: Str) -> List<u8> { text.bytes.filter(byte => byte.is_letter()) }
+
+// This is false for one with something added, such as isopropyloxy.
+fn is_book_name(side: Side) -> Bool { books.bare_side_groups.has(side.tail) }
 
 // Says whether a side group has the right chain, numbers and prefixes.
 fn is_well_made(edit walk: Search, backbone: Backbone, placement: Placement) -> Bool {
   anchor = placement.anchor else panic("a side group hangs from an atom")
   sides = judge_sides(edit walk, backbone, placement)
-  mine = walk.skeleton(placement.atoms, anchor)
-  rivals = walk.side_rivals(anchor, placement.atoms[0])
+  var mine = walk.skeleton(placement.atoms, anchor)
+  respell(edit mine, sides)
+  rivals = respelled(walk.side_rivals(anchor, placement.atoms[0]), sides)
   winner = skeleton.best(rivals) else panic("a side group has at least its first atom")
   skeleton.deciding_rule(winner, mine) is none
     and prefix_mistake(backbone, sides) is none
@@ -130,14 +161,19 @@ fn prefix_mistake(backbone: Backbone, sides: [Judged]) -> Mistake? {
 
   for index, mention in mentions {
     prefix = sides[index].prefix
-    same = List.filled_by(sides.size, other => other).filter(other => sides[other].prefix == prefix)
+    same = List
+      .filled_by(sides.size, other => other)
+      .filter(other => sides[other].standard == sides[index].standard)
     if same.size == 1 and is_well_spelled(mention, prefix, index, backbone) { continue }
     given = same.map(other => hyphenated(mentions[other].text)).join("” and “")
     locants = same.flat_map(other => mentions[other].locants).sorted()
     is_numbered = backbone.size > 1 and mention.is_numbered()
     numbers: Text = if is_numbered { "{spelling.locant_list(locants)}-" } else { "" }
     word = prefix.multiplied(locants.size, not is_numbered and spelling.could_merge(index, prefix))
-    return Mistake { topic: :spelling, text: "Your “{given}” should be “{numbers}{word}”." }
+    return Mistake {
+      topic: :spelling,
+      text: "Your “{given}” should be “{numbers}{typing.with_italics_set_off(word)}”.",
+    }
   }
 
   none
@@ -157,6 +193,15 @@ fn is_well_spelled(mention: Mention, prefix: Prefix, index: Int, backbone: Backb
 
   if prefix.form == :numbered and not mention.side.text.bytes.any(byte => byte.is_digit()) {
     allowed.push(Prefix(prefix.text, :simple).multiplied(mention.count, could_merge))
+  }
+
+  // A book's name may stand alone, or in the brackets of the name that it replaces.
+  if is_book_name(mention.side) {
+    allowed.extend([
+      prefix.multiplied(mention.count, needs_brackets: false),
+      prefix.multiplied(mention.count, needs_brackets: true),
+      Prefix(prefix.text, :compound).multiplied(mention.count, needs_brackets: true),
+    ])
   }
 
   mention.locants.is_sorted() and allowed.any(each => outline(each) == outline(given))

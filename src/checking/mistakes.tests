@@ -12,7 +12,7 @@ pub fn mistake_in(answer: Str) -> Mistake? {
 }
 
 // Each line has an answer, a bar, and then a piece of what's said about it.
-fn expect_mistakes(topic: Topic, lines: Str) {
+pub fn expect_mistakes(topic: Topic, lines: Str) {
   for line in lines.lines() {
     (answer, some(words)) = line.cut('|') else panic("a line has no bar")
     mistake = mistake_in(answer) else panic("{answer} has no mistake")

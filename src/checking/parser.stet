@@ -2,6 +2,7 @@
 // leaves it to later steps to say what's wrong with one.
 import /src/naming/scope { max_atoms }
 import /src/naming/words
+import ./books
 import ./written { Backbone, Ending, Kind, Link, Mention, Side, Simple }
 
 // `offset` is how many bytes made sense.
@@ -9,7 +10,8 @@ pub data Stopped { offset: Size, is_at_stray_number: Bool = false }
 
 // Returns the parent, with everything that's on it.
 pub fn parse(bare: Str) -> Backbone {
-  var input = Parser { text: bare }, mentions = List<Mention>()
+  var input = Parser { text: books.bare_whole_names.get(bare) else bare }
+  var mentions = List<Mention>()
   loop {
     start = input.at
     locants = input.locants()
@@ -189,7 +191,21 @@ fn carbons(take backbone: Backbone, take links: List<Link> = []) -> Side {
   Side { core: :carbons(backbone), links }
 }
 
+// Reads the program's name for a group that a book calls something else.
+fn book_side(own: Str) -> Side {
+  var input = Parser { text: own }
+  mention = input.mention([], start: 0, depth: 0) catch _ {
+    panic("the program's names can be read")
+  }
+
+  Side { ..mention.side, is_book_name: true }
+}
+
 fn Parser.side_word(edit self) -> Side? {
+  for book, own in books.bare_side_groups {
+    if @eat(book) { return book_side(own) }
+  }
+
   for simple in Simple.all {
     if @eat(simple.name) { return Side { core: :simple(simple) } }
   }
@@ -246,7 +262,7 @@ fn Parser.complete(
 ) {
   from self
 
-  if edit side.core is :carbons(backbone) {
+  if not side.is_book_name and edit side.core is :carbons(backbone) {
     (backbone.mentions, backbone.base) = (mentions, @since(start))
     place_leading(edit backbone, leading, start)
   } else if not mentions.is_empty() or not leading.is_empty() {

@@ -56,13 +56,25 @@ pub fn hyphenated(bare: Str) -> Text {
     previous = char
   }
 
-  text.replace("acid", " acid")
+  with_italics_set_off(text)
+    .replace("secbutyl", "sec-butyl")
+    .replace("tertbutyl", "tert-butyl")
+    .replace("acid", " acid")
+}
+
+// Books write both ditert-butyl and di-tert-butyl. Every multiplier ends in an a or an i.
+pub fn with_italics_set_off(name: Str) -> Text {
+  name
+    .replace("isec", "i-sec")
+    .replace("asec", "a-sec")
+    .replace("itert", "i-tert")
+    .replace("atert", "a-tert")
 }
 
 fn is_numeric(char: Char) -> Bool { char.is_digit() or char == ',' }
 
 pub fn has_right_hyphens(typed: Str) -> Bool {
-  plain(typed) == plain(hyphenated(Bare.of(typed).text))
+  with_italics_set_off(plain(typed)) == plain(hyphenated(Bare.of(typed).text))
 }
 
 // Returns just the words and the brackets, which stay the same wherever the numbers are put.

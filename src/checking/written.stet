@@ -70,7 +70,14 @@ pub type Core = simple(Simple) | carbons(Backbone)
 pub type Link = oxy | carbonyl
 
 // `links` lead from the core toward the parent. `tail` is the part of `text` after any prefixes.
-pub data Side { core: Core, links: List<Link> = [], text: Str = "", tail: Str = "" }
+pub data Side {
+  core: Core,
+  links: List<Link> = [],
+  // Whether the core was given as a word such as isopropyl, which takes no prefixes.
+  is_book_name: Bool = false,
+  text: Str = "",
+  tail: Str = "",
+}
 
 // Returns the order of the bond that attaches the side group.
 pub fn Side.order(self) -> Order {

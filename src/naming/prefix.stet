@@ -21,9 +21,10 @@ pub fn Prefix.new(take text: Text, form: Form) -> Prefix {
 
 // Prefixes are ordered by their letters, and then by their locants. The text itself comes last so
 // that different prefixes never tie. Each part ends in a 0, which puts a shorter part first and
-// lets keys be joined.
+// lets keys be joined. Only a user's answer can have sec- or tert-, whose letters don't count.
 fn sort_key(text: Str) -> List<Int> {
-  letters = text.bytes.filter(byte => byte.is_letter()).map(byte => Int(byte))
+  counted = text.replace("sec-", "").replace("tert-", "")
+  letters = counted.bytes.filter(byte => byte.is_letter()).map(byte => Int(byte))
   locants = text.split_in(not_digits).filter_map(digits => digits.to_int())
   letters + [0] + locants + [0] + text.bytes.map(byte => Int(byte)) + [0]
 }

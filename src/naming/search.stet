@@ -23,14 +23,20 @@ pub type Search {
   rings: read Rings,
   group_of: List<Group?>,
   principal: Group?,
+  // The prefixes to use in place of some of the program's, as when an answer says isopropyl.
+  aliases: Map<Text, Prefix>,
   // The side group across each bond, by the atoms at its near and far ends. Without this, nested
   // groups would be named an exponential number of times.
   prefixes: Map<(AtomId, AtomId), Prefix> = Map(),
 }
 
-pub fn Search.new(molecule: Molecule, rings: Rings) -> Search {
+pub fn Search.new(
+  molecule: Molecule,
+  rings: Rings,
+  take aliases: Map<Text, Prefix> = Map(),
+) -> Search {
   group_of = groups.find(molecule)
-  Search { molecule, rings, principal: groups.principal(group_of), group_of }
+  Search { molecule, rings, principal: groups.principal(group_of), group_of, aliases }
 }
 
 fn Search.is_chain_carbon(self, atom: AtomId) -> Bool {
@@ -155,7 +161,15 @@ fn Search.is_acid_hydroxyl(self, bond: Bond) -> Bool {
 // Names whatever is across a bond from an atom.
 pub fn Search.prefix(edit self, from: AtomId, bond: Bond) -> Prefix {
   if @prefixes.get((from, bond.to)) is some(known) { return known }
-  named = match @molecule.atoms[bond.to].element {
+  own = @systematic_prefix(from, bond)
+  named: Prefix = copy (@aliases.get(own.text) else own)
+  @prefixes[(from, bond.to)] = named
+  named
+}
+
+// This uses the aliases only for what's on the group, and not for the group itself.
+pub fn Search.systematic_prefix(edit self, from: AtomId, bond: Bond) -> Prefix {
+  match @molecule.atoms[bond.to].element {
     :fluorine => Prefix("fluoro", :halogen)
     :chlorine => Prefix("chloro", :halogen)
     :bromine => Prefix("bromo", :halogen)
@@ -165,9 +179,6 @@ pub fn Search.prefix(edit self, from: AtomId, bond: Bond) -> Prefix {
     :carbon if @group_of[bond.to] == :acid => Prefix("carboxy", :simple)
     :carbon => spelling.side_group(@side_skeleton(from, bond.to), bond.order)
   }
-
-  @prefixes[(from, bond.to)] = named
-  named
 }
 
 fn Search.oxygen_prefix(edit self, from: AtomId, bond: Bond) -> Prefix {
