@@ -83,7 +83,9 @@ test "stereochemistry can't be checked" {
     == "Can't tell. Cis, trans, E, Z, R and S can't be checked against a drawing."
 }
 
-test "the name of another molecule is never Right, and is given back" (seed: u64) {
+test "with a number changed, a name is the same molecule just when the other reader says so" (
+  seed: u64,
+) {
   var rng = random.new(seed)
   drawn = specimens.closely_matched(edit rng)
   own = (reach.name_if_covered(drawn) else return).name()
@@ -95,9 +97,10 @@ test "the name of another molecule is never Right, and is given back" (seed: u64
     answer = "{own[..at]}{1 + rng.below(6)}{own[at + 1..]}"
     match outcome_of(answer, drawn) {
       :right => expect answer == own
-      :wrong_name(_, _) => expect answer != own and reader.describes(answer, drawn)
+      :wrong_name(_, _) =>
+        expect answer != own and reader.describes(answer, drawn, needs_order: false)
       :different(described) => {
-        expect described.is_isomer
+        expect described.is_isomer and not reader.describes(answer, drawn, needs_order: false)
         :named(name) = described.identity else continue
         expect name != own and not reader.describes(name, drawn)
       }

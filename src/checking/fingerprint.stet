@@ -1,12 +1,19 @@
-// Tells whether two molecules are the same, without naming them. They have to be in one piece, and
-// their rings mustn't share atoms, which holds for anything that a name here can describe.
+// Tells whether two molecules are the same, without naming them.
 import /src/molecule { AtomId, Bond, Molecule }
 import /src/naming/search { Search }
 import /src/rings
 
+// Anything that a name here can describe is in one piece, and has no rings that share an atom.
+fn is_covered(molecule: Molecule) -> Bool {
+  found = rings.find(molecule)
+  found.piece_count == 1 and found.systems.all(system => system.ring_count == 1)
+}
+
 // Returns a text that's equal for two molecules just when they're the same. The two ways of drawing
 // benzene's bonds are the same.
 pub fn of(molecule: Molecule) -> Text {
+  require is_covered(molecule)
+
   found = rings.find(molecule)
   var printer = Printer(molecule, found)
   List.filled_by(molecule.atoms.size, atom => printer.branch(from: none, atom)).min()

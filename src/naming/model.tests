@@ -43,6 +43,10 @@ pub type Model {
   // Every path of carbons outside the ring, and every way around the ring.
   pub chains: List<List<AtomId>>,
   pub laps: List<List<AtomId>>,
+  // For naming as a student might. These are a book's names for side groups, by the program's, and
+  // a route to name a side group after, whether or not it's the best.
+  pub book_names: Map<Text, Text> = Map(),
+  pub forced_side: (AtomId, List<AtomId>)? = none,
 }
 
 // The molecule has to be one that the help covers.
@@ -149,7 +153,8 @@ fn word(text: Str, is_compound: Bool = false) -> Word {
     if run.to_int() is some(number) { numbers.push(number) }
   }
 
-  Word { letters: text.bytes.filter(byte => byte.is_letter()), numbers, text, is_compound }
+  counted = text.replace("sec-butyl", "butyl").replace("tert-butyl", "butyl")
+  Word { letters: counted.bytes.filter(byte => byte.is_letter()), numbers, text, is_compound }
 }
 
 // Returns a route's substituents and their locants, in alphabetical order.
@@ -209,10 +214,19 @@ pub fn Model.side_routes(self, attachment: AtomId, start: AtomId) -> List<Route>
 }
 
 fn Model.side_route(self, attachment: AtomId, start: AtomId) -> Route {
+  if @forced_side is some((from, path)) and (from, path[0]) == (attachment, start) {
+    return @route(path, attachment)
+  }
+
   @best(@side_routes(attachment, start)) else panic("a side group has a carbon")
 }
 
 fn Model.prefix(self, from: AtomId, bond: Bond) -> Word {
+  own = @systematic_prefix(from, bond)
+  word(@book_names.get(own.text) else return own)
+}
+
+fn Model.systematic_prefix(self, from: AtomId, bond: Bond) -> Word {
   atom = @specimen.atoms[bond.to]
   match atom.label()[..] {
     "F" => return word("fluoro")
@@ -358,9 +372,12 @@ table suffix(kind: Kind, is_ring: Bool) -> Str {
 // Returns the name that the molecule has with this parent.
 pub fn Model.name(self, parent: Route) -> Text {
   (size, group_count) = (parent.atoms.size, parent.branches.size + parent.suffixes.size)
+
+  // A number that's left out is always a 1.
+  is_at_first = parent.suffixes + parent.branches.map(branch => branch.locant) == [1]
   is_obvious =
-    size == 1 or (group_count == 1 and (size == 2 or (parent.is_ring and parent.is_saturated())))
-  is_bare_alkene = group_count == 0 and parent.doubles.size + parent.triples.size == 1
+    size == 1 or (is_at_first and (size == 2 or (parent.is_ring and parent.is_saturated())))
+  is_bare_alkene = group_count == 0 and parent.doubles + parent.triples == [1]
   has_bond_numbers = size > 2 and not (is_bare_alkene and (size == 3 or parent.is_ring))
   base: Text = if parent.is_benzene {
     "benzen"
@@ -369,10 +386,11 @@ pub fn Model.name(self, parent: Route) -> Text {
   }
 
   prefixes = @prefixes(parent, not is_obvious)
-  principal = @present.first() else return "{prefixes}{base}e"
-  is_at_an_end = not parent.is_ring and principal is :acid | :aldehyde
+  if parent.suffixes.is_empty() { return "{prefixes}{base}e" }
+  principal = @present[0]
+  is_implied = not parent.is_ring and principal is :acid | :aldehyde and parent.suffixes[0] == 1
   ending = suffix(principal, parent.is_ring)
-  if parent.is_benzene and parent.suffixes.size == 1 {
+  if parent.is_benzene and parent.suffixes == [1] {
     return prefixes + match principal {
       :acid => "benzoic acid"
       :aldehyde => "benzaldehyde"
@@ -382,5 +400,5 @@ pub fn Model.name(self, parent: Route) -> Text {
     }
   }
 
-  prefixes + with_ending(base, parent.suffixes, not is_obvious and not is_at_an_end, ending)
+  prefixes + with_ending(base, parent.suffixes, not is_obvious and not is_implied, ending)
 }

@@ -157,7 +157,7 @@ fn first_prefix(text: Str) -> (List<Int>, Text, Text) {
 }
 
 // `benzene_start` is the locant of benzene's first double bond, which a name doesn't give.
-type Builder { built: Molecule, benzene_start: Int }
+type Builder { built: Molecule, benzene_start: Int, needs_order: Bool }
 
 fn Builder.grow(edit self, from: AtomId, element: Element, order: Order) -> ignorable AtomId {
   atom = @built.add_atom(element)
@@ -214,11 +214,12 @@ fn Builder.add_named(edit self, name: Str, attachment: AtomId?) {
     rest = after
   }
 
-  expect prefixes.map(((_, text)) => text.bytes.filter(byte => byte.is_letter())).is_sorted()
+  letters = prefixes.map(((_, text)) => text.bytes.filter(byte => byte.is_letter()))
+  expect letters.is_sorted() or not @needs_order
   base = parse_base(rest) else panic("the loop found a base")
   atoms = @add_skeleton(base)
   for (locants, text) in prefixes {
-    expect locants.is_sorted()
+    expect locants.is_sorted() or not @needs_order
     for locant in locants { @add_prefix(text, atoms[locant - 1]) }
   }
 
@@ -271,10 +272,11 @@ fn walks(graph: Molecule, path: [AtomId]) -> Text {
   "{atom.element.symbol}({onward.sorted().join(" ")})"
 }
 
-// Says whether a name describes this molecule, which has one ring at most.
-pub fn describes(name: Str, specimen: Molecule) -> Bool {
+// Says whether a name describes this molecule, which has one ring at most. One of the program's
+// names has to have its prefixes and numbers in order too, but an answer needn't.
+pub fn describes(name: Str, specimen: Molecule, needs_order: Bool = true) -> Bool {
   [1, 2].any(benzene_start => {
-    var builder = Builder { built: Molecule.new(), benzene_start }
+    var builder = Builder { built: Molecule.new(), benzene_start, needs_order }
     builder.add_named(name, attachment: none)
     expected = walks(builder.built, [0])
     List.filled_by(specimen.atoms.size, id => id).any(id => walks(specimen, [id]) == expected)

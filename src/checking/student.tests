@@ -1,0 +1,158 @@
+// Has the slow model name molecules as a student might, after any chain and in a book's spellings,
+// and work out what the verdict should be.
+import random { Rng }
+import /src/molecule { Molecule }
+import /src/naming/model { Model, Route, with_commas }
+import /src/naming/reach
+import /src/naming/skeleton { Rule }
+import /src/naming/specimens
+import /src/smiles
+import ./check { outcome_for }
+import ./mistakes { Topic }
+
+const book_names: List<(Text, Text)> = [
+  ("1-methylethyl", "isopropyl"),
+  ("2-methylpropyl", "isobutyl"),
+  ("1-methylpropyl", "sec-butyl"),
+  ("1,1-dimethylethyl", "tert-butyl"),
+  ("ethenyl", "vinyl"),
+  ("prop-2-enyl", "allyl"),
+  ("phenylmethyl", "benzyl"),
+]
+
+const hubs: List<Str> = [
+  "C1C(@)CCC(@)C1", "C1=CC(@)=CC(@)=C1", "OCC1C(@)CCC1@", "OCC(C(@)CO)C(@)CO", "OCC(@)CC(@)CO",
+  "OCC(CO)C(C(@)CCCC)C(@)CCCC",
+]
+
+const arms: List<Str> = [
+  "C(C)C", "CC(C)C", "C(C)CC", "C(C)(C)C", "C=C", "CC=C", "CC2=CC=CC=C2", "C", "CC", "CCCC", "Cl",
+  "I", "OC",
+]
+
+// Returns a molecule whose name may well turn on how a book alphabetizes its side groups.
+fn bookish(edit rng: Rng) -> Molecule {
+  var structure: Text = ""
+  for char in hubs[rng.below(hubs.size)].chars {
+    if char == '@' { structure += arms[rng.below(arms.size)] } else { structure.push_char(char) }
+  }
+
+  specimens.shuffled(smiles.read(structure), edit rng)
+}
+
+fn any_molecule(edit rng: Rng) -> Molecule {
+  match rng.below(3) {
+    0 => bookish(edit rng)
+    1 => specimens.closely_matched(edit rng)
+    else => specimens.random_molecule(edit rng)
+  }
+}
+
+// There's no word here for a side group that's attached by a triple bond.
+fn can_be_spelled(route: Route) -> Bool { route.branches.all(branch => branch.bond.order < 3) }
+
+// Half the time, this is one that ties with the winner on the first few rules.
+fn any_route(slow: Model, edit rng: Rng) -> Route {
+  winner = slow.parent().figures()
+  tied = rng.below(2) * rng.below(10)
+  routes = (slow.chains + slow.laps)
+    .map(path => slow.route(path))
+    .filter(route => can_be_spelled(route) and route.figures()[..tied] == winner[..tied])
+  routes[rng.below(routes.size)]
+}
+
+// Returns what a rule looks at in a route, as far as its first difference from another.
+fn figure(slow: Model, rule: Int, route: Route, other: Route) -> Text {
+  if rule < 10 {
+    return with_commas(route.figures()[rule - 1].map(number => number.abs()))
+  }
+
+  [ours, theirs] = [route, other].map(each => {
+    slow.cited(each)
+      .map(((word, locant)) => if rule == 10 { word.text } else { "{locant}-{word.text}" })
+  }) else panic("there are two")
+
+  var at = 0
+  while ours[at] == theirs[at] { at += 1 }
+  ours[at]
+}
+
+// Returns the topic of the mistake in naming a molecule after this route, and how its words end.
+fn expected_mistake(slow: Model, mine: Route) -> (Topic, Text)? {
+  if mine.suffixes.is_empty() and not slow.present.is_empty() { return (:suffix, "you gave none.") }
+  winner = slow.parent()
+  if mine.is_ring != winner.is_ring { return (:ring_or_chain, "") }
+  rule = try slow.deciding_rule(winner, mine)
+  figures = "your {figure(slow, rule, mine, winner)} against the winner's {figure(slow, rule, winner, mine)}"
+  (:rule(Rule.all[rule - 1]), "loses by rule {rule}, {Rule.all[rule - 1].statement}: {figures}.")
+}
+
+// Returns the topic of the mistake that was found.
+fn check_any_parent(edit rng: Rng) -> Topic? {
+  drawn = any_molecule(edit rng)
+  if reach.expected_obstacle(drawn) is not none { return none }
+  var slow = Model(drawn)
+  mine = any_route(slow, edit rng)
+
+  // Only the book names that the answer has can count.
+  slow.book_names = Map.of_pairs(book_names.filter(_ => rng.below(3) > 0))
+  answer = slow.name(mine)
+  slow.book_names.retain((_, book) => answer.contains(book))
+  if slow.name(mine) != answer { return none }
+
+  outcome = outcome_for(answer, drawn)
+  (topic, ending) = expected_mistake(slow, mine) else {
+    expect (answer, check.heading(outcome)) == (answer, "Right")
+    return none
+  }
+
+  :wrong_name(mistake, parent) = outcome else panic("{answer} gets {check.reason(outcome)}")
+  expect (answer, mistake.topic) == (answer, topic) and mistake.text.ends_with(ending)
+  expect slow.name(slow.route(parent.atoms)) == answer
+    and (slow.chains + slow.laps).has(parent.atoms)
+  topic
+}
+
+test "a name after any chain or ring gets the first mistake that the model finds" (seed: u64) {
+  var rng = random.new(seed)
+  for _ in 0..2 { _ = check_any_parent(edit rng) }
+}
+
+// Without this, the generator could stop reaching a rule, and the test above would still pass.
+test "those names meet every rule" {
+  set_time_limit(120s)
+  var rng = random.new(1), met = Set<Topic?>()
+  for _ in 0..1500 { met.add(check_any_parent(edit rng)) }
+  expect met.has(:suffix) and met.has(:ring_or_chain)
+  expect Rule.all.filter(rule => not met.has(:rule(rule))) == []
+}
+
+test "a side group that's named after any route but the best is the mistake" (seed: u64) {
+  var rng = random.new(seed)
+  drawn = any_molecule(edit rng)
+  if reach.expected_obstacle(drawn) is not none { return }
+  var slow = Model(drawn)
+  (parent, own) = (slow.parent(), slow.name(slow.parent()))
+  for branch in parent.branches {
+    routes = slow.side_routes(branch.from, branch.bond.to).filter(route => can_be_spelled(route))
+    slow.forced_side = (branch.from, (rng.choice(routes) else continue).atoms)
+    answer = slow.name(parent)
+    outcome = outcome_for(answer, drawn)
+    expect if answer == own {
+      outcome is :right
+    } else {
+      outcome is :wrong_name(mistake, _) and mistake.topic == :side_group
+    }
+  }
+}
+
+test "the program's name is Right with its first ending's numbers before the stem" (seed: u64) {
+  var rng = random.new(seed)
+  drawn = any_molecule(edit rng)
+  parts = (reach.name_if_covered(drawn) else return).parts
+  prefixes = parts.filter(part => part.role is :substituents(_)).map(part => part.text).join("")
+  (stem, some(rest)) = parts.map(part => part.text).join("")[prefixes.size..].cut('-') else return
+  (locants, some(ending)) = rest.cut('-') else panic("a word follows the numbers")
+  answer = "{prefixes}{if prefixes.is_empty() { "" } else { "-" }}{locants}-{stem}{ending}"
+  expect (answer, check.heading(outcome_for(answer, drawn))) == (answer, "Right")
+}
