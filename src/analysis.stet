@@ -1,5 +1,6 @@
 // Everything that's worked out from a drawing. The screen is painted several times for each key, so
 // this is computed once for each edit and kept.
+import ./checking/check { Check }
 import ./drawing { Drawing }
 import ./molecule { Molecule }
 import ./naming/explanation { Step }
@@ -38,6 +39,9 @@ fn verdict_on(molecule: Molecule) -> Verdict {
 pub fn Analysis.name(self) -> Text? {
   if @verdict is :named(found) { found.name() } else { none }
 }
+
+// Returns none if there's no name to check the answer against.
+pub fn Analysis.check(self, answer: Str) -> Check? { Check.of(answer, @molecule, try @name()) }
 
 // A molecule that has no name has no steps.
 pub fn Analysis.steps(self) -> [Step] {

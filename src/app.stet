@@ -1,5 +1,6 @@
 // The state of the interface, and what the user can do to it. There are no ports here.
 import ./analysis { Analysis }
+import ./checking/check { Check }
 import ./drawing { Drawing }
 import ./examples { Example }
 import ./history { History }
@@ -20,7 +21,7 @@ pub type Entry = saved(Title) | example(Example)
 // covers. `has_agreed` says whether the user said yes to losing the drawing, on the way here.
 pub data Gallery { entries: List<Entry>, problem: Text?, has_agreed: Bool }
 
-pub type Dialog = save | replace(Title) | open(Gallery) | discard(Departure, Risk) | help
+pub type Dialog = save | replace(Title) | open(Gallery) | discard(Departure, Risk) | help | answer
 
 // The drawing as it was opened or last saved, what it was called, and the history's sheet that it's
 // on.
@@ -32,13 +33,17 @@ pub type App {
   // The name before the last change to the molecule, if there was one both then and now.
   pub readonly previous_name: Text? = none,
   pub readonly is_explaining: Bool = false,
-  // Whether the explanation was used more recently than the cursor.
+  // Whether the explanation or a check was used more recently than the cursor.
   is_following_step: Bool = false,
   // The selected step of the explanation.
   pub readonly step: Size = 0,
+  // The verdict that's showing.
+  pub readonly check: Check? = none,
+  last_answer: Text = "",
   baseline: Baseline,
   pub dialog: Dialog? = none,
   pub typed_title: Text = "",
+  pub typed_answer: Text = "",
   // The selected row of the gallery.
   pub choice: Size = 0,
   // A message about the last key.
@@ -46,6 +51,9 @@ pub type App {
 }
   // The name and the formula are never those of an earlier drawing.
   claim @analysis == Analysis.of(@history.current.drawing)
+
+  // Nor is a verdict.
+  claim @check is none or @check == @analysis.check(@last_answer)
 
   // Only saving or opening a drawing can make it count as saved.
   claim every method except [mark_saved, start_from] { @baseline == old @baseline }
@@ -76,13 +84,13 @@ pub fn App.apply(edit self, change: Edit) {
     return
   }
 
-  @follow_change(reanalyze(edit @analysis, @history))
+  @follow_change(reanalyze(edit @analysis, edit @check, @history))
 }
 
 pub fn App.undo(edit self) {
   @is_following_step = false
   if @history.undo() {
-    @follow_change(reanalyze(edit @analysis, @history))
+    @follow_change(reanalyze(edit @analysis, edit @check, @history))
   } else {
     @notice = "There's nothing to undo."
   }
@@ -91,7 +99,7 @@ pub fn App.undo(edit self) {
 pub fn App.redo(edit self) {
   @is_following_step = false
   if @history.redo() {
-    @follow_change(reanalyze(edit @analysis, @history))
+    @follow_change(reanalyze(edit @analysis, edit @check, @history))
   } else {
     @notice = "There's nothing to redo."
   }
@@ -145,13 +153,34 @@ pub fn App.start_from(edit self, opened: Drawing, title: Title?) {
 
   @history = History.new(Sketch.of(opened))
   @baseline = Baseline { drawing: opened, title, sheet: @history.sheet }
-  @follow_change(reanalyze(edit @analysis, @history))
+  @follow_change(reanalyze(edit @analysis, edit @check, @history))
   @previous_name = none
+  @check = none
   @is_following_step = true
 }
 
 pub fn App.set_explaining(edit self, is_on: Bool) {
   @is_explaining = is_on
+  @is_following_step = true
+  @check = none
+}
+
+pub fn App.start_answering(edit self) {
+  match @analysis.verdict {
+    :named(_) => (@dialog, @typed_answer) = (:answer, @last_answer)
+    :withheld(obstacle) => @notice = "There's no name to check. {obstacle.message()}"
+  }
+}
+
+pub fn App.check_answer(edit self) {
+  // Checking changes nothing in the drawing, in undo or in what counts as saved.
+  claim identical(@history, old @history) and identical(@baseline, old @baseline)
+
+  @last_answer = @typed_answer
+  @check = @analysis.check(@last_answer)
+  @dialog = none
+  @notice.clear()
+  @is_explaining = false
   @is_following_step = true
 }
 
@@ -162,7 +191,12 @@ pub fn App.move_step(edit self, distance: Int) {
 }
 
 // While the name is being explained, the drawing shows the parent, or the selected step's rival.
+// With a wrong name for the right molecule, it shows that name's parent.
 pub fn App.highlight(self) -> Highlight? {
+  if @check is some(Check { outcome: :wrong_name(_, parent), .. }) {
+    return Highlight { skeleton: parent, is_rival: true, is_followed: @is_following_step }
+  }
+
   :named(naming) = @analysis.verdict else return none
   if not @is_explaining { return none }
   rival = naming.steps[@step].rival
@@ -173,9 +207,12 @@ pub fn App.highlight(self) -> Highlight? {
   }
 }
 
-// Brings the analysis up to date, and returns the name that it had before.
-fn reanalyze(edit analysis: Analysis, history: History) -> Text? {
-  replace(edit analysis, Analysis.of(history.current.drawing)).name()
+// Brings the analysis up to date, and drops a verdict on an earlier one. Returns the name that it
+// had before.
+fn reanalyze(edit analysis: Analysis, edit check: Check?, history: History) -> Text? {
+  earlier = replace(edit analysis, Analysis.of(history.current.drawing))
+  if check is not none and earlier != analysis { check = none }
+  earlier.name()
 }
 
 fn App.follow_change(edit self, old_name: Text?) {

@@ -16,6 +16,7 @@ pub fn show(edit app: App, folder: Path) {
     :open(gallery) => gallery_dialog(edit app, folder, gallery)
     :discard(departure, risk) => discard_dialog(edit app, folder, departure, risk)
     :help => if help.show() { app.dialog = none }
+    :answer => {}  // A box would cover the drawing, so the view has a line for this.
   }
 }
 

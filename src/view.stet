@@ -2,6 +2,7 @@
 import extra/term_ui as ui
 import extra/tui { Color, Run, Style }
 import ./app { App }
+import ./checking/check { Check, Outcome }
 import ./dialogs
 import ./keys
 import ./naming/spelling { Role }
@@ -13,6 +14,10 @@ const muted = Style { dim: true }
 // From this many columns, the text goes beside the drawing and not below it.
 const wide_screen = 110
 
+// Past this many bytes, which is longer than any name, an answer isn't laid out in full. Otherwise
+// each key would take longer than the last.
+const long_answer = 2000
+
 const drawing_hints: List<(Text, Text)> = [
   ("←↑↓→", "draw"),
   ("7 9 1 3", "diagonals"),
@@ -22,6 +27,7 @@ const drawing_hints: List<(Text, Text)> = [
   ("u", "undo"),
   ("w", "wipe"),
   ("e", "explain"),
+  ("a", "check my answer"),
   ("s", "save"),
   ("g", "gallery"),
   ("?", "help"),
@@ -32,8 +38,25 @@ const explanation_hints: List<(Text, Text)> = [
   ("j k", "next and previous step"),
   ("e", "close"),
   ("←↑↓→", "keep drawing"),
+  ("a", "answer"),
   ("?", "help"),
   ("q", "quit"),
+]
+
+const verdict_hints: List<(Text, Text)> = [
+  ("a", "answer"),
+  ("e", "explain"),
+  ("Esc", "close"),
+  ("j k", "scroll"),
+  ("←↑↓→", "keep drawing"),
+  ("?", "help"),
+  ("q", "quit"),
+]
+
+const answer_hints: List<(Text, Text)> = [
+  ("Enter", "check"),
+  ("Ctrl-U", "clear"),
+  ("Esc", "cancel"),
 ]
 
 // Says whether the last key that the view tested for was y, and it had been pressed.
@@ -73,18 +96,27 @@ pub fn show(edit app: App, folder: Path) {
       and saved == marked.sketch().drawing
   }
 
-  ui.with_size((columns, _) => if columns >= wide_screen {
+  ui.with_size((columns, rows) => if columns >= wide_screen {
     ui.row(height: :fill, () => {
       drawing_panel(app)
-      ui.column(width: :percent(42), () => name_panel(app))
+      ui.column(width: :percent(42), () => name_panel(app, most_rows: rows / 4))
     })
   } else {
     drawing_panel(app)
-    name_panel(app)
+    name_panel(app, most_rows: rows / 7)
   })
 
+  if app.dialog is some(:answer) { return answer_line(edit app) }
   ui.text(if app.notice.is_empty() { " " } else { app.notice[..] }, style: Style { color: :yellow })
-  key_hints(if app.is_explaining { explanation_hints[..] } else { drawing_hints[..] })
+  key_hints(
+    if app.check is not none {
+      verdict_hints[..]
+    } else if app.is_explaining {
+      explanation_hints[..]
+    } else {
+      drawing_hints[..]
+    }
+  )
 
   if app.dialog is none { handle_drawing_keys(edit app, folder) }
   dialogs.show(edit app, folder)
@@ -94,6 +126,7 @@ fn drawing_panel(app: App) {
   highlight = app.highlight()
   remark = match highlight {
     none => ""
+    some(_) if app.check is not none => ": your parent, numbered your way"
     some(shown) => if shown.is_rival { ": a rival, which lost" } else { ": the parent" }
   }
 
@@ -109,19 +142,24 @@ table role_color(role: Role) -> Color {
   :suffix(_)       => :magenta
 }
 
-fn name_panel(app: App) {
+fn name_or_reason(app: App) {
+  match app.analysis.verdict {
+    :named(naming) => ui.styled_text(naming.parts.map(part => {
+      Run { text: part.text, style: Style { color: role_color(part.role), bold: true } }
+    }))
+    :withheld(obstacle) => {
+      color: Color = if obstacle.reason.is_invalid { :red } else { :yellow }
+      ui.text("No name. {obstacle.message()}", style: Style { color })
+    }
+  }
+}
+
+// `most_rows` is the room for each part of a verdict, which leaves some for the drawing.
+fn name_panel(app: App, most_rows: Size) {
   analysis = app.analysis
   ui.panel("Name", padding: (1, 0), () => {
-    match analysis.verdict {
-      :named(naming) => ui.styled_text(naming.parts.map(part => {
-        Run { text: part.text, style: Style { color: role_color(part.role), bold: true } }
-      }))
-      :withheld(obstacle) => {
-        color: Color = if obstacle.reason.is_invalid { :red } else { :yellow }
-        ui.text("No name. {obstacle.message()}", style: Style { color })
-      }
-    }
-
+    if app.check is some(shown) { return verdict(app, shown, max(most_rows, 1)) }
+    name_or_reason(app)
     ui.label("Formula: {analysis.formula else "none"}")
     if app.is_explaining and not analysis.steps().is_empty() { return step_list(app) }
     ui.label("Rings: {analysis.rings.describe()}")
@@ -130,6 +168,79 @@ fn name_panel(app: App) {
       style: muted,
     )
   })
+}
+
+table outcome_color(outcome: Outcome) -> Color {
+  :right        => :green
+  :wrong_name(_, _) or :different(_) or :impossible(_) => :red
+  :cant_tell(_) => :usual
+}
+
+// The parts of a verdict that can be too long for their room.
+table Scrolled | label: Str {
+  reason       | ""
+  answer       | "Your answer:"
+  name         | "Program's name:"
+}
+
+fn verdict(app: App, shown: Check, most_rows: Size) {
+  style = Style { color: outcome_color(shown.outcome), bold: true }
+  ui.label("Verdict: {check.heading(shown.outcome)}", style)
+  for part in Scrolled.all {
+    ui.row(() => {
+      if part != :reason { ui.label(part.label, width: :fixed(16)) }
+      ui.scroll(part.name, takes_focus: false, height: :at_most(most_rows), () => match part {
+        :reason => ui.text(check.reason(shown.outcome))
+        :answer => {
+          answer = shown.answer.trim()
+          ui.text(
+            answer.first_bytes(long_answer) + if answer.size > long_answer { "…" } else { "" }
+          )
+        }
+        :name => name_or_reason(app)
+      })
+    })
+  }
+}
+
+fn answer_line(edit app: App) {
+  ui.row(() => {
+    ui.label("Your name for the drawing: ", style: Style { bold: true }, width: :fit)
+    if answer_input(edit app.typed_answer) {
+      app.check_answer()
+      for part in Scrolled.all { ui.scroll_to(part.name, 0) }
+    }
+  })
+
+  key_hints(answer_hints)
+  if ui.is_pressed(:escape) { app.dialog = none }
+}
+
+// Returns true at Enter. A long answer can be edited only at its end.
+fn answer_input(edit typed: Text) -> Bool {
+  if typed.size <= long_answer { return ui.text_input("typed answer", edit typed) }
+  ui.label("…{typed.last_bytes(40)}", width: :fill)
+  ui.intercept_keys(event => {
+    match event {
+      :key(:char(char), :plain) => typed.push_char(char)
+      :paste(text) => typed += text
+      :key(:backspace, _) => _ = typed.pop()
+      :key(:char('u'), :ctrl) => typed.clear()
+      else => return false
+    }
+
+    true
+  })
+
+  ui.is_pressed(:enter)
+}
+
+// j and k go through the explanation, or scroll a verdict.
+fn move_text(edit app: App, distance: Int) {
+  if app.is_explaining { app.move_step(distance) }
+  if app.check is not none {
+    for part in Scrolled.all { ui.scroll_by(part.name, distance) }
+  }
 }
 
 fn step_list(app: App) {
@@ -166,8 +277,9 @@ fn handle_drawing_keys(edit app: App, folder: Path) {
   if ui.is_pressed(:char('r')) { app.redo() }
   if ui.is_pressed(:char('e')) { app.set_explaining(not app.is_explaining) }
   if ui.is_pressed(:escape) { app.set_explaining(false) }
-  if ui.is_pressed(:char('j')) and app.is_explaining { app.move_step(1) }
-  if ui.is_pressed(:char('k')) and app.is_explaining { app.move_step(-1) }
+  if ui.is_pressed(:char('j')) { move_text(edit app, 1) }
+  if ui.is_pressed(:char('k')) { move_text(edit app, -1) }
+  if ui.is_pressed(:char('a')) { app.start_answering() }
   if ui.is_pressed(:char('s')) { dialogs.start_saving(edit app) }
   if ui.is_pressed(:char('g')) { dialogs.leave_drawing(edit app, folder, :open) }
   if ui.is_pressed(:char('?')) { app.dialog = :help }

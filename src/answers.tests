@@ -1,0 +1,260 @@
+// Checks answers through the screen, as a student would.
+import random
+import system { FakeDisk }
+import extra/term_ui as ui
+import extra/tui { Frame }
+import ./analysis { Analysis }
+import ./app { App }
+import ./checking/check
+import ./view
+
+with Fs, Disk, FileInfo, FileControl = FakeDisk.new()
+
+type Window { app: App = App.new(), session: ui.Session = ui.Session.new((80, 24)) }
+
+fn Window.frame_after(edit self, typed: Str) -> Frame {
+  @session.send_keys(typed, uses_alt: false)
+  @session.render((edit provider) => with ui.View = edit provider {
+    view.show(edit @app, "sketches")
+  })
+}
+
+fn Window.press(edit self, typed: Str) -> Text { @frame_after(typed).text() }
+
+// Ctrl-U clears the answer that's offered.
+fn Window.answer(edit self, answer: Str) -> Text { @press("a\x15{answer}\r") }
+
+fn screen_for(drawing: Str, answer: Str) -> Text {
+  var window = Window {}
+  _ = window.press(drawing)
+  window.answer(answer)
+}
+
+// Returns the name's panel as one line.
+fn panel(screen: Str) -> Text {
+  (_, some(rest)) = screen.cut_text("╭ Name") else panic("there's no name's panel")
+  rows = rest.cut_text("╰").0.lines()[1..]
+  rows.map(row => Text(row.replace("│", "").replace("┃", "").trim())).join(" ").replace("- ", "-")
+}
+
+// Each line has an answer, and then pieces of what's said about it, with bars between them. Both
+// names have to be there too, under their labels.
+fn expect_verdicts(drawing: Str, name: Str, heading: Str, lines: Str) {
+  for line in lines.lines() {
+    answer = line.cut('|').0
+    shown = panel(screen_for(drawing, answer))
+    expect shown.starts_with("Verdict: {heading} ")
+    expect shown.contains("Your answer:    {answer.trim()} Program's name: {name}")
+    for words in line.split('|').list()[1..] { expect shown.contains(words.trim()) }
+  }
+}
+
+const right = "Right That's"
+const wrong_name = "Right molecule, wrong name"
+const different = "A different molecule"
+const butanol = "668o26"
+
+test "butan-2-ol, named rightly and wrongly" {
+  expect_verdicts(butanol, "butan-2-ol", right, "butan-2-ol\n 2-Butanol ")
+  expect_verdicts(butanol, "butan-2-ol", wrong_name, """
+    butan-3-ol          | rule 5, the lowest numbers for principal groups: your 3 against the winner's 2.
+    1-methylpropan-1-ol | rule 3, the most carbons: your 3 against the winner's 4.
+    2-hydroxybutane     | The alcohol is the principal group, so it should be the suffix
+    """)
+}
+
+test "the drawing shows my parent, numbered my way" {
+  screen = screen_for(butanol, "butan-3-ol")
+  expect screen.contains("your parent, numbered your way")
+  rows = screen.lines().map(row => Text(row.replace("│", " ").trim_end()))
+  top = rows.find_where(row => row.ends_with("OH")) else panic("there's no OH")
+  expect rows[top + 2].ends_with("C1────C2────C3────C4")
+  expect rows[top + 2].cut_text("C3").0.char_count() == rows[top].cut_text("OH").0.char_count()
+  expect screen_for(butanol, "1-methylpropan-1-ol").contains("C3────C2────C1────CH₃")
+  expect screen_for(butanol, each("2-butanol", "1-butanol")).contains("CH₃───CH₂───CH────CH₃")
+}
+
+test "answers that aren't butan-2-ol" {
+  expect_verdicts(butanol, "butan-2-ol", different, """
+    1-butanol | C₄H₁₀O, which is an isomer | is butan-1-ol.
+    butanone  | C₄H₈O, which is not an isomer | is butan-2-one.
+    """)
+  expect_verdicts(
+    butanol,
+    "butan-2-ol",
+    "Impossible",
+    """
+      butan-5-ol             | There's no C5
+      2,2-dimethylbutan-2-ol | C2 of your parent would have 5 bonds
+      """,
+  )
+  expect_verdicts(
+    butanol,
+    "butan-2-ol",
+    "Can't tell",
+    """
+      butanol        | A number is missing
+      butan-2-oll    | stopped after “butan-2-ol”, at “l”
+      (R)-butan-2-ol | can't be checked against a drawing
+      """,
+  )
+}
+
+test "3-ethyl-2-methylpentane" {
+  expect_verdicts("666644228848", "3-ethyl-2-methylpentane", wrong_name, """
+    3-isopropylpentane      | rule 8, | your 1 against the winner's 2.
+    3-ethyl-4-methylpentane | rule 9, | your 3,4 against the winner's 2,3.
+    4-methyl-3-ethylpentane | rule 9, | your 3,4 against the winner's 2,3.
+    2-methyl-3-ethylpentane | out of alphabetical order
+    """)
+}
+
+test "a ring with an isopropyl" {
+  (drawing, name) = ("631479826312466", "1-methyl-4-(1-methylethyl)cyclohexane")
+  expect_verdicts(drawing, name, right, """
+    1-methyl-4-(1-methylethyl)cyclohexane
+    1-methyl-4-[1-methylethyl]cyclohexane
+    1-isopropyl-4-methylcyclohexane
+    """)
+  expect_verdicts(drawing, name, wrong_name, """
+    4-isopropyl-1-methylcyclohexane | rule 11,
+    2-(4-methylcyclohexyl)propane   | The ring should be the parent.
+    """)
+}
+
+test "book spellings" {
+  expect_verdicts("6=668o26", "pent-4-en-2-ol", right, "4-penten-2-ol")
+  expect_verdicts("68=o26", "propan-2-one", right, "acetone\npropanone")
+  expect_verdicts("l666o", "2-chloroethan-1-ol", right, "2-chloroethanol")
+  expect_verdicts("66o", "ethanol", right, "ethan-1-ol")
+  expect_verdicts("6=3641479", "3-methylcyclohex-1-ene", right, "3-methylcyclohexene")
+  expect_verdicts("6=3641479", "3-methylcyclohex-1-ene", wrong_name, """
+    6-methylcyclohexene | rule 9, | your 6 against the winner's 3.
+    """)
+}
+
+test "side groups and multipliers" {
+  (drawing, name) = ("66666666444424666", "5-(1-methylpropyl)nonane")
+  expect_verdicts(drawing, name, right, "5-sec-butylnonane")
+  expect_verdicts(drawing, name, different, """
+    5-isobutylnonane | C₁₃H₂₈, which is an isomer | is 5-(2-methylpropyl)nonane.
+    """)
+  expect_verdicts(drawing, name, wrong_name, """
+    5-(1-ethylethyl)nonane | side group “1-ethylethyl” should be “1-methylpropyl”.
+    """)
+  expect_verdicts("682286", "2,2-dimethylpropane", wrong_name, """
+    2-methyl-2-methylpropane | should be “2,2-dimethyl”.
+    """)
+  expect_verdicts(
+    "682286",
+    "2,2-dimethylpropane",
+    "Can't tell",
+    """
+      2-dimethylpropane | A number is missing
+      """,
+  )
+}
+
+test "checking changes nothing, and the verdict lasts until the drawing changes" {
+  run_as_written()
+  var window = Window {}
+  saved = window.press("{butanol}sp4\r")
+  expect window.press("aqwux6").contains("Your name for the drawing: qwux6")
+  expect window.press("\x1b") == saved
+  expect window.press("a2-butanol\r").contains("Verdict: Right ")
+  expect window.press("4").contains("Verdict: Right ")
+  expect not window.press("2").contains("Verdict")
+  undone = window.press("u")
+  expect undone.contains("│ butan-2-ol ") and not undone.contains("Verdict")
+  expect window.press("a").contains("Your name for the drawing: 2-butanol")
+  _ = window.press("\x1bq")
+  expect window.session.has_quit()
+}
+
+test "Esc, e and any change to the drawing end a verdict" {
+  run_as_written()
+  var window = Window {}
+  _ = window.press("{butanol}6usp4\r{each("", "e")}")
+  expect window.answer("butan-3-ol").contains("Verdict")
+  key = each("\x1b", "e", "6", "o", "=", "x", "w", "u", "r", "g\r")
+  screen = window.press(key)
+  expect not screen.contains("Verdict") and not screen.contains("your parent")
+  expect screen.contains("▸ Group") == (key == "e")
+}
+
+test "nothing else ends it" {
+  run_as_written()
+  var window = Window {}
+  _ = window.press(butanol)
+  _ = window.answer("butan-3-ol")
+  key = each("4", "\t", "4 ", "c", "r", "j", "sp4\r", "?\x1b", "q\x1b", "axyz\x1b")
+  expect panel(window.press(key)).contains("Your answer:    butan-3-ol Program's name")
+}
+
+test "the last answer can be edited" {
+  var window = Window {}
+  _ = window.press("{butanol}abutan-3-ol\r")
+  expect window.press("a\x1b[D\x1b[D\x1b[D\x7f2\r").contains("Verdict: Right ")
+}
+
+test "a drawing with no name gets only its reason" {
+  var window = Window {}
+  screen = window.press("68o=26o66a")
+  expect screen.contains("There's no name to check.") and screen.contains("an ester")
+  expect not screen.contains("Verdict") and window.app.dialog is none
+}
+
+test "the longest chain is checked, and so is a flood of brackets" {
+  set_time_limit(120s)
+  var window = Window {}
+  _ = window.press("6".repeat(99))
+  expect window.answer("(".repeat(5000)).contains("Verdict: Can't tell")
+  expect window.answer("hectane").contains("Verdict: Right ")
+}
+
+test "an answer that's longer than any name can still be typed, pasted and erased" {
+  var window = Window {}
+  _ = window.press("{butanol}a\x1b[200~{" ".repeat(3000)}\x1b[201~")
+  expect window.press("\x1b[200~2-Buta\x1b[201~Nox\x7fl\r").contains("Your answer:    2-ButaNol ")
+}
+
+test "a long verdict leaves room for the drawing, and can be scrolled" {
+  var window = Window {}
+  _ = window.press(butanol)
+  locants = List.filled_by(32, index => "{index + 2},{index + 2}").join(",")
+  first = window.answer("{locants}-tetrahexacontamethylhexatriacontane")
+  expect first.contains("CH₃───CH₂───CH────CH₃") and first.contains("Program's name: butan-2-ol")
+  expect not first.contains("triacontane")
+  expect window.press("jjj").count("triacontane") == 2
+  expect window.press("a\r") == first
+}
+
+test "a verdict can be drawn on a screen of any size" (columns: u8, rows: u8) {
+  var window = Window { session: ui.Session.new((Int(columns), Int(rows))) }
+  _ = window.press("{butanol}abutan-3-ol\rja")
+  expect window.app.check is not none
+}
+
+test "the hints show a" {
+  var window = Window {}
+  (keys, hint) = each(("", "a check my answer"), ("e", "a answer"), ("amethane\r", "a answer"))
+  expect window.press(keys).replace("\u{a0}", " ").contains(hint)
+}
+
+const phrases: List<Str> = [
+  "6", "4", "2", "o", "c", "=", "x", "w", "u", "r", "\t", "e", "j", "\x1b", "a", "\r", "gy\r",
+  "a\r", "a\x15propane\r", "a\x151-methylethane\r", "a\x15ethanol\r",
+]
+
+test "after any keys, a verdict is about the drawing as it is now" (seed: u64) {
+  var rng = random.new(seed), window = Window {}
+  for _ in 0..25 {
+    screen = window.press(phrases[rng.below(phrases.size)])
+    if not screen.contains("Verdict: ") or window.app.dialog is not none { continue }
+    answer = (window.app.check else panic("there's a verdict")).answer
+    fresh = Analysis.of(window.app.sketch().drawing).check(answer) else panic("there's a name")
+    expect panel(screen).starts_with(
+      "Verdict: {check.heading(fresh.outcome)} {check.reason(fresh.outcome).replace("- ", "-")}"
+    )
+  }
+}
