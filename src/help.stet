@@ -1,6 +1,7 @@
 // The help: the keys, the naming convention and how far it reaches.
 import extra/term_ui as ui
 import extra/tui { Style }
+import ./checking/books
 import ./naming/groups { Group }
 import ./naming/scope { Reason }
 import ./naming/skeleton { Rule }
@@ -22,6 +23,10 @@ const key_rows: List<(Text, Text)> = [
   ("x w", "Erase the atom, or wipe the whole drawing."),
   ("u r", "Undo or redo."),
   ("e", "Explain the name. j and k go through the steps and show each rival."),
+  (
+    "a",
+    "Check your own name for the drawing. The verdict stays until Esc, e or a change, and j and k scroll a long one.",
+  ),
   ("s g", "Save, or open the gallery of your drawings and the examples."),
   ("q", "Quit."),
 ]
@@ -85,6 +90,27 @@ fn convention() {
   )
 }
 
+fn answers() {
+  heading("Checking your answer")
+  ui.text(
+    "An answer can be any name that's given here, or one that's built from the same parts and breaks the convention. Capitals, spaces and the shape of brackets don't matter. These book spellings are as good as the ones here, in any mix:"
+  )
+  bullet(
+    "An ending's numbers before the stem: 2-butanol, 1,3-butadiene, 4-penten-2-ol, 1-propenyl."
+  )
+  bullet(
+    "With nothing on them: {books.side_groups.keys().join(", ")}. They're alphabetized as you wrote them, ignoring sec- and tert-, both for their order and for rules 10 and 11."
+  )
+  bullet("As whole names: {books.whole_names.keys().join(", ")}.")
+  bullet("A needless number, as in ethan-1-ol.")
+  bullet(
+    "One number left out of the ending, if only one molecule could be meant (butanone, propenal). Failing that, it means 1 in a ring, ethanol or propene (3-methylcyclohexene, 2-chloroethanol)."
+  )
+  ui.text(
+    "Other spellings, such as propan-2-yl or isobutane, get “Can't tell”, which doesn't mean that they're wrong."
+  )
+}
+
 fn reach() {
   heading("What isn't named")
   ui.text(
@@ -103,6 +129,7 @@ pub fn show() -> Bool {
       ui.label("Keys", style: Style { color: :cyan, bold: true })
       for (pressed, meaning) in key_rows { item(pressed, meaning, mark_width: 9) }
       convention()
+      answers()
       reach()
     })
 
