@@ -1,5 +1,6 @@
 // Types into the built program, PROGRAM, on a terminal of its own, and checks what it draws. This
-// covers real files and the largest drawings. Whole screens are tested in src/view.tests.
+// covers real files and the largest drawings and answers. Whole screens are tested in
+// src/view.tests.
 import exec
 import file_details
 import io
@@ -89,8 +90,47 @@ fn largest_drawings() {
   })
 }
 
+// Pastes an answer as a terminal would, and closes its verdict.
+fn Window.check(edit self, answer: Str, expected: Str) {
+  started = Clock.monotonic()
+  @press("a\x15\x1b[200~{answer}\x1b[201~\r", expected)
+
+  // The slowest takes about a second. The rest is for a busy machine.
+  if Clock.monotonic() - started > 10s { panic("{expected} took too long") }
+  @press("\x1b", "Formula:")
+}
+
+fn nested(levels: Int, opening: Str, core: Str, closing: Str) -> Text {
+  opening.repeat(levels) + core + closing.repeat(levels)
+}
+
+fn largest_answers() {
+  with_window((edit window) => {
+    // The molecule of 100 atoms with the most chains, numbered from the wrong end.
+    locants = List.filled_by(32, index => "{index + 4},{index + 4}").join(",")
+    crowded = "{locants}-tetrahexacontamethylhexatriacontane"
+    window.press("68228".repeat(32) + "666", "tetrahexacontamethylhexatriacontane")
+    window.check(crowded, "loses by rule 9")
+
+    // The same chain of 100, as side groups nested 99 deep.
+    window.press("w" + "6".repeat(99), "hectane")
+    window.check(nested(99, "(", "", "methyl)") + "methane", "loses by rule 3")
+    window.check(crowded, "molecule is 2,2,3,3")
+    window.check(nested(8, "tris(", "cyclopropyl", ")methyl").trim_suffix("yl") + "ane", "C₂₂₉₆₃")
+    window.check(
+      nested(99, "tris(", "methyl", ")methyl").trim_suffix("yl") + "ane",
+      "100,000 atoms",
+    )
+    window.check("2-methyl".repeat(100_000) + "butane", "100,000 atoms")
+    window.check("(".repeat(1_000_000), "The reading stopped after")
+    window.press("a\x15" + "(".repeat(5000) + "\r", "Can't tell")
+    window.press("a\x15hectane\r", "Verdict: Right")
+  })
+}
+
 fn main() {
   save_and_reopen()
   largest_drawings()
+  largest_answers()
   rescue_the_only_copy()
 }
