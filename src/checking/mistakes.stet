@@ -186,12 +186,14 @@ fn is_well_spelled(mention: Mention, prefix: Prefix, index: Int, backbone: Backb
   var allowed: List<Text> = [prefix.multiplied(mention.count, could_merge)]
 
   // Brackets aren't needed to part two prefixes that a number parts, or to hold a number that's
-  // left out.
+  // left out. But they may hold a needless one.
   if mention.is_numbered() {
     allowed.push(prefix.multiplied(mention.count, needs_brackets: false))
   }
 
-  if prefix.form == :numbered and not mention.side.text.bytes.any(byte => byte.is_digit()) {
+  if mention.side.text.bytes.any(byte => byte.is_digit()) {
+    allowed.push(prefix.multiplied(mention.count, needs_brackets: true))
+  } else if prefix.form == :numbered {
     allowed.push(Prefix(prefix.text, :simple).multiplied(mention.count, could_merge))
   }
 

@@ -46,6 +46,7 @@ test "nor have numbers that are moved, needless or left out" {
     "1-chloro-1-methoxymethane",
     "1-chloro-1-(methoxy)methane",
     "(1-chloromethyl)benzene",
+    "(eth-1-enyl)benzene",
     "butanone",
     "propenal",
     "3-methylcyclohexene",
