@@ -41,7 +41,16 @@ pub fn Analysis.name(self) -> Text? {
 }
 
 // Returns none if there's no name to check the answer against.
-pub fn Analysis.check(self, answer: Str) -> Check? { Check.of(answer, @molecule, try @name()) }
+pub fn Analysis.check(self, answer: Str) -> Check? {
+  claim (result is none) == (@verdict is :withheld(_))
+
+  // The program's own name is always Right.
+  claim if @name() is some(own) and own == answer {
+    result is some(found) and found.outcome is :right
+  }
+
+  Check.of(answer, @molecule, try @name())
+}
 
 // A molecule that has no name has no steps.
 pub fn Analysis.steps(self) -> [Step] {
