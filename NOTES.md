@@ -76,4 +76,8 @@
   goes where it makes a ketone, if there's such a place.
 - Each side group's ending may leave out one number too. A prefix's number can be left out only
   where the program leaves it out, so methylpropane gets "Can't tell". So does a number too many.
+- A number before a prefix with no brackets is its place on the parent, so 1-propenylbenzene gets
+  "Can't tell", and (1-propenyl)benzene is read.
+- An answer of over 2,000 bytes, which is longer than any name, is shown only in part, and can be
+  edited only at its end. All of it is checked.
 - An answer with brackets over 100 deep, or of over 100,000 atoms, gets "Can't tell".

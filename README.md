@@ -2,7 +2,8 @@
 
 Draw an organic molecule in the terminal, atom by atom. Hydrogens fill themselves in, overbonded
 atoms are flagged, rings are found, and the formula and systematic name follow every key. Press `e`
-to see the parent chain numbered, the chains that it beat, and the rule that decided each time.
+to see the parent chain numbered, the chains that it beat, and the rule that decided each time. Press
+`a` to check your own name for it.
 
 ```
                   OH                      3-methyl-2-propylpentan-1-ol
@@ -27,6 +28,7 @@ on drawings of thousands of atoms: about 600 MB for a chain of 3,000.
 | Tab, `x`, `w` | Go to the next atom, erase the atom, wipe the drawing |
 | `u` `r` | Undo, redo |
 | `e`, then `j` `k` | Explain the name, and step through the reasons |
+| `a` | Check your own name for the drawing |
 | `s` `g` | Save, or open the gallery of your drawings and the examples |
 | `?` `q` | Help, which states the naming convention, and quit |
 
@@ -38,6 +40,33 @@ Hydrocarbons, halides, ethers, primary amines, alcohols, aldehydes, ketones and 
 with any branching, at most one carbon ring (which may be benzene), and up to 100 atoms besides
 hydrogen. Names follow the classic textbook rules (IUPAC 1979) with 1993 spelling, as in but-2-ene,
 and leave out stereochemistry. For anything else it says what stopped it, and gives no name.
+
+## Checking your answer
+Press `a`, type your name for the drawing, and press Enter. The verdict stays until you press Esc or
+`e`, or change the drawing. `j` and `k` scroll one that's too long for its room.
+
+| Verdict | What comes with it |
+|-|-|
+| Right | |
+| Right molecule, wrong name | Your first mistake, and your parent numbered your way on the drawing |
+| A different molecule | Its formula, its name or why it has none, and whether it's an isomer |
+| Impossible | The number that's beyond the chain or ring, or the atom with too many bonds |
+| Can't tell | Where the reading stopped, or that a number is missing, or that cis, trans, E, Z, R and S can't be checked |
+
+It reads every name that the program gives, and names built from the same parts that break the
+convention. Capitals, spaces and the shape of brackets don't matter. These book spellings are as
+good as the program's, in any mix:
+- An ending's numbers before the stem: 2-butanol, 1,3-butadiene, 4-penten-2-ol, 1-propenyl.
+- Unsubstituted isopropyl, isobutyl, sec-butyl, tert-butyl, vinyl, allyl and benzyl, and the ethers
+  vinyloxy, allyloxy and benzyloxy. They're alphabetized as you wrote them, ignoring sec- and tert-,
+  both for their order and for rules 10 and 11.
+- As whole names: acetone, formaldehyde, acetaldehyde, formic acid, acetic acid and toluene.
+- A needless number, as in ethan-1-ol.
+- One number left out of the ending, if only one molecule could be meant (butanone, propenal).
+  Failing that, it means 1 in a ring, ethanol or propene (3-methylcyclohexene, 2-chloroethanol).
+
+Other spellings, such as propan-2-yl or isobutane, get "Can't tell", which doesn't mean that they're
+wrong.
 
 ## How far you can trust it
 **Proved.** Each of these is about a step that finishes. Nothing proves that the program never
@@ -56,6 +85,11 @@ panics, or that a key is wired to the right action.
   prefixes and the spelling itself are only tested.
 - When the explanation says that a rival loses by a numbered rule, that's the first rule that tells
   them apart, and it favors the parent. The figures that it quotes are only tested.
+- The verdict that's kept is always the one for the drawing as it is now, and a drawing with no name
+  has none. The program's own name is Right. Putting the verdict on the screen is only tested.
+- When a verdict says that your parent loses by a numbered rule, that's the first rule that tells it
+  from the winner, and it favors the winner. Reading your parent from the answer is only tested.
+- Giving a verdict changes nothing in the drawing, in undo or in what counts as saved.
 - Undo after a change gives back the same drawing and cursor, redo reverses an undo, and an edit
   that's refused changes nothing.
 - A drawing never has a dangling bond or two that cross. A file is checked for that as it's opened.
@@ -88,6 +122,13 @@ panics, or that a key is wired to the right action.
 - That every molecule that the help covers gets a name. A second model says which reason to expect
   and which atoms to mark, for every very small structure and for random ones.
 - The explanation's words, figures and rivals, which are compared with the slow model's.
+- That any other answer gets the right verdict, and so that only a correct name is Right. The slow
+  model names random molecules after any chain or ring, with and without book names, and works out
+  the mistake and the figures to expect. Names with a number changed are compared with the separate
+  reader. Damaged names get the same verdict however the molecule is drawn. The rules on left-out
+  numbers, and the mistakes in order and spelling, are tested on examples.
+- That no answer crashes the program or takes long, with random text, and with pasted answers of up
+  to a million characters in the built program.
 - The screen. A test reads the molecule back from the terminal's cells, and checks the hydrogens,
   the flags, the name, the formula and the numbers on the drawing against it. On a small screen,
   it checks that what's numbered is scrolled into view.
