@@ -84,6 +84,11 @@ pub fn App.apply(edit self, change: Edit) {
     return
   }
 
+  // This spares the prover a long search.
+  prove if change == :wipe and (old self).has_unsaved_work() {
+    @history.wiped() is some(kept) and kept == (old self).work()
+  }
+
   @follow_change(reanalyze(edit @analysis, edit @check, @history))
 }
 
