@@ -1,8 +1,8 @@
 # Notes
 
 ## Open questions
-- Does "it means 1 in a ring, ethanol or propene" cover their relatives? It's taken at its word, so
-  2-chloroethanamine and 3-chloropropyne get "Can't tell", since a number is missing.
+- Does my own title count as giving the name away? It's taken not to, so a drawing that I saved as
+  "butan-2-ol" has that in its heading and in the gallery, even while the name is hidden.
 
 ## Rules that must always hold
 1. **I'm never shown a wrong name.** A name describes the molecule that I drew, and no other.
@@ -24,6 +24,9 @@
 13. **A verdict on the screen is always about the drawing as it is now.**
 14. **Checking an answer changes nothing** in the drawing, in undo or in what counts as saved.
 15. **No answer crashes the program,** or keeps me waiting for more than a second or two.
+16. **While the name is hidden, nothing gives it away but checking an answer.**
+17. **Hiding or showing the name changes nothing** in the drawing, in undo or in what counts as
+    saved.
 
 ## Other rules
 - The convention is the IUPAC 1979 order of rules, with 1993 spelling.
@@ -36,7 +39,11 @@
   after overbonding and separate pieces.
 - A name keeps its e before any multiplier, even one that starts with a vowel, as in
   octane-1,2,3,4,5,6,7,8-octol.
-- The name before the last change is shown only if there's a name both before and after it.
+- The name before the last change is shown only if there's a name both before and after it, and
+  the name isn't hidden.
+- A drawing with no name says what stopped it even while the name is hidden, as rule 4 requires.
+- While the name is hidden, `e` only says to press `h`, so it keeps a verdict that's showing. Showing
+  the name again doesn't reopen an explanation that hiding it closed.
 - A drawing that doesn't fit scrolls to the cursor, or after `e`, `j` or `k` to the numbered chain
   or ring. If that doesn't fit either, its C1 is shown.
 - At any width from 40 columns up, a bond between two atoms that are wholly on the screen shows all
@@ -74,6 +81,9 @@
   butyl comes before sec-butyl, and that before tert-butyl.
 - An aldehyde keeps its hydrogen, so butan-2-al is impossible. A ketone's number that's left out
   goes where it makes a ketone, if there's such a place.
+- Where several molecules could be meant, a number that's left out of the ending means 1 only in a
+  ring, ethanol, ethanamine, propene or propyne. So 2-chloroethenol and (propynyl)benzene get "Can't
+  tell".
 - Each side group's ending may leave out one number too. A prefix's number can be left out only
   where the program leaves it out, so methylpropane gets "Can't tell". So does a number too many.
 - A number before a prefix with no brackets is its place on the parent, so 1-propenylbenzene gets
