@@ -63,7 +63,8 @@ good as the program's, in any mix:
 - As whole names: acetone, formaldehyde, acetaldehyde, formic acid, acetic acid and toluene.
 - A needless number, as in ethan-1-ol.
 - One number left out of the ending, if only one molecule could be meant (butanone, propenal).
-  Failing that, it means 1 in a ring, ethanol or propene (3-methylcyclohexene, 2-chloroethanol).
+  Failing that, it means 1 in a ring, ethanol, ethanamine, propene or propyne (3-methylcyclohexene,
+  2-chloroethanol).
 
 Other spellings, such as propan-2-yl or isobutane, get "Can't tell", which doesn't mean that they're
 wrong.

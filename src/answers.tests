@@ -133,6 +133,15 @@ test "book spellings" {
     """)
 }
 
+test "a number that's left out of ethanamine or propyne means 1" {
+  expect_verdicts("l666n", "2-chloroethan-1-amine", right, "2-chloroethanamine")
+  expect_verdicts("l666==", "3-chloroprop-1-yne", right, "3-chloropropyne")
+  expect_verdicts("l666==", "3-chloroprop-1-yne", different, """
+    1-chloropropyne | C₃H₃Cl, which is an isomer | is 1-chloroprop-1-yne.
+    """)
+  expect_verdicts("666n", "propan-1-amine", "Can't tell", "propanamine | A number is missing")
+}
+
 test "side groups and multipliers" {
   (drawing, name) = ("66666666444424666", "5-(1-methylpropyl)nonane")
   expect_verdicts(drawing, name, right, "5-sec-butylnonane")

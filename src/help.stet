@@ -104,7 +104,7 @@ fn answers() {
   bullet("As whole names: {books.whole_names.keys().join(", ")}.")
   bullet("A needless number, as in ethan-1-ol.")
   bullet(
-    "One number left out of the ending, if only one molecule could be meant (butanone, propenal). Failing that, it means 1 in a ring, ethanol or propene (3-methylcyclohexene, 2-chloroethanol)."
+    "One number left out of the ending, if only one molecule could be meant (butanone, propenal). Failing that, it means 1 in a ring, ethanol, ethanamine, propene or propyne (3-methylcyclohexene, 2-chloroethanol)."
   )
   ui.text(
     "Other spellings, such as propan-2-yl or isobutane, get “Can't tell”, which doesn't mean that they're wrong."

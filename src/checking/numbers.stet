@@ -108,7 +108,7 @@ fn left_out_locant(edit backbone: Backbone, index: Size, is_parent: Bool, is_sma
 
   // If there's no room anywhere, any number will show why.
   first = places.first() else return 1
-  means_one = backbone.shape != :chain or is_ethanol_or_propene(backbone)
+  means_one = backbone.shape != :chain or is_chain_that_means_one(backbone)
   if places.size == 1 or (means_one and first == 1) { return first }
   if not is_small { fail missing_from(backbone.base) }
   wanted = fingerprint_with(edit backbone, index, first, is_parent)
@@ -119,9 +119,10 @@ fn left_out_locant(edit backbone: Backbone, index: Size, is_parent: Bool, is_sma
   if means_one { 1 } else { fail missing_from(backbone.base) }
 }
 
-fn is_ethanol_or_propene(chain: Backbone) -> Bool {
+// These are ethanol, ethanamine, propene and propyne, with any prefixes.
+fn is_chain_that_means_one(chain: Backbone) -> Bool {
   [only] = chain.endings else return false
-  (chain.size, only.kind) is (2, :alcohol) | (3, :double_bond)
+  (chain.size, only.kind) is (2, :alcohol | :amine) | (3, :double_bond | :triple_bond)
 }
 
 // Says whether a C=O here would be a ketone, and not an aldehyde.

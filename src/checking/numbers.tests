@@ -30,7 +30,7 @@ test "a number can be left out of an ending if only one molecule could be meant"
     """)
 }
 
-test "failing that, it means 1 in a ring, ethanol or propene" {
+test "failing that, it means 1 in a ring, ethanol, ethanamine, propene or propyne" {
   expect_readings("""
     CC1C=CCCC1                  3-methylcyclohexene
     CC1CCCCC1O                  2-methylcyclohexanol
@@ -38,7 +38,11 @@ test "failing that, it means 1 in a ring, ethanol or propene" {
     OCC1=CCCC1                  (cyclopentenyl)methanol
     ClCCO                       2-chloroethanol
     ClC(C)O                     1-chloroethanol
+    ClCCN                       2-chloroethanamine
+    ClC(C)N                     1-chloroethanamine
     ClCC=C                      3-chloropropene
+    ClCC#C                      3-chloropropyne
+    ClC#CC                      1-chloropropyne
     """)
 }
 
@@ -50,8 +54,12 @@ test "no other number is guessed" {
     ("cyclohexenone", "cyclohexenone"),
     ("ethanediol", "ethanediol"),
     ("butane-2-diol", "butane-2-diol"),
-    ("2-chloroethanamine", "ethanamine"),
-    ("3-chloropropyne", "propyne"),
+    ("propanamine", "propanamine"),
+    ("butyne", "butyne"),
+    ("2-chloroethenamine", "ethenamine"),
+    ("2-chloroethenol", "ethenol"),
+    ("2-chloroethanone", "ethanone"),
+    ("(propynyl)benzene", "propynyl"),
     ("(propenyl)benzene", "propenyl"),
     ("(2-methylpropenyl)benzene", "propenyl"),
     ("2-dimethylpropane", "2-dimethyl"),
