@@ -10,19 +10,19 @@ import ./view
 
 with Fs, Disk, FileInfo, FileControl = FakeDisk.new()
 
-type Window { app: App = App.new(), session: ui.Session = ui.Session.new((80, 24)) }
+pub data Window { app: App = App.new(), session: ui.Session = ui.Session.new((80, 24)) }
 
-fn Window.frame_after(edit self, typed: Str) -> Frame {
+pub fn Window.frame_after(edit self, typed: Str) -> Frame {
   @session.send_keys(typed, uses_alt: false)
   @session.render((edit provider) => with ui.View = edit provider {
     view.show(edit @app, "sketches")
   })
 }
 
-fn Window.press(edit self, typed: Str) -> Text { @frame_after(typed).text() }
+pub fn Window.press(edit self, typed: Str) -> Text { @frame_after(typed).text() }
 
 // Ctrl-U clears the answer that's offered.
-fn Window.answer(edit self, answer: Str) -> Text { @press("a\x15{answer}\r") }
+pub fn Window.answer(edit self, answer: Str) -> Text { @press("a\x15{answer}\r") }
 
 fn screen_for(drawing: Str, answer: Str) -> Text {
   var window = Window {}
@@ -31,7 +31,7 @@ fn screen_for(drawing: Str, answer: Str) -> Text {
 }
 
 // Returns the name's panel as one line.
-fn panel(screen: Str) -> Text {
+pub fn panel(screen: Str) -> Text {
   (_, some(rest)) = screen.cut_text("╭ Name") else panic("there's no name's panel")
   rows = rest.cut_text("╰").0.lines()[1..]
   rows.map(row => Text(row.replace("│", "").replace("┃", "").trim())).join(" ").replace("- ", "-")

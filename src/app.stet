@@ -32,6 +32,7 @@ pub type App {
   pub readonly analysis: Analysis,
   // The name before the last change to the molecule, if there was one both then and now.
   pub readonly previous_name: Text? = none,
+  pub readonly is_name_hidden: Bool = false,
   pub readonly is_explaining: Bool = false,
   // Whether the explanation or a check was used more recently than the cursor.
   is_following_step: Bool = false,
@@ -165,9 +166,25 @@ pub fn App.start_from(edit self, opened: Drawing, title: Title?) {
 }
 
 pub fn App.set_explaining(edit self, is_on: Bool) {
+  if is_on and @is_name_hidden {
+    @notice = "The explanation would give the name away. Press h first."
+    return
+  }
+
   @is_explaining = is_on
   @is_following_step = true
   @check = none
+}
+
+pub fn App.toggle_name(edit self) {
+  @is_explaining = false
+  @is_name_hidden = not @is_name_hidden
+  @notice.clear()
+}
+
+// A hidden name is still given in the verdict on an answer that's Right.
+pub fn App.may_show_name(self) -> Bool {
+  not @is_name_hidden or @check is some(Check { outcome: :right, .. })
 }
 
 pub fn App.start_answering(edit self) {

@@ -142,8 +142,10 @@ table role_color(role: Role) -> Color {
   :suffix(_)       => :magenta
 }
 
+// The reason that there's no name gives none away, so it's never hidden.
 fn name_or_reason(app: App) {
   match app.analysis.verdict {
+    :named(_) if not app.may_show_name() => ui.text("Hidden. Press h to show the name.")
     :named(naming) => ui.styled_text(naming.parts.map(part => {
       Run { text: part.text, style: Style { color: role_color(part.role), bold: true } }
     }))
@@ -163,10 +165,8 @@ fn name_panel(app: App, most_rows: Size) {
     ui.label("Formula: {analysis.formula else "none"}")
     if app.is_explaining and not analysis.steps().is_empty() { return step_list(app) }
     ui.label("Rings: {analysis.rings.describe()}")
-    ui.label(
-      if app.previous_name is some(name) { "Before the change: {name}" } else { "" },
-      style: muted,
-    )
+    earlier = if app.is_name_hidden { none } else { app.previous_name }
+    ui.label(if earlier is some(name) { "Before the change: {name}" } else { "" }, style: muted)
   })
 }
 
@@ -280,6 +280,7 @@ fn handle_drawing_keys(edit app: App, folder: Path) {
   if ui.is_pressed(:char('j')) { move_text(edit app, 1) }
   if ui.is_pressed(:char('k')) { move_text(edit app, -1) }
   if ui.is_pressed(:char('a')) { app.start_answering() }
+  if ui.is_pressed(:char('h')) { app.toggle_name() }
   if ui.is_pressed(:char('s')) { dialogs.start_saving(edit app) }
   if ui.is_pressed(:char('g')) { dialogs.leave_drawing(edit app, folder, :open) }
   if ui.is_pressed(:char('?')) { app.dialog = :help }
