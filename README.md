@@ -3,7 +3,7 @@
 Draw an organic molecule in the terminal, atom by atom. Hydrogens fill themselves in, overbonded
 atoms are flagged, rings are found, and the formula and systematic name follow every key. Press `e`
 to see the parent chain numbered, the chains that it beat, and the rule that decided each time. Press
-`a` to check your own name for it.
+`a` to check your own name for it, and `h` to hide the program's while you practice.
 
 ```
                   OH                      3-methyl-2-propylpentan-1-ol
@@ -29,6 +29,7 @@ on drawings of thousands of atoms: about 600 MB for a chain of 3,000.
 | `u` `r` | Undo, redo |
 | `e`, then `j` `k` | Explain the name, and step through the reasons |
 | `a` | Check your own name for the drawing |
+| `h` | Hide the name, or show it again |
 | `s` `g` | Save, or open the gallery of your drawings and the examples |
 | `?` `q` | Help, which states the naming convention, and quit |
 
@@ -68,6 +69,14 @@ good as the program's, in any mix:
 
 Other spellings, such as propan-2-yl or isobutane, get "Can't tell", which doesn't mean that they're
 wrong.
+
+## Practicing with the name hidden
+`h` hides the name until you press `h` again, whatever you draw or open. The program always starts
+with it shown. While it's hidden:
+- The formula and the rings stay, and so does the reason that a drawing has no name.
+- The explanation is closed, and `e` only tells you to press `h` first.
+- A verdict gives the program's name only if your answer is Right. What it says of your mistake is
+  the same as ever, and may spell out the correction. `h` keeps the verdict, and adds the name.
 
 ## How far you can trust it
 **Proved.** Each of these is about a step that finishes. Nothing proves that the program never

@@ -27,6 +27,10 @@ const key_rows: List<(Text, Text)> = [
     "a",
     "Check your own name for the drawing. The verdict stays until Esc, e or a change, and j and k scroll a long one.",
   ),
+  (
+    "h",
+    "Hide the name while you practice, or show it again. While it's hidden, there's no explanation, and a verdict gives the name only if your answer is Right.",
+  ),
   ("s g", "Save, or open the gallery of your drawings and the examples."),
   ("q", "Quit."),
 ]

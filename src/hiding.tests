@@ -1,5 +1,6 @@
 // Practices with the name hidden, through the screen.
 import system { FakeDisk }
+import extra/term_ui as ui
 import ./answers { Window, panel }
 
 with Fs, Disk, FileInfo, FileControl = FakeDisk.new()
@@ -100,4 +101,25 @@ test "a drawing with no name still says what stopped it" {
   expect shown.starts_with("No name.") and shown.contains(reason)
   expect window.press("e").contains("Press h first.")
   expect panel(window.press("w")).starts_with(hidden)
+}
+
+test "the hints show h, and take no more rows for it" {
+  (keys, hint, rows) = each(
+    ("", "h hide", 2),
+    ("h", "h show", 2),
+    ("e", "h hide", 1),
+    ("aethane\r", "h hide", 1),
+    ("haethane\r", "h show", 1),
+  )
+
+  var window = Window {}
+  screen = window.press(keys).replace("\u{a0}", " ")
+  below = screen.lines().reversed().find_where(row => row.starts_with("╰"))
+  expect screen.contains(hint) and screen.contains("q quit")
+  expect below == rows + 1  // One row is for a notice.
+}
+
+test "the help gives h" {
+  var window = Window { session: ui.Session.new((100, 140)) }
+  expect window.press("?").contains("h        Hide the name while you practice")
 }

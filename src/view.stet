@@ -28,6 +28,7 @@ const drawing_hints: List<(Text, Text)> = [
   ("w", "wipe"),
   ("e", "explain"),
   ("a", "check my answer"),
+  ("h", "hide"),
   ("s", "save"),
   ("g", "gallery"),
   ("?", "help"),
@@ -37,8 +38,9 @@ const drawing_hints: List<(Text, Text)> = [
 const explanation_hints: List<(Text, Text)> = [
   ("j k", "next and previous step"),
   ("e", "close"),
-  ("←↑↓→", "keep drawing"),
+  ("←↑↓→", "draw"),
   ("a", "answer"),
+  ("h", "hide"),
   ("?", "help"),
   ("q", "quit"),
 ]
@@ -48,7 +50,8 @@ const verdict_hints: List<(Text, Text)> = [
   ("e", "explain"),
   ("Esc", "close"),
   ("j k", "scroll"),
-  ("←↑↓→", "keep drawing"),
+  ("←↑↓→", "draw"),
+  ("h", "hide"),
   ("?", "help"),
   ("q", "quit"),
 ]
@@ -109,13 +112,14 @@ pub fn show(edit app: App, folder: Path) {
   if app.dialog is some(:answer) { return answer_line(edit app) }
   ui.text(if app.notice.is_empty() { " " } else { app.notice[..] }, style: Style { color: :yellow })
   key_hints(
+    app,
     if app.check is not none {
       verdict_hints[..]
     } else if app.is_explaining {
       explanation_hints[..]
     } else {
       drawing_hints[..]
-    }
+    },
   )
 
   if app.dialog is none { handle_drawing_keys(edit app, folder) }
@@ -212,7 +216,7 @@ fn answer_line(edit app: App) {
     }
   })
 
-  key_hints(answer_hints)
+  key_hints(app, answer_hints)
   if ui.is_pressed(:escape) { app.dialog = none }
 }
 
@@ -255,9 +259,10 @@ fn step_list(app: App) {
 }
 
 // The spaces inside a hint don't break, so that a row never ends between a key and its meaning.
-fn key_hints(hints: [(Text, Text)]) {
+fn key_hints(app: App, hints: [(Text, Text)]) {
   var runs = List<Run>()
-  for (pressed, meaning) in hints {
+  for (pressed, usual) in hints {
+    meaning = if pressed == "h" and app.is_name_hidden { "show" } else { usual[..] }
     runs.push(Run { text: "{pressed} ".replace(" ", "\u{a0}"), style: Style { bold: true } })
     runs.push(Run { text: meaning.replace(" ", "\u{a0}") + "  ", style: muted })
   }
