@@ -1,4 +1,5 @@
 // Practices with the name hidden, through the screen.
+import random
 import system { FakeDisk }
 import extra/term_ui as ui
 import ./answers { Window, panel }
@@ -122,4 +123,37 @@ test "the hints show h, and take no more rows for it" {
 test "the help gives h" {
   var window = Window { session: ui.Session.new((100, 140)) }
   expect window.press("?").contains("h        Hide the name while you practice")
+}
+
+// Each of these leaves no dialog open. The answers aren't spelled as the program's names are, so a
+// name on the screen can only have come from the program.
+const phrases: List<Str> = [
+  "h", "h", "6", "6", "2", "4", "o", "=", "-", "x", "w", "u", "r", "\t", "e", "e", "j", "\x1b",
+  "s\x15hw\ry", "gy\r", "gy\x1b[B\r", "a\x15METHANE\r", "a\x15ETHANE\r", "a\x151-METHYLETHANE\r",
+]
+
+test "after any keys, a hidden name is on the screen only with a Right answer" (seed: u64) {
+  run_as_written()
+  var rng = random.new(seed), is_hidden = false
+  var window = Window { session: ui.Session.new((each(80, 200), 30)) }
+  for _ in 0..25 {
+    keys = phrases[rng.below(phrases.size)]
+
+    // With no name to check, the answer's letters would draw.
+    if keys.starts_with("a") and window.app.analysis.name() is none { continue }
+    if keys == "h" { is_hidden = not is_hidden }
+    screen = window.press(keys)
+    name = window.app.analysis.name() else {
+      expect screen.contains("No name.")
+      continue
+    }
+
+    is_withheld = is_hidden and not screen.contains("That's a correct name")
+    expect screen.contains(hidden) == is_withheld
+    expect screen.contains(" {name} ") == not is_withheld
+    if is_hidden {
+      expect not screen.contains("Before the change") and not screen.contains("▸")
+      expect screen.contains("C1") == screen.contains("your parent, numbered your way")
+    }
+  }
 }

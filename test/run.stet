@@ -128,9 +128,20 @@ fn largest_answers() {
   })
 }
 
+fn practice_on_the_largest_name() {
+  with_window((edit window) => {
+    window.press("h" + "68228".repeat(32) + "666", "Formula: C₁₀₀H₂₀₂")
+    window.press("e", "Press h first.")
+    window.press("ahectane\r", "Program's name: Hidden.")
+    if window.text().contains("2,2,3,3") { panic("it gave the name away") }
+    window.press("h", "Program's name: 2,2,3,3")
+  })
+}
+
 fn main() {
   save_and_reopen()
   largest_drawings()
   largest_answers()
+  practice_on_the_largest_name()
   rescue_the_only_copy()
 }
