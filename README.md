@@ -100,6 +100,11 @@ panics, or that a key is wired to the right action.
 - When a verdict says that your parent loses by a numbered rule, that's the first rule that tells it
   from the winner, and it favors the winner. Reading your parent from the answer is only tested.
 - Giving a verdict changes nothing in the drawing, in undo or in what counts as saved.
+- Hiding or showing the name changes none of those either, and keeps the verdict. Nothing else
+  changes whether it's hidden.
+- While the name is hidden, the explanation is closed, the only chain that's numbered is your
+  answer's, and the panel's line for the name has it only with a Right verdict. That the rest of the
+  screen doesn't give it away, including "Before the change", is only tested.
 - Undo after a change gives back the same drawing and cursor, redo reverses an undo, and an edit
   that's refused changes nothing.
 - A drawing never has a dangling bond or two that cross. A file is checked for that as it's opened.
@@ -145,6 +150,7 @@ panics, or that a key is wired to the right action.
 - That a bond shows all of its strokes at the edges of the screen, for random drawings at each width
   from 40 to 109 columns.
 - What each key does, including the arrows and the number pad's corners.
+- That a hidden name is nowhere on the screen but in a verdict, with random keys.
 - The rings that are reported.
 - That no run of keys loses or replaces a drawing unasked, with random keys in two windows that
   share a folder, a disk that's sometimes full, and files that are deleted. That includes keeping

@@ -59,6 +59,10 @@ pub type App {
   // Only saving or opening a drawing can make it count as saved.
   claim every method except [mark_saved, start_from] { @baseline == old @baseline }
 
+  // A hidden name stays hidden until it's asked for, and isn't explained.
+  claim every method except [toggle_name] { @is_name_hidden == old @is_name_hidden }
+  claim not (@is_name_hidden and @is_explaining)
+
 pub fn App.new() -> App {
   start = Sketch.new()
   App {
@@ -177,6 +181,12 @@ pub fn App.set_explaining(edit self, is_on: Bool) {
 }
 
 pub fn App.toggle_name(edit self) {
+  claim @is_name_hidden != old @is_name_hidden
+
+  // It changes nothing in the drawing, in undo or in what counts as saved, and keeps the verdict.
+  claim identical(@history, old @history) and identical(@baseline, old @baseline)
+  claim identical(@check, old @check)
+
   @is_explaining = false
   @is_name_hidden = not @is_name_hidden
   @notice.clear()
@@ -215,6 +225,11 @@ pub fn App.move_step(edit self, distance: Int) {
 // While the name is being explained, the drawing shows the parent, or the selected step's rival.
 // With a wrong name for the right molecule, it shows that name's parent.
 pub fn App.highlight(self) -> Highlight? {
+  // While the name is hidden, the only numbers on the drawing are those of the user's own answer.
+  claim if @is_name_hidden and result is some(shown) {
+    @check is some(Check { outcome: :wrong_name(_, parent), .. }) and shown.skeleton == parent
+  }
+
   if @check is some(Check { outcome: :wrong_name(_, parent), .. }) {
     return Highlight { skeleton: parent, is_rival: true, is_followed: @is_following_step }
   }

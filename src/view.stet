@@ -5,7 +5,7 @@ import ./app { App }
 import ./checking/check { Check, Outcome }
 import ./dialogs
 import ./keys
-import ./naming/spelling { Role }
+import ./naming/spelling { Part, Role }
 import ./picture
 import ./shelf
 
@@ -146,13 +146,17 @@ table role_color(role: Role) -> Color {
   :suffix(_)       => :magenta
 }
 
+fn colored_name(parts: [Part]) {
+  ui.styled_text(parts.map(part => {
+    Run { text: part.text, style: Style { color: role_color(part.role), bold: true } }
+  }))
+}
+
 // The reason that there's no name gives none away, so it's never hidden.
 fn name_or_reason(app: App) {
   match app.analysis.verdict {
     :named(_) if not app.may_show_name() => ui.text("Hidden. Press h to show the name.")
-    :named(naming) => ui.styled_text(naming.parts.map(part => {
-      Run { text: part.text, style: Style { color: role_color(part.role), bold: true } }
-    }))
+    :named(naming) => colored_name(naming.parts)
     :withheld(obstacle) => {
       color: Color = if obstacle.reason.is_invalid { :red } else { :yellow }
       ui.text("No name. {obstacle.message()}", style: Style { color })
@@ -162,6 +166,13 @@ fn name_or_reason(app: App) {
 
 // `most_rows` is the room for each part of a verdict, which leaves some for the drawing.
 fn name_panel(app: App, most_rows: Size) {
+  // A hidden name is written only for an answer that's Right, and its explanation never is.
+  claim before colored_name(_) {
+    not app.is_name_hidden or app.check is some(Check { outcome: :right, .. })
+  }
+
+  claim before step_list(_) { not app.is_name_hidden }
+
   analysis = app.analysis
   ui.panel("Name", padding: (1, 0), () => {
     if app.check is some(shown) { return verdict(app, shown, max(most_rows, 1)) }
