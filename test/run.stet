@@ -135,6 +135,10 @@ fn practice_on_the_largest_name() {
     window.press("ahectane\r", "Program's name: Hidden.")
     if window.text().contains("2,2,3,3") { panic("it gave the name away") }
     window.press("h", "Program's name: 2,2,3,3")
+
+    // A name that has been scrolled doesn't leave its stand-in out of view.
+    window.press("j", "tetrahexacontamethylhexatriacontane")
+    window.press("h", "Program's name: Hidden.")
   })
 }
 
