@@ -79,53 +79,70 @@ with it shown. While it's hidden:
   the same as ever, and may spell out the correction. `h` keeps the verdict, and adds the name.
 
 ## How far you can trust it
-**Proved.** Each of these is about a step that finishes. Nothing proves that the program never
-panics, or that a key is wired to the right action.
+### Proved
+These gaps apply to every rule below. It's only tested that the program doesn't crash or hang, that
+each key does the right thing, and that the screen shows what was worked out.
+
+**The drawing**
 - The molecule that's named has the drawing's atoms and bonds, and no others. The name and the
   formula are always worked out from the drawing as it is now.
-- An atom's hydrogens make up its valence exactly, and it has no count of hydrogens just when it has
-  too many bonds. A drawing with such an atom is never named.
+- Hydrogens make up each atom's valence exactly, unless it has too many bonds. A drawing with such
+  an atom is never named.
 - The formula's count of each element is right, hydrogen included. Writing it out is only tested.
-- A name is given only if none of the reasons to withhold it applies, and otherwise the first that
-  applies is the one reported. Finding the rings and the pieces is only tested. So are the two
-  reasons about three acids or aldehydes on a chain, beyond that they need three C=O groups.
-- Among the numbered chains that were found, none beats the best on the help's eleven rules, and the
-  same goes for the ring's numberings. The parent is whichever of those two the help's rule picks,
-  and the name is spelled from it. Finding the chains, counting what's on them, alphabetizing the
-  prefixes and the spelling itself are only tested.
-- When the explanation says that a rival loses by a numbered rule, that's the first rule that tells
-  them apart, and it favors the parent. The figures that it quotes are only tested.
-- The verdict that's kept is always the one for the drawing as it is now, and a drawing with no name
-  has none. The program's own name is Right. Putting the verdict on the screen is only tested.
-- When a verdict says that your parent loses by a numbered rule, that's the first rule that tells it
-  from the winner, and it favors the winner. Reading your parent from the answer is only tested.
-- Giving a verdict changes nothing in the drawing, in undo or in what counts as saved.
-- Hiding or showing the name changes none of those either, and keeps the verdict. Nothing else
-  changes whether it's hidden.
-- While the name is hidden, the explanation is closed, the only chain that's numbered is your
-  answer's, and the panel's line for the name has it only with a Right verdict. That the rest of the
-  screen doesn't give it away, including "Before the change", is only tested.
 - Undo after a change gives back the same drawing and cursor, redo reverses an undo, and an edit
   that's refused changes nothing.
-- A drawing never has a dangling bond or two that cross. A file is checked for that as it's opened.
-  Which bonds count as crossing is only tested.
-- The text that's saved for a drawing reads back as the same drawing.
-- With unsaved work, `q` quits and `g` shows the gallery only after a `y`. Work that was unsaved
-  just before a wipe is unsaved just after it. Work is marked as saved only once its save has
-  succeeded.
-- Without a `y`, `q` quits and `g` shows the gallery only if a file that has just been read has the
-  same drawing, or if that's the blank grid or an untouched example. The gallery checks the same
-  before it opens another, unless it was reached by a `y`. If there's no such copy after Ctrl-C or a
-  closed window, the program tries to keep the drawing. Reading the file, telling an example from
-  your own work, which drawing is at stake after a wipe, and that the gallery remembers the `y`
-  rightly are only tested.
-- Keeping a drawing that way writes that drawing, and only by the library's calls that make a folder
-  or a new file, which replace nothing. That it finds a free name is only tested.
-- Otherwise only a save changes a file, and without a `y` it's only permitted to replace what this
-  window last opened or saved under that title. That the write itself keeps to that permission, and
-  that a `y` answered the right question, are only tested.
+- A drawing never has a dangling bond or two that cross, even if it came from a file. Which bonds
+  count as crossing is only tested.
 
-**Only tested**
+**The name**
+- A name is given only if none of the help's reasons to withhold it applies. Otherwise the first
+  that applies is reported. Finding the rings and the pieces is only tested, and so are the last two
+  reasons, about three acids or aldehydes on a chain.
+- Of the chains and ring numberings that were found, the parent is the one that the help's rules
+  pick, and the name is spelled from it. Picking the principal group, finding the chains and what's
+  on them, alphabetizing and spelling are only tested.
+- When the explanation says that a rival loses by a numbered rule, that's the first rule that tells
+  it from the parent, and it favors the parent. The figures that it quotes are only tested.
+
+**Your answer**
+- A verdict is always about the drawing as it is now, and a drawing with no name has none.
+- The program's own name, typed exactly, is Right.
+- When a verdict says that your parent loses by a numbered rule, that's the first rule that tells it
+  from a rival, and it favors the rival. Reading your parent from the answer, finding that rival and
+  the figures are only tested.
+- Giving a verdict changes nothing in the drawing, in undo or in what counts as saved.
+
+**The hidden name**
+- Hiding or showing the name keeps the verdict, and changes nothing in the drawing, in undo or in
+  what counts as saved. Nothing else changes whether it's hidden.
+- While the name is hidden, the explanation is closed, only your answer's parent is numbered, and
+  the panel's line for the name has it only with a Right verdict. That the rest of the screen
+  doesn't give it away, including "Before the change", is only tested.
+
+**Saving**
+- The text that's saved for a drawing reads back as the same drawing, and work is marked as saved
+  only once its save reports success. That the text reaches the right file is only tested.
+- Only a save can change a file that's already there. Unless you press `y`, it has permission to
+  replace only what this window last opened or saved under that title. That it keeps to that
+  permission is only tested.
+
+**Leaving**
+
+These rules protect one drawing: the one on the screen, or one that you've just wiped. Other work
+that only undo or redo could bring back is lost without a question.
+- If that drawing is unsaved, you can't quit with `q` or reach the gallery until you press `y`.
+  Wiping it doesn't make it count as saved.
+- A saved drawing needs a `y` too, unless a file that has just been read still holds it. If you
+  reached the gallery without a `y`, it checks again before it opens another drawing. The blank grid
+  and an untouched example need no file.
+- After Ctrl-C or a closed window, the program tries to keep a drawing that has no such copy. It
+  writes that drawing to a new file, and replaces nothing.
+
+It's only tested that the right file is read, that a free name is found, that an example is told
+from your own work, and that the right drawing is protected after a wipe. It's also only tested that
+a `y`, here or in a save, counts just for the question that it answered.
+
+### Only tested
 - That a name is right. A slow model, which shares no code with the naming, tries every path for the
   parent and for each side group, orders the prefixes and spells the whole name. It's compared on
   random molecules, some built so that each rule gets to decide. A separate reader turns names back
@@ -150,10 +167,12 @@ panics, or that a key is wired to the right action.
 - That a bond shows all of its strokes at the edges of the screen, for random drawings at each width
   from 40 to 109 columns.
 - What each key does, including the arrows and the number pad's corners.
-- That a hidden name is nowhere on the screen but in a verdict, with random keys.
+- That a hidden name is nowhere on the screen but in a verdict, with random keys. Your own titles
+  and your last answer aren't hidden, even if they're the name.
 - The rings that are reported.
-- That no run of keys loses or replaces a drawing unasked, with random keys in two windows that
-  share a folder, a disk that's sometimes full, and files that are deleted. That includes keeping
-  each title with its own drawing when a wipe is undone or redone, and asking no needless question.
+- That no run of keys replaces a saved drawing unasked, or loses the one that "Leaving" protects.
+  The test uses random keys in two windows that share a folder, a disk that's sometimes full, and
+  files that are deleted. It also checks that each title stays with its own drawing when a wipe is
+  undone or redone, and that no needless question is asked.
 - Files: a crash during a save, damaged files, two windows saving at once, and keeping unsaved work
   after Ctrl-C or a closed window, whatever has befallen its file or has taken the first names.
