@@ -49,3 +49,50 @@ Each of these looks deliberate, but could hurt a user. The worst is first.
    in the heading, which is the open question in NOTES.md. `a` also offers an earlier Right answer.
 5. **A long name leaves too little room for the explanation,** as README.md warns. At 80 by 24, type
    `6o68228` 24 times, and `ejjj`. Only the first line of the step shows, which ends at "its 1".
+
+## 2027-01-06, of 78918e5
+I found one rare bug, in the verdicts, and no wrong name, panic or damaged file. The code hasn't
+changed since the review above, so its findings stand.
+
+### What I tried
+- A second namer in Python, which isn't committed, on 12,866 molecules with closely matched arms,
+  ethers and nested side groups. Every name agreed, leaving aside the shape of brackets. I wrote it
+  after reading the code, so it shares the program's reading of the convention.
+- 13,306 answers from that namer in mixed book spellings, and about 80 by hand. I also checked
+  26,457 misspelled answers, and followed about 5,900 of their "should be" corrections. None went in
+  a circle or changed the molecule.
+- In the built program: 30,000 random keys and short commands while the window was resized, odd keys
+  and pastes, no terminal, and several ways to write FOLDER.
+- A gallery of 5,000 files, a file name that isn't UTF-8, and files with an atom, a bond or the
+  whole drawing twice, a reversed bond, or atoms at the grid's corners.
+- Twelve windows closed at once on one folder, a window closed under a shell, repeated Ctrl-C,
+  SIGQUIT, and two signals together. Every drawing was kept.
+
+### Bugs
+1. **Rare: with allyloxy or vinyloxy, a correct answer can be marked wrong, and a wrong one Right.**
+   I saw it only where two chains tie until rule 10. NOTES.md says that a rival's group takes a book
+   name "if I used that name". These answers have no allyl or vinyl prefix, and the help lists the
+   two ethers as book names of their own.
+   - Type `o668268o888=2222244o66666=444868266o`, and check
+     "3-allyloxy-3-[1-(hydroxymethyl)but-3-enyl]-2,4-dimethylpentane-1,5-diol". It should be Right,
+     since it's the program's name with allyloxy for prop-2-enyloxy, and allyloxy comes before the
+     rival's prop-2-enyl. The verdict is "Right molecule, wrong name", by rule 10: "your allyloxy
+     against the winner's allyl".
+   - Type `o668f268o88=222244o6666=44868f266o`, and check
+     "2,4-difluoro-3-[1-(hydroxymethyl)prop-2-enyl]-3-vinyloxypentane-1,5-diol". It should lose by
+     rule 10, fluoro against ethenyl, to
+     "2-ethenyl-4-fluoro-3-(1-fluoro-2-hydroxyethyl)-3-vinyloxypentane-1,5-diol". Both are called
+     Right, though they have different parents and use the same book name.
+
+### For the owner to decide
+1. **A drawing that's cut at the top or bottom can look like a whole, smaller molecule.** At 80 by
+   24, `22222e` shows hexane as C1 to C4, with no bond leading on, above "the numbered chain of 6
+   carbons". `o22222e` shows pentan-1-ol with no OH, even at the step that says "the alcohol at C1".
+   NOTES.md allows this scrolling, but nothing on the drawing says that there's more.
+2. **A closed window loses the drawing if the folder can't be written.** Start where `sketches` is a
+   plain file, type `668o26`, and close the window. NOTES.md says that the drawing is then printed,
+   but there's no window left to print it in, and nothing warned of the folder beforehand.
+3. **An answer that could be read two ways can be called another molecule.** For `68o=266=`,
+   "buten-2-one" is Right and "butenone" gets "Can't tell". But "2-butenone", with that number
+   before the stem, is "A different molecule": the aldehyde but-2-enal.
+4. **Harmless: `6xwq` asks about "The drawing that you wiped",** though only a blank grid was wiped.
