@@ -1,4 +1,5 @@
 // Looks at drawings that don't fit, through the screen.
+import random { Rng }
 import system { FakeDisk }
 import extra/term_ui as ui
 import ./answers { Window }
@@ -74,4 +75,79 @@ test "C13 isn't cut to C1, or Cl to C" {
   expect (chain.count("C1"), chain.marks) == (1, "►")
   chloride = look_at(screen_after("o{"6".repeat(12)}8l266e", (81, 24)))
   expect (chloride.count("C"), chloride.count("C1"), chloride.marks) == (0, 1, "►")
+}
+
+fn Piece.moved(self, across: Int, down: Int) -> Piece {
+  Piece { ..self, column: @column + across, row: @row + down }
+}
+
+// Returns what a panel of this size should show of these pieces.
+fn cropped(pieces: [Piece], columns: Int, rows: Int) -> Seen {
+  var inside = List<Piece>(), beyond = Set<Text>()
+  for piece in pieces {
+    sides = [
+      ("▲", piece.row < 0),
+      ("▼", piece.row >= rows),
+      ("◄", piece.column < 0),
+      ("►", piece.end() > columns),
+    ].filter(side => side.1)
+
+    for (mark, _) in sides { beyond.add(mark) }
+    if sides.is_empty() { inside.push(piece) }
+  }
+
+  marks = ["▲", "▼", "◄", "►"].filter(mark => beyond.has(mark)).join("")
+  Seen { columns, rows, pieces: inside, marks }
+}
+
+// This doesn't know where the drawing was scrolled to, so it tries each place that it could be.
+fn is_view_of(seen: Seen, whole: Seen) -> Bool {
+  first = seen.pieces.first() else return not seen.marks.is_empty()
+  whole.pieces.filter(same => same.text == first.text).any(same => {
+    moved = whole.pieces.map(piece => piece.moved(first.column - same.column, first.row - same.row))
+    cropped(moved, seen.columns, seen.rows) == seen
+  })
+}
+
+// Each list draws mostly one way, and usually leaves a molecule that has a name.
+const strokes: List<List<Str>> = [
+  ["6", "66", "68l2", "62o8", "688==22", "699==11", "63=76", "3", "9"],
+  ["4", "44", "48b2", "42n8", "422==88", "47=3", "1", "7"],
+  ["2", "22", "26l4", "24o6", "266==44", "3", "1"],
+  ["8", "88", "86=4", "84b6", "9", "7"],
+]
+
+fn sprawling(edit rng: Rng) -> Text {
+  phrases = strokes[rng.below(strokes.size)]
+  drawn = List.filled_by(rng.below(14), _ => phrases[rng.below(phrases.size)]).join("")
+  drawn + "\t".repeat(rng.below(12))
+}
+
+fn check_every_view(seed: u64) {
+  var rng = random.new(seed), window = Window { session: ui.Session.new((320, 70)) }
+  _ = window.press(sprawling(edit rng))
+  if rng.below(3) == 0 { window.app.mark_saved("a long title, ".repeat(8).trim()) }
+  var views: List<Text> = ["", "e", "jj", "\t"]
+
+  // The stray hyphen makes it a wrong name, whose parent is numbered.
+  if window.app.analysis.name() is some(name) { views += ["a\x1b[200~-{name}\x1b[201~", "\r"] }
+  for keys in views {
+    whole = look_at(window.press(keys))
+    expect whole.marks == ""
+    for _ in 0..6 {
+      size = (5 + rng.below(130), 24 + rng.below(12))
+      var small = Window { app: window.app, session: ui.Session.new(size) }
+      screen = small.press("")
+
+      // In a very narrow window, the hints can take every row.
+      if size.0 < 40 and not screen.contains("╭ Name") { continue }
+      if not is_view_of(look_at(screen), whole) { panic("this misleads:\n{screen}") }
+    }
+  }
+}
+
+test "each view shows just the whole labels and bonds that fit, and marks where the rest are" (
+  seed: u64,
+) {
+  check_every_view(seed)
 }
