@@ -27,6 +27,8 @@
 16. **While the name is hidden, nothing gives it away but checking an answer.**
 17. **Hiding or showing the name changes nothing** in the drawing, in undo or in what counts as
     saved.
+18. **Part of a drawing never passes for all of it,** and no atom is shown with a number, an element
+    or hydrogens that it doesn't have.
 
 ## Other rules
 - The convention is the IUPAC 1979 order of rules, with 1993 spelling.
@@ -46,6 +48,8 @@
   Showing the name again doesn't reopen an explanation that hiding it closed.
 - A drawing that doesn't fit scrolls to the cursor, or after `e`, `j` or `k` to the numbered chain
   or ring. If that doesn't fit either, its C1 is shown.
+- A label that doesn't wholly fit is left blank, and counts as beyond that side. An atom beyond a
+  corner marks both sides.
 - At any width from 40 columns up, a bond between two atoms that are wholly on the screen shows all
   of its strokes. An upright triple bond at the drawing's left side counts as one more column to
   fit. A bond to an atom that's off the screen shows all of its strokes or none.

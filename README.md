@@ -36,6 +36,9 @@ on drawings of thousands of atoms: about 600 MB for a chain of 3,000.
 Try typing `668o26` for butan-2-ol, `631479` for cyclohexane, or `6666664482488o` and then `e` for
 the molecule above.
 
+If a drawing doesn't fit, ▲ ▼ ◄ ► on its border mark each side beyond which there's more of it. An
+atom's label is shown whole or not at all.
+
 ## What it names
 Hydrocarbons, halides, ethers, primary amines, alcohols, aldehydes, ketones and carboxylic acids,
 with any branching, at most one carbon ring (which may be benzene), and up to 100 atoms besides

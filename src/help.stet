@@ -132,6 +132,9 @@ pub fn show() -> Bool {
     ui.scroll("text", () => {
       ui.label("Keys", style: Style { color: :cyan, bold: true })
       for (pressed, meaning) in key_rows { item(pressed, meaning, mark_width: 9) }
+      ui.text(
+        "▲ ▼ ◄ ► on the drawing's border mark each side beyond which there's more of the drawing. Move the cursor there with Tab, or make the window larger."
+      )
       convention()
       answers()
       reach()

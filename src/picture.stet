@@ -1,6 +1,7 @@
 // Paints a sketch on the terminal's cells.
 import extra/tui { Color, Frame, Style }
 import ./analysis { Analysis }
+import ./border { Edge }
 import ./drawing { Drawing }
 import ./grid { Link, Point }
 import ./molecule { AtomId, Element, Order }
@@ -159,7 +160,23 @@ fn atom_label(analysis: Analysis, id: AtomId, highlight: Highlight?) -> Text {
   analysis.molecule.atoms[id].label()
 }
 
-pub fn paint(edit frame: Frame, sketch: Sketch, analysis: Analysis, highlight: Highlight?) {
+// Returns the sides of the canvas that these cells of one row reach beyond.
+fn edges_passed(columns: Span, row: Int, frame: Frame) -> List<Edge> {
+  Edge.all.filter(edge => match edge {
+    :top => row < 0
+    :bottom => row >= frame.rows
+    :left => columns.low < 0
+    :right => columns.high >= frame.columns
+  })
+}
+
+// Returns the sides beyond which there's more of the drawing.
+pub fn paint(
+  edit frame: Frame,
+  sketch: Sketch,
+  analysis: Analysis,
+  highlight: Highlight?,
+) -> List<Edge> {
   drawing = sketch.drawing
   subject: List<Point> = if highlight is some(shown) and shown.is_followed {
     shown.skeleton.atoms.map(id => drawing.atoms.key_at(id))
@@ -178,13 +195,22 @@ pub fn paint(edit frame: Frame, sketch: Sketch, analysis: Analysis, highlight: H
     paint_bond(edit frame, viewport, link, order, style)
   }
 
+  var cut = Set<Edge>()
   for point, _ in drawing.atoms {
     id = drawing.id_at(point)
     style = if highlight is some(shown) { shown.style([id]) } else { atom_style(analysis, id) }
     (column, row) = viewport.cell(point)
-    frame.put(column, row, atom_label(analysis, id, highlight), Style {
-      ..style,
-      reverse: point == sketch.cursor,
-    })
+    label = atom_label(analysis, id, highlight)
+    width = label.char_count()
+    passed = edges_passed(Span { low: column, high: column + width - 1 }, row, frame)
+    cut.extend(passed)
+    if passed.is_empty() {
+      frame.put(column, row, label, Style { ..style, reverse: point == sketch.cursor })
+    } else {
+      // Part of a label would read as another atom, and the grid's dot as none.
+      frame.put(column, row, " ".repeat(width), Style {})
+    }
   }
+
+  cut.keys()
 }

@@ -2,6 +2,7 @@
 import extra/term_ui as ui
 import extra/tui { Color, Run, Style }
 import ./app { App }
+import ./border
 import ./checking/check { Check, Outcome }
 import ./dialogs
 import ./keys
@@ -135,8 +136,14 @@ fn drawing_panel(app: App) {
   }
 
   unsaved = if app.has_unsaved_work() and not app.is_wiped() { " (unsaved)" } else { "" }
-  ui.panel("{app.title() else "Sketchpad"}{unsaved}{remark}", width: :fill, height: :fill, () => {
-    ui.canvas((edit frame) => picture.paint(edit frame, app.sketch(), app.analysis, highlight))
+  title = "{app.title() else "Sketchpad"}{unsaved}{remark}"
+  ui.row(width: :fill, height: :fill, () => {
+    ui.canvas((edit frame) => border.paint(edit frame, title, (edit inside) => {
+      picture.paint(edit inside, app.sketch(), app.analysis, highlight)
+    }))
+
+    // A canvas has no size of its own, so this keeps the border's rows in a short window.
+    ui.column(width: :fixed(0), height: :fixed(2), () => {})
   })
 }
 

@@ -48,7 +48,10 @@ test "an upright triple bond at the left edge has three strokes" {
   expect screen.contains("│ {name} ")
 
   // The top atom is alone in its row, so the bond is the only thing in the next.
-  rows = screen.cut_text("╰").0.lines()[1..].map(row => Text(row["│".size..].trim_suffix("│")))
+  rows = screen.cut_text("╰").0
+    .lines()[1..]
+    .map(row => row.replace("◄", "│").replace("►", "│"))
+    .map(row => Text(row["│".size..].trim_suffix("│")))
   top = rows.find_where(row => row.contains("C")) else panic("there's no atom")
   if rows.count(row => row.contains("C")) == 2 {
     expect rows[top + 1].trim() == "│││"
