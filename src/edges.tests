@@ -155,3 +155,8 @@ test "each view shows just the whole labels and bonds that fit, and marks where 
 ) {
   check_every_view(seed)
 }
+
+test "a dialog's box doesn't cut CH₂ to C or CH" {
+  expect not screen_after("{"6".repeat(12)}2{"4".repeat(12)}2{"6".repeat(12)}s").contains("─C╭")
+  expect not screen_after("{"6".repeat(12)}gy").contains("─CH│")
+}
