@@ -3,6 +3,7 @@ import random { Rng }
 import system { FakeDisk }
 import extra/term_ui as ui
 import ./answers { Window }
+import ./app { App, Dialog, Gallery }
 
 with Fs, Disk, FileInfo, FileControl = FakeDisk.new()
 
@@ -159,4 +160,52 @@ test "each view shows just the whole labels and bonds that fit, and marks where 
 test "a dialog's box doesn't cut CH₂ to C or CH" {
   expect not screen_after("{"6".repeat(12)}2{"4".repeat(12)}2{"6".repeat(12)}s").contains("─C╭")
   expect not screen_after("{"6".repeat(12)}gy").contains("─CH│")
+}
+
+// Each has the start of its title.
+const boxes: List<(Text, Dialog)> = [
+  ("Save as", :save),
+  ("Replace", :replace("p4")),
+  ("Replace", :replace("a title that's long enough to make the question take three of the rows")),
+  ("This drawing", :discard(:quit, :unsaved)),
+  ("This drawing", :discard(:open, :saved_copy_lost)),
+  ("Gallery", :open(Gallery { entries: [:saved("p4")], problem: none, has_agreed: true })),
+  ("Help", :help),
+]
+
+fn check_boxes(drawn: App, size: (Int, Int)) {
+  var window = Window { app: drawn, session: ui.Session.new(size) }
+  uncovered = look_at(window.press(""))
+  for (title, dialog) in boxes {
+    window.app.dialog = dialog
+    screen = window.press("")
+    above = screen.cut_text("╭ {title}").0
+    (top, left) = (above.count("\n"), (above.cut_last('\n').1 else above).char_count())
+    lines = screen.lines().map(line => line.char_list())
+    right = left + (lines[top][left..].find('╮') else panic("the box has no top"))
+    height = lines[top..].find_where(line => line.get(right) == '╯' and line[left] == '╰')
+    bottom = top + (height else panic("the box has no bottom"))
+    for piece in uncovered.pieces.map(inside => inside.moved(1, 1)) {
+      var shown: Text = "", is_covered = false
+      for column in piece.column..piece.end() {
+        if top <= piece.row <= bottom and left <= column <= right {
+          is_covered = true
+        } else {
+          shown.push_char(lines[piece.row][column])
+        }
+      }
+
+      expected = if is_covered { "" } else { piece.text[..] }
+      expect (title, size, shown.trim()) == (title, size, expected)
+    }
+  }
+}
+
+test "any box hides all of each label and bond that it touches, and nothing else" {
+  set_time_limit(120s)
+  var window = Window {}
+
+  // This fills the panel with labels, and with double and triple bonds.
+  _ = window.press("{"63==7".repeat(18)}2{"42==8".repeat(18)}2".repeat(5) + "\t".repeat(100))
+  for columns in 40..=130 { check_boxes(window.app, (columns, 20 + columns % 13)) }
 }
