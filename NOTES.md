@@ -49,7 +49,7 @@
 - A drawing that doesn't fit scrolls to the cursor, or after `e`, `j` or `k` to the numbered chain
   or ring. If that doesn't fit either, its C1 is shown.
 - A label that doesn't wholly fit is left blank, and counts as beyond that side. An atom beyond a
-  corner marks both sides.
+  corner marks both sides. A label or a bond that a dialog would partly cover is left blank too.
 - At any width from 40 columns up, a bond between two atoms that are wholly on the screen shows all
   of its strokes. An upright triple bond at the drawing's left side counts as one more column to
   fit. A bond to an atom that's off the screen shows all of its strokes or none.

@@ -2,10 +2,11 @@
 // files.
 import io
 import extra/term_ui as ui
-import extra/tui { Style }
-import ./app { App, Departure, Entry, Gallery, Risk }
+import extra/tui { Run, Style }
+import ./app { App, Departure, Dialog, Entry, Gallery, Risk }
 import ./examples { Example }
 import ./help
+import ./picture { Area }
 import ./shelf { Title }
 
 pub fn show(edit app: App, folder: Path) {
@@ -20,6 +21,33 @@ pub fn show(edit app: App, folder: Path) {
   }
 }
 
+const question_columns = 50
+const gallery_columns = 60
+const gallery_percent_of_rows = 85
+
+// Returns the cells that a dialog's box covers, on a screen of this size. term_ui doesn't say, so
+// this follows its layout, and a test compares the two.
+pub fn area_of(dialog: Dialog, columns: Size, rows: Size) -> Area? {
+  // A question has a border, a blank row and a hint besides its own rows.
+  (width, height): (Int, Int) = match dialog {
+    :save | :discard(_, :unsaved) => (question_columns, 4 + 1)
+    :discard(_, :saved_copy_lost) => (question_columns, 4 + 3)
+    :replace(title) => (
+      question_columns,
+      4 + tui.wrap([Run { text: title_taken(title) }], question_columns - 4).size,
+    )
+    :open(_) => (gallery_columns, rows * gallery_percent_of_rows / 100)
+    :help => (help.most_columns, rows)
+    :answer => return none
+  }
+
+  Area { column: (columns - width) / 2, row: (rows - height) / 2, columns: width, rows: height }
+}
+
+fn question(name: Str, title: Str, children: fn()) {
+  ui.dialog(name, title, width: :fixed(question_columns), gap: 1, children)
+}
+
 fn cancel_on_escape(edit app: App, hint: Str) {
   ui.label("{hint}  Esc cancel", style: Style { dim: true })
   if ui.is_pressed(:escape) { app.dialog = none }
@@ -31,7 +59,7 @@ pub fn start_saving(edit app: App) {
 }
 
 fn save_dialog(edit app: App, folder: Path) {
-  ui.dialog("save", "Save as", gap: 1, () => {
+  question("save", "Save as", () => {
     if ui.text_input("title", edit app.typed_title, placeholder: "a title, such as problem 4") {
       match Title.of(app.typed_title.trim()) {
         some(title) => save(edit app, folder, title, app.permission_for(title))
@@ -59,9 +87,11 @@ fn save(edit app: App, folder: Path, title: Title, permission: shelf.Permission)
   app.mark_saved(title)
 }
 
+fn title_taken(title: Title) -> Text { "Something else is already saved as “{title}”." }
+
 fn replace_dialog(edit app: App, folder: Path, title: Title) {
-  ui.dialog("replace", "Replace it?", gap: 1, () => {
-    ui.text("Something else is already saved as “{title}”.")
+  question("replace", "Replace it?", () => {
+    ui.text(title_taken(title))
     if ui.is_pressed(:char('y')) { save(edit app, folder, title, :anything) }
     if ui.is_pressed(:char('n')) { app.dialog = :save }
     cancel_on_escape(edit app, "y replace  n choose another title")
@@ -114,7 +144,7 @@ fn show_gallery(edit app: App, folder: Path, has_agreed: Bool) {
 
 fn discard_dialog(edit app: App, folder: Path, departure: Departure, risk: Risk) {
   subject = if app.is_wiped() { "The drawing that you wiped" } else { "This drawing" }
-  ui.dialog("discard", "{subject} isn't saved", gap: 1, () => {
+  question("discard", "{subject} isn't saved", () => {
     if risk is :saved_copy_lost { ui.text("The saved copy is missing or has changed.") }
     ui.text(if departure == :quit { "Quit and lose it?" } else { "Open another and lose it?" })
     if ui.is_pressed(:char('y')) { depart(edit app, folder, departure, has_agreed: true) }
@@ -130,29 +160,36 @@ fn discard_dialog(edit app: App, folder: Path, departure: Departure, risk: Risk)
 
 fn gallery_dialog(edit app: App, folder: Path, gallery: Gallery) {
   entries = gallery.entries
-  ui.dialog("gallery", "Gallery", width: :fixed(60), height: :percent(85), gap: 1, () => {
-    if gallery.problem is some(problem) { ui.text(problem, style: Style { color: :yellow }) }
-    app.choice = ui.list(
-      "drawings",
-      entries.size,
-      app.choice,
-      index => ui.label(match entries[index] {
-        :saved(title) => "Yours    {title}"
-        :example(example) => "Example  {example.title}"
-      }),
-    )
+  ui.dialog(
+    "gallery",
+    "Gallery",
+    width: :fixed(gallery_columns),
+    height: :percent(gallery_percent_of_rows),
+    gap: 1,
+    () => {
+      if gallery.problem is some(problem) { ui.text(problem, style: Style { color: :yellow }) }
+      app.choice = ui.list(
+        "drawings",
+        entries.size,
+        app.choice,
+        index => ui.label(match entries[index] {
+          :saved(title) => "Yours    {title}"
+          :example(example) => "Example  {example.title}"
+        }),
+      )
 
-    if ui.is_pressed(:enter) {
-      // The drawing's file may have gone while the gallery was open.
-      if not gallery.has_agreed and risk_of_leaving(app, folder) is some(risk) {
-        ask_before_leaving(edit app, :open, risk)
-      } else {
-        open_entry(edit app, folder, entries[app.choice])
+      if ui.is_pressed(:enter) {
+        // The drawing's file may have gone while the gallery was open.
+        if not gallery.has_agreed and risk_of_leaving(app, folder) is some(risk) {
+          ask_before_leaving(edit app, :open, risk)
+        } else {
+          open_entry(edit app, folder, entries[app.choice])
+        }
       }
-    }
 
-    cancel_on_escape(edit app, "↑↓ choose  Enter open")
-  })
+      cancel_on_escape(edit app, "↑↓ choose  Enter open")
+    },
+  )
 }
 
 fn open_entry(edit app: App, folder: Path, entry: Entry) {

@@ -125,10 +125,12 @@ fn reach() {
   }
 }
 
+pub const most_columns = 90
+
 // Returns true when the user closes it.
 pub fn show() -> Bool {
   var is_closed = false
-  ui.dialog("help", "Help", width: :at_most(90), height: :fill, () => {
+  ui.dialog("help", "Help", width: :at_most(most_columns), height: :fill, () => {
     ui.scroll("text", () => {
       ui.label("Keys", style: Style { color: :cyan, bold: true })
       for (pressed, meaning) in key_rows { item(pressed, meaning, mark_width: 9) }

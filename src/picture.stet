@@ -29,6 +29,9 @@ fn Span.fits(self, room: Int) -> Bool { @high - @low < room }
 
 fn Span.centering_shift(self, room: Int) -> Int { (room - 1 - (@high - @low)) / 2 - @low }
 
+// A rectangle of cells, by its top left corner and its size.
+pub data Area { column: Int, row: Int, columns: Int, rows: Int }
+
 // One axis of the canvas. `label` is how many cells an atom takes along it. At the coordinates in
 // `overhangs`, a bond also takes the cell on each side of the grid's point.
 data Axis { room: Int, step: Int, label: Int, overhangs: List<Int> = [] }
@@ -90,6 +93,35 @@ fn paint_dots(edit frame: Frame, viewport: Viewport) {
   }
 }
 
+// A label, or a bond's strokes. Part of one would pass for another atom, or for a lower order.
+data Symbol { column: Int, row: Int, text: Text }
+
+fn Symbol.end(self) -> Int { @column + @text.char_count() }
+
+fn Symbol.is_beyond(self, edge: Edge, frame: Frame) -> Bool {
+  match edge {
+    :top => @row < 0
+    :bottom => @row >= frame.rows
+    :left => @column < 0
+    :right => @end() > frame.columns
+  }
+}
+
+fn Symbol.touches(self, area: Area) -> Bool {
+  area.row <= @row < area.row + area.rows
+    and area.column < @end()
+    and @column < area.column + area.columns
+}
+
+// Paints all of it, or else blanks, since the grid's dot would say that there's no atom.
+fn Symbol.paint(self, edit frame: Frame, cover: Area?, style: Style) {
+  if Edge.all.any(edge => @is_beyond(edge, frame)) or (cover is some(area) and @touches(area)) {
+    return frame.put(@column, @row, " ".repeat(@text.char_count()), Style {})
+  }
+
+  frame.put(@column, @row, @text, style)
+}
+
 // By order. These are box-drawing characters, and the diagonals are escaped because they look like
 // slashes.
 const level_bonds = ["─", "═", "≡"]
@@ -97,7 +129,14 @@ const upright_bonds = ["│", "║", "│││"]
 const falling_bonds = ["\u{2572}", "\u{2572}\u{2572}", "\u{2572}\u{2572}\u{2572}"]
 const rising_bonds = ["\u{2571}", "\u{2571}\u{2571}", "\u{2571}\u{2571}\u{2571}"]
 
-fn paint_bond(edit frame: Frame, viewport: Viewport, link: Link, order: Order, style: Style) {
+fn paint_bond(
+  edit frame: Frame,
+  viewport: Viewport,
+  cover: Area?,
+  link: Link,
+  order: Order,
+  style: Style,
+) {
   (column, row) = viewport.cell(link.from)
   if link.from.y == link.to.y {
     // The atom's label is painted over the start of this.
@@ -107,11 +146,8 @@ fn paint_bond(edit frame: Frame, viewport: Viewport, link: Link, order: Order, s
   slope = link.to.x - link.from.x
   glyphs = if slope > 0 { falling_bonds } else if slope < 0 { rising_bonds } else { upright_bonds }
   strokes = glyphs[order - 1]
-  width = strokes.char_count()
-  first = column + slope * columns_per_step / 2 - (width - 1) / 2
-
-  // With only some of its strokes, a bond that runs off the canvas would pass for a lower order.
-  if 0 <= first <= frame.columns - width { frame.put(first, row + 1, strokes, style) }
+  first = column + slope * columns_per_step / 2 - (strokes.char_count() - 1) / 2
+  Symbol { column: first, row: row + 1, text: strokes }.paint(edit frame, cover, style)
 }
 
 table element_color(element: Element) -> Color {
@@ -160,22 +196,13 @@ fn atom_label(analysis: Analysis, id: AtomId, highlight: Highlight?) -> Text {
   analysis.molecule.atoms[id].label()
 }
 
-// Returns the sides of the canvas that these cells of one row reach beyond.
-fn edges_passed(columns: Span, row: Int, frame: Frame) -> List<Edge> {
-  Edge.all.filter(edge => match edge {
-    :top => row < 0
-    :bottom => row >= frame.rows
-    :left => columns.low < 0
-    :right => columns.high >= frame.columns
-  })
-}
-
-// Returns the sides beyond which there's more of the drawing.
+// Returns the sides beyond which there's more of the drawing. `cover` is where a dialog will be.
 pub fn paint(
   edit frame: Frame,
   sketch: Sketch,
   analysis: Analysis,
   highlight: Highlight?,
+  cover: Area?,
 ) -> List<Edge> {
   drawing = sketch.drawing
   subject: List<Point> = if highlight is some(shown) and shown.is_followed {
@@ -192,25 +219,20 @@ pub fn paint(
       none => bond_style(sketch, analysis, link)
     }
 
-    paint_bond(edit frame, viewport, link, order, style)
+    paint_bond(edit frame, viewport, cover, link, order, style)
   }
 
-  var cut = Set<Edge>()
+  var cut = List<Edge>()
   for point, _ in drawing.atoms {
     id = drawing.id_at(point)
     style = if highlight is some(shown) { shown.style([id]) } else { atom_style(analysis, id) }
     (column, row) = viewport.cell(point)
-    label = atom_label(analysis, id, highlight)
-    width = label.char_count()
-    passed = edges_passed(Span { low: column, high: column + width - 1 }, row, frame)
-    cut.extend(passed)
-    if passed.is_empty() {
-      frame.put(column, row, label, Style { ..style, reverse: point == sketch.cursor })
-    } else {
-      // Part of a label would read as another atom, and the grid's dot as none.
-      frame.put(column, row, " ".repeat(width), Style {})
+    label = Symbol { column, row, text: atom_label(analysis, id, highlight) }
+    label.paint(edit frame, cover, Style { ..style, reverse: point == sketch.cursor })
+    for edge in Edge.all {
+      if label.is_beyond(edge, frame) { cut.push_unique(edge) }
     }
   }
 
-  cut.keys()
+  cut
 }

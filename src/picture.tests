@@ -61,7 +61,7 @@ fn check_picture(pad: Sketch, analysis: Analysis, highlight: Highlight?, size: (
   }
 
   var frame = Frame.new(size)
-  _ = paint(edit frame, pad, analysis, highlight)
+  _ = paint(edit frame, pad, analysis, highlight, cover: none)
   canvas = Canvas {
     lines: frame.text().lines().map(line => line.char_list()),
     viewport: viewport_for(drawing, subject, frame),

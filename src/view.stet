@@ -7,7 +7,7 @@ import ./checking/check { Check, Outcome }
 import ./dialogs
 import ./keys
 import ./naming/spelling { Part, Role }
-import ./picture
+import ./picture { Area }
 import ./shelf
 
 const muted = Style { dim: true }
@@ -100,13 +100,26 @@ pub fn show(edit app: App, folder: Path) {
       and saved == marked.sketch().drawing
   }
 
+  is_answering = app.dialog is some(:answer)
+  ui.with_size((columns, rows) => {
+    cover = if app.dialog is some(dialog) { dialogs.area_of(dialog, columns, rows) } else { none }
+    panels_and_hints(edit app, cover)
+  })
+
+  if is_answering { return }
+  if app.dialog is none { handle_drawing_keys(edit app, folder) }
+  dialogs.show(edit app, folder)
+}
+
+// `cover` is the part of the screen that a dialog will be drawn over.
+fn panels_and_hints(edit app: App, cover: Area?) {
   ui.with_size((columns, rows) => if columns >= wide_screen {
     ui.row(height: :fill, () => {
-      drawing_panel(app)
+      drawing_panel(app, cover)
       ui.column(width: :percent(42), () => name_panel(app, most_rows: rows / 4))
     })
   } else {
-    drawing_panel(app)
+    drawing_panel(app, cover)
     name_panel(app, most_rows: rows / 7)
   })
 
@@ -122,12 +135,9 @@ pub fn show(edit app: App, folder: Path) {
       drawing_hints[..]
     },
   )
-
-  if app.dialog is none { handle_drawing_keys(edit app, folder) }
-  dialogs.show(edit app, folder)
 }
 
-fn drawing_panel(app: App) {
+fn drawing_panel(app: App, cover: Area?) {
   highlight = app.highlight()
   remark = match highlight {
     none => ""
@@ -137,9 +147,12 @@ fn drawing_panel(app: App) {
 
   unsaved = if app.has_unsaved_work() and not app.is_wiped() { " (unsaved)" } else { "" }
   title = "{app.title() else "Sketchpad"}{unsaved}{remark}"
+
+  // The panel is at the screen's top left, and the picture is inside its border.
+  covered = cover.map(area => Area { ..area, column: area.column - 1, row: area.row - 1 })
   ui.row(width: :fill, height: :fill, () => {
     ui.canvas((edit frame) => border.paint(edit frame, title, (edit inside) => {
-      picture.paint(edit inside, app.sketch(), app.analysis, highlight)
+      picture.paint(edit inside, app.sketch(), app.analysis, highlight, covered)
     }))
 
     // A canvas has no size of its own, so this keeps the border's rows in a short window.
