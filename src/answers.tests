@@ -164,6 +164,20 @@ test "side groups and multipliers" {
   )
 }
 
+test "a side group with nothing on it needs no brackets, unless it's straight after a prefix" {
+  expect_verdicts("66666o66666", "1-(pentyloxy)pentane", right, "1-pentyloxypentane")
+  expect_verdicts("6=669=63=14=7", "(prop-2-enyl)benzene", right, "prop-2-enylbenzene")
+  expect_verdicts(
+    "66666o669=63=14=7",
+    "[(pentyloxy)methyl]benzene",
+    right,
+    "(pentyloxymethyl)benzene",
+  )
+  expect_verdicts("l66o6", "chloro(methoxy)methane", wrong_name, """
+    chloromethoxymethane | Your “methoxy” should be “(methoxy)”.
+    """)
+}
+
 test "checking changes nothing, and the verdict lasts until the drawing changes" {
   run_as_written()
   var window = Window {}
