@@ -30,15 +30,22 @@ const arms: List<Str> = [
   "I", "OC",
 ]
 
-// Returns a molecule whose name may well turn on how a book alphabetizes its side groups.
-fn bookish(edit rng: Rng) -> Molecule {
+// Picks a center, and puts a piece at each of its @ signs.
+fn assembled(centers: [Str], pieces: [Str], edit rng: Rng) -> Molecule {
   var structure: Text = ""
-  for char in hubs[rng.below(hubs.size)].chars {
-    if char == '@' { structure += arms[rng.below(arms.size)] } else { structure.push_char(char) }
+  for char in centers[rng.below(centers.size)].chars {
+    if char == '@' {
+      structure += pieces[rng.below(pieces.size)]
+    } else {
+      structure.push_char(char)
+    }
   }
 
   specimens.shuffled(smiles.read(structure), edit rng)
 }
+
+// Returns a molecule whose name may well turn on how a book alphabetizes its side groups.
+fn bookish(edit rng: Rng) -> Molecule { assembled(hubs, arms, edit rng) }
 
 fn any_molecule(edit rng: Rng) -> Molecule {
   match rng.below(3) {
@@ -155,4 +162,36 @@ test "the program's name is Right with its first ending's numbers before the ste
   (locants, some(ending)) = rest.cut('-') else panic("a word follows the numbers")
   answer = "{prefixes}{if prefixes.is_empty() { "" } else { "-" }}{locants}-{stem}{ending}"
   expect (answer, check.heading(outcome_for(answer, drawn))) == (answer, "Right")
+}
+
+// These put groups side by side, with and without numbers, on a parent and on a side group.
+const bracket_hubs: List<Str> = [
+  "C(@)@", "OC(@)@", "C1=CC=CC=C1@", "OC1C(@)CCC1@", "OCC(CO)C(@)@", "OC(=O)C1CC1C(@)@",
+  "OC(=O)C(@)C(@)C(=O)O",
+]
+
+const bracket_arms: List<Str> = [
+  "Cl", "OC", "OCCCCC", "OC=C", "OCC=C", "CC=C", "C2CC=CCC2", "OC2CC2", "C(=O)C2CC2", "C(=O)C=C",
+  "CCCCCCCCCC", "OCC(C)CCC",
+]
+
+test "brackets can be left out just where the help says" (seed: u64) {
+  var rng = random.new(seed)
+  for index in 0..10 {
+    drawn = if index == 0 {
+      any_molecule(edit rng)
+    } else {
+      assembled(bracket_hubs, bracket_arms, edit rng)
+    }
+
+    if reach.expected_obstacle(drawn) is not none { continue }
+    var slow = Model(drawn)
+    parent = slow.parent()
+    slow.omission = :where_allowed
+    allowed = slow.name(parent)
+    expect (allowed, check.heading(outcome_for(allowed, drawn))) == (allowed, "Right")
+    slow.omission = :everywhere
+    careless = slow.name(parent)
+    expect (careless, outcome_for(careless, drawn) is :right) == (careless, careless == allowed)
+  }
 }

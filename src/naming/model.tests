@@ -36,6 +36,9 @@ pub fn groups_at(specimen: Molecule, carbon: AtomId) -> List<Kind> {
   if specimen.atoms[carbon].label() == "C" { [:ketone] } else { [:aldehyde] }
 }
 
+// Where a student leaves out the brackets around a side group that has nothing on it.
+pub type Omission = nowhere | where_allowed | everywhere
+
 pub type Model {
   pub specimen: Molecule,
   // From the highest priority down.
@@ -47,6 +50,7 @@ pub type Model {
   // a route to name a side group after, whether or not it's the best.
   pub book_names: Map<Text, Text> = Map(),
   pub forced_side: (AtomId, List<AtomId>)? = none,
+  pub omission: Omission = :nowhere,
 }
 
 // The molecule has to be one that the help covers.
@@ -143,7 +147,7 @@ pub fn Route.figures(self) -> List<List<Int>> {
 }
 
 // A prefix's name. The fields are in the order that alphabetizes it.
-pub data Word { letters: List<u8>, numbers: List<Int>, text: Text, is_compound: Bool }
+pub data Word { letters: List<u8>, numbers: List<Int>, text: Text, is_compound: Bool, has_nothing_on_it: Bool }
 
 Word is Ordered
 
@@ -154,7 +158,7 @@ fn word(text: Str, is_compound: Bool = false) -> Word {
   }
 
   counted = text.replace("sec-butyl", "butyl").replace("tert-butyl", "butyl")
-  Word { letters: counted.bytes.filter(byte => byte.is_letter()), numbers, text, is_compound }
+  Word { letters: counted.bytes.filter(byte => byte.is_letter()), numbers, text, is_compound, has_nothing_on_it: not is_compound }
 }
 
 // Returns a route's substituents and their locants, in alphabetical order.
@@ -275,7 +279,8 @@ fn Model.acyl(self, with_oxygen: Route) -> Word {
 }
 
 fn linked(beyond: Word, link: Str) -> Word {
-  word((if beyond.is_compound { bracketed(beyond.text) } else { beyond.text }) + link, true)
+  text = (if beyond.is_compound { bracketed(beyond.text) } else { beyond.text }) + link
+  Word { ..word(text, true), has_nothing_on_it: beyond.has_nothing_on_it }
 }
 
 fn bracketed(text: Str) -> Text {
@@ -316,13 +321,20 @@ fn Model.prefixes(self, route: Route, is_numbered: Bool) -> Text {
     }
 
     is_halogen = prefix.text is "fluoro" | "chloro" | "bromo" | "iodo"
+    follows_a_prefix = not is_numbered and not written.is_empty()
+    is_omitted = prefix.has_nothing_on_it and match @omission {
+      :nowhere => false
+      :where_allowed => count == 1 and not follows_a_prefix
+      :everywhere => true
+    }
+
     has_brackets = prefix.is_compound
       or not prefix.numbers.is_empty()
       or (count > 1 and is_long(prefix.text))
-      or (not is_numbered and not written.is_empty() and not is_halogen)
+      or (follows_a_prefix and not is_halogen)
     numbers: Text = if is_numbered { "{with_commas(same.map(each => each.1))}-" } else { "" }
     written.push(
-      numbers + multiplier + if has_brackets { bracketed(prefix.text) } else { prefix.text }
+      numbers + multiplier + if has_brackets and not is_omitted { bracketed(prefix.text) } else { prefix.text }
     )
   }
 
