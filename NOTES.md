@@ -80,7 +80,8 @@
 - Any mistake inside a side group, but for its hyphens, is a mistake in that group's name. A
   misnamed group is alphabetized by its right name for rules 10 and 11.
 - A wrong hyphen, bracket, vowel or order of numbers is a mistake in the spelling. Brackets around
-  isopropyl and the other book names are optional.
+  isopropyl and the other book names are optional, even with a multiplier, but not straight after
+  another prefix: chloro(vinyloxy)methanol.
 - A rival's group takes a book name for rules 10 and 11 if I used that name. If the letters tie,
   butyl comes before sec-butyl, and that before tert-butyl.
 - An aldehyde keeps its hydrogen, so butan-2-al is impossible. A ketone's number that's left out

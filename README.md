@@ -66,6 +66,9 @@ good as the program's, in any mix:
   both for their order and for rules 10 and 11.
 - As whole names: acetone, formaldehyde, acetaldehyde, formic acid, acetic acid and toluene.
 - A needless number, as in ethan-1-ol.
+- No brackets around a side group that has nothing on it and no multiplier: 1-pentyloxypentane,
+  (pentyloxymethyl)benzene. They're still needed straight after another prefix, as in
+  chloro(methoxy)methane.
 - One number left out of the ending, if only one molecule could be meant (butanone, propenal).
   Failing that, it means 1 in a ring, ethanol, ethanamine, propene or propyne (3-methylcyclohexene,
   2-chloroethanol).

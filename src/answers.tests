@@ -267,7 +267,16 @@ test "the hints show a" {
 test "the help gives the spellings that are read" {
   var window = Window { session: ui.Session.new((100, 140)) }
   help = window.press("?")
-  for words in ["Check your own name", "4-penten-2-ol", "sec-butyl", "toluene", "“Can't"] {
+  for words in [
+    "Check your own name",
+    "4-penten-2-ol",
+    "sec-butyl",
+    "toluene",
+    "“Can't",
+    "needs brackets",
+    "1-pentyloxypentane",
+    "tetra drops in tetrol and tetramine",
+  ] {
     expect help.contains(words)
   }
 }

@@ -86,6 +86,10 @@ fn convention() {
   bullet(
     "A chain of one carbon has no numbers. Nor do names like ethanol, propene, cyclohexene, cyclohexanol and methylbenzene, but a second group brings them back: 2-methylcyclohexan-1-ol."
   )
+  bullet(
+    "A side group needs brackets if it has something on it, as in (2-chloroethyl). With a multiplier, so do the likes of di(prop-2-enyl), bis(pentyloxy) and di(decyl). Any but a halogen needs them straight after another prefix, as in chloro(methoxy)methane."
+  )
+  bullet("The a of tetra drops in tetrol and tetramine, and before any other a or o of an ending.")
   bullet("Phenol, aniline, benzaldehyde and benzoic acid keep their traditional names.")
 
   heading("If your book differs")
@@ -107,6 +111,9 @@ fn answers() {
   )
   bullet("As whole names: {books.whole_names.keys().join(", ")}.")
   bullet("A needless number, as in ethan-1-ol.")
+  bullet(
+    "No brackets around a side group that has nothing on it and no multiplier, unless it's straight after another prefix: 1-pentyloxypentane, (pentyloxymethyl)benzene."
+  )
   bullet(
     "One number left out of the ending, if only one molecule could be meant (butanone, propenal). Failing that, it means 1 in a ring, ethanol, ethanamine, propene or propyne (3-methylcyclohexene, 2-chloroethanol)."
   )

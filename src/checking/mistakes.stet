@@ -197,10 +197,16 @@ fn is_well_spelled(mention: Mention, prefix: Prefix, index: Int, backbone: Backb
     allowed.push(Prefix(prefix.text, :simple).multiplied(mention.count, could_merge))
   }
 
-  // A book's name may stand alone, or in the brackets of the name that it replaces.
+  // One group with nothing on it needs brackets only straight after another prefix.
+  if mention.count == 1
+      and not mention.side.has_prefixes()
+      and (mention.is_numbered() or not could_merge) {
+    allowed.push(prefix.text)
+  }
+
+  // A book's name may keep the brackets of the name that it replaces.
   if is_book_name(mention.side) {
     allowed.extend([
-      prefix.multiplied(mention.count, needs_brackets: false),
       prefix.multiplied(mention.count, needs_brackets: true),
       Prefix(prefix.text, :compound).multiplied(mention.count, needs_brackets: true),
     ])

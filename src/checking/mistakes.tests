@@ -27,7 +27,7 @@ test "the program's own names have no mistake" (seed: u64) {
   }
 }
 
-test "nor have numbers that are moved, needless or left out" {
+test "nor have numbers that are moved, needless or left out, or brackets that are left out" {
   for answer in [
     " 2-Butanol ",
     "1,3-butadiene",
@@ -54,6 +54,8 @@ test "nor have numbers that are moved, needless or left out" {
     "1-(cyclohexenyl)ethanone",
     "2-cyclohexenylethanol",
     "2-methyl butane",
+    "1-pentyloxyhexane",
+    "2-prop-2-en-1-ylphenol",
   ] {
     expect mistake_in(answer) is none
   }
@@ -146,7 +148,9 @@ test "and then any other spelling" {
     1,4-di(chloromethyl)benzene      | should be “1,4-bis(chloromethyl)”
     2-(methyl)butane                 | should be “2-methyl”
     chloromethoxymethane             | Your “methoxy” should be “(methoxy)”.
-    1-pentyloxyhexane                | should be “1-(pentyloxy)”
+    chlorovinyloxymethanol           | Your “vinyloxy” should be “(vinyloxy)”.
+    1,2-dipentyloxyhexane            | should be “1,2-bis(pentyloxy)”
+    1-(2-methylpentyl)oxyheptane     | should be “1-[(2-methylpentyl)oxy]”
     butane-2-ol                      | Your “butane-2-ol” should be “butan-2-ol”.
     but-1,3-diene                    | should be “buta-1,3-diene”
     butane-3,1-diol                  | should be “butane-1,3-diol”

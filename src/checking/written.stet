@@ -79,6 +79,10 @@ pub data Side {
   tail: Str = "",
 }
 
+pub fn Side.has_prefixes(self) -> Bool {
+  @core is :carbons(backbone) and not backbone.mentions.is_empty()
+}
+
 // Returns the order of the bond that attaches the side group.
 pub fn Side.order(self) -> Order {
   match @core {

@@ -147,7 +147,13 @@ pub fn Route.figures(self) -> List<List<Int>> {
 }
 
 // A prefix's name. The fields are in the order that alphabetizes it.
-pub data Word { letters: List<u8>, numbers: List<Int>, text: Text, is_compound: Bool, has_nothing_on_it: Bool }
+pub data Word {
+  letters: List<u8>,
+  numbers: List<Int>,
+  text: Text,
+  is_compound: Bool,
+  has_nothing_on_it: Bool,
+}
 
 Word is Ordered
 
@@ -158,7 +164,13 @@ fn word(text: Str, is_compound: Bool = false) -> Word {
   }
 
   counted = text.replace("sec-butyl", "butyl").replace("tert-butyl", "butyl")
-  Word { letters: counted.bytes.filter(byte => byte.is_letter()), numbers, text, is_compound, has_nothing_on_it: not is_compound }
+  Word {
+    letters: counted.bytes.filter(byte => byte.is_letter()),
+    numbers,
+    text,
+    is_compound,
+    has_nothing_on_it: not is_compound,
+  }
 }
 
 // Returns a route's substituents and their locants, in alphabetical order.
@@ -334,7 +346,9 @@ fn Model.prefixes(self, route: Route, is_numbered: Bool) -> Text {
       or (follows_a_prefix and not is_halogen)
     numbers: Text = if is_numbered { "{with_commas(same.map(each => each.1))}-" } else { "" }
     written.push(
-      numbers + multiplier + if has_brackets and not is_omitted { bracketed(prefix.text) } else { prefix.text }
+      numbers
+        + multiplier
+        + if has_brackets and not is_omitted { bracketed(prefix.text) } else { prefix.text }
     )
   }
 
