@@ -178,6 +178,21 @@ test "a side group with nothing on it needs no brackets, unless it's straight af
     """)
 }
 
+test "writing allyloxy isn't writing allyl" {
+  answer = "3-allyloxy-3-[1-(hydroxymethyl)but-3-enyl]-2,4-dimethylpentane-1,5-diol"
+  expect screen_for("o668268o888=2222244o66666=444868266o", answer).contains("Verdict: Right  ")
+}
+
+test "writing vinyloxy isn't writing vinyl" {
+  drawing = "o668f268o88=222244o6666=44868f266o"
+  loser = "2,4-difluoro-3-[1-(hydroxymethyl)prop-2-enyl]-3-vinyloxypentane-1,5-diol"
+  shown = panel(screen_for(drawing, loser))
+  expect shown.contains("by rule 10,")
+    and shown.contains("your fluoro against the winner's ethenyl.")
+  winner = "2-ethenyl-4-fluoro-3-(1-fluoro-2-hydroxyethyl)-3-vinyloxypentane-1,5-diol"
+  expect screen_for(drawing, winner).contains("Verdict: Right  ")
+}
+
 test "checking changes nothing, and the verdict lasts until the drawing changes" {
   run_as_written()
   var window = Window {}
