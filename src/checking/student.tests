@@ -18,6 +18,9 @@ const book_names: List<(Text, Text)> = [
   ("ethenyl", "vinyl"),
   ("prop-2-enyl", "allyl"),
   ("phenylmethyl", "benzyl"),
+  ("ethenyloxy", "vinyloxy"),
+  ("prop-2-enyloxy", "allyloxy"),
+  ("phenylmethoxy", "benzyloxy"),
 ]
 
 const hubs: List<Str> = [
@@ -25,10 +28,12 @@ const hubs: List<Str> = [
   "OCC(CO)C(C(@)CCCC)C(@)CCCC",
 ]
 
-const arms: List<Str> = [
-  "C(C)C", "CC(C)C", "C(C)CC", "C(C)(C)C", "C=C", "CC=C", "CC2=CC=CC=C2", "C", "CC", "CCCC", "Cl",
-  "I", "OC",
+const book_arms: List<Str> = [
+  "C(C)C", "CC(C)C", "C(C)CC", "C(C)(C)C", "C=C", "CC=C", "CC2=CC=CC=C2", "OC=C", "OCC=C",
+  "OCC2=CC=CC=C2",
 ]
+
+const arms: List<Str> = book_arms + ["C", "CC", "CCCC", "Cl", "I", "OC"]
 
 // Picks a center, and puts a piece at each of its @ signs.
 fn assembled(centers: [Str], pieces: [Str], edit rng: Rng) -> Molecule {
@@ -95,19 +100,14 @@ fn expected_mistake(slow: Model, mine: Route) -> (Topic, Text)? {
 }
 
 // Returns the topic of the mistake that was found.
-fn check_any_parent(edit rng: Rng) -> Topic? {
-  drawn = any_molecule(edit rng)
-  if reach.expected_obstacle(drawn) is not none { return none }
-  var slow = Model(drawn)
-  mine = any_route(slow, edit rng)
-
-  // Only the book names that the answer has can count.
-  slow.book_names = Map.of_pairs(book_names.filter(_ => rng.below(3) > 0))
+fn check_parent(take slow: Model, mine: Route, known: [(Text, Text)]) -> Topic? {
+  // Only the book names that the answer has can count, and an ether's is a name of its own.
+  slow.book_names = Map.of_pairs(known)
   answer = slow.name(mine)
-  slow.book_names.retain((_, book) => answer.contains(book))
+  slow.book_names.retain((_, book) => answer.count(book) > answer.count("{book}oxy"))
   if slow.name(mine) != answer { return none }
 
-  outcome = outcome_for(answer, drawn)
+  outcome = outcome_for(answer, slow.specimen)
   (topic, ending) = expected_mistake(slow, mine) else {
     expect (answer, check.heading(outcome)) == (answer, "Right")
     return none
@@ -120,6 +120,31 @@ fn check_any_parent(edit rng: Rng) -> Topic? {
   topic
 }
 
+fn check_any_parent(edit rng: Rng) -> Topic? {
+  drawn = any_molecule(edit rng)
+  if reach.expected_obstacle(drawn) is not none { return none }
+  slow = Model(drawn)
+  mine = any_route(slow, edit rng)
+  check_parent(slow, mine, book_names.filter(_ => rng.below(3) > 0))
+}
+
+// Checks the name after each chain that ties with the parent until rule 10.
+fn check_finalists(structure: Str) {
+  drawn = smiles.read(structure)
+  if reach.expected_obstacle(drawn) is not none { return }
+  slow = Model(drawn)
+  best = slow.parent().figures()
+  for route in slow.chains.map(path => slow.route(path)) {
+    if route.figures() == best { _ = check_parent(slow, route, book_names) }
+  }
+}
+
+test "no book name changes how a rival's other groups are alphabetized" {
+  set_time_limit(120s)
+  (written, rivals, plain) = (each(book_arms), each(book_arms), each("Cl", "C"))
+  check_finalists("OCC({plain})C({written})(C({rivals})CO)C({plain})CO")
+}
+
 test "a name after any chain or ring gets the first mistake that the model finds" (seed: u64) {
   var rng = random.new(seed)
   for _ in 0..2 { _ = check_any_parent(edit rng) }
@@ -129,7 +154,7 @@ test "a name after any chain or ring gets the first mistake that the model finds
 test "those names meet every rule" {
   set_time_limit(120s)
   var rng = random.new(1), met = Set<Topic?>()
-  for _ in 0..1500 { met.add(check_any_parent(edit rng)) }
+  for _ in 0..2500 { met.add(check_any_parent(edit rng)) }
   expect met.has(:suffix) and met.has(:ring_or_chain)
   expect Rule.all.filter(rule => not met.has(:rule(rule))) == []
 }
