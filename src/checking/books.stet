@@ -1,6 +1,7 @@
 // The names from other books that are as good as the program's.
 import /src/naming/prefix { Prefix }
 import ./typing
+import ./written { Backbone }
 
 // Each side group's name in a book, and then the program's. A word comes before any that it starts
 // with.
@@ -35,12 +36,17 @@ pub const bare_whole_names = Map.of_pairs(whole_names.map((book, own) => (bare(b
 
 fn bare(name: Str) -> Text { typing.Bare.of(name).text }
 
-// Returns a prefix for each book name that an answer uses, by the program's name for that group.
-pub fn used_in(answer: Str) -> Map<Text, Prefix> {
-  words = typing.outline(answer)
+// Returns a prefix for each book name that an answer gives to a whole side group, by the program's
+// name for that group.
+pub fn used_in(backbone: Backbone) -> Map<Text, Prefix> {
   var used = Map<Text, Prefix>()
-  for book, own in side_groups {
-    if words.contains(typing.outline(book)) { used[own] = Prefix(book, :simple) }
+  for mention in backbone.mentions {
+    for book, own in side_groups {
+      if mention.side.tail == bare(book) { used[own] = Prefix(book, :simple) }
+    }
+
+    :carbons(inner) = mention.side.core else continue
+    for own, prefix in used_in(inner) { used[own] = prefix }
   }
 
   used

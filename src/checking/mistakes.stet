@@ -21,7 +21,7 @@ pub data Mistake { topic: Topic, text: Text }
 pub fn first(answer: Str, parent: Backbone, built: Structure) -> Mistake? {
   found_rings = rings.find(built.molecule)
   principal = groups.principal(groups.find(built.molecule))
-  var walk = Search(built.molecule, found_rings, books.used_in(answer))
+  var walk = Search(built.molecule, found_rings, books.used_in(parent))
   var mine = walk.skeleton(built.parent.atoms, attachment: none)
   if suffix_mistake(parent, mine, principal) is some(text) {
     return Mistake { topic: :suffix, text }
