@@ -193,6 +193,20 @@ test "writing vinyloxy isn't writing vinyl" {
   expect screen_for(drawing, winner).contains("Verdict: Right  ")
 }
 
+test "ethanoyl is as good as acetyl, and is alphabetized under e" {
+  expect_verdicts(
+    "o68o=269=63=68o=264414=7",
+    "4-acetylbenzoic acid",
+    right,
+    "4-ethanoylbenzoic acid",
+  )
+  (drawing, name) = ("o68o=269=8l263=68o=264414=7", "4-acetyl-2-chlorobenzoic acid")
+  expect_verdicts(drawing, name, right, "2-chloro-4-ethanoylbenzoic acid")
+  expect_verdicts(drawing, name, wrong_name, """
+    4-ethanoyl-2-chlorobenzoic acid | out of alphabetical order: “chloro” should come before “ethanoyl”.
+    """)
+}
+
 test "checking changes nothing, and the verdict lasts until the drawing changes" {
   run_as_written()
   var window = Window {}
