@@ -21,6 +21,7 @@ const book_names: List<(Text, Text)> = [
   ("ethenyloxy", "vinyloxy"),
   ("prop-2-enyloxy", "allyloxy"),
   ("phenylmethoxy", "benzyloxy"),
+  ("acetyl", "ethanoyl"),
 ]
 
 const hubs: List<Str> = [
@@ -143,6 +144,29 @@ test "no book name changes how a rival's other groups are alphabetized" {
   set_time_limit(120s)
   (written, rivals, plain) = (each(book_arms), each(book_arms), each("Cl", "C"))
   check_finalists("OCC({plain})C({written})(C({rivals})CO)C({plain})CO")
+}
+
+test "ethanoyl is alphabetized as it's written, with or without something on it" {
+  set_time_limit(120s)
+  acyls = ["C(=O)C", "C(=O)CCl"]
+  others = ["Br", "C(Cl)C", "CC", "C(=O)C", "C(=O)CCl", "C(=O)C(Cl)CC"]
+  (acyl, first, second) = (each(acyls), each(others), each(others))
+  check_finalists("OC(=O)C1({first})C({acyl})CCC1{second}")
+  check_finalists("OC(=O)CC1({first})C({acyl})CCC1{second}")
+  check_finalists("OC(=O)C({first})(C({acyl})CCCCC)C({second})CCCCC")
+}
+
+test "no name that the explanation gives for a side group is called a mistake" {
+  group = each(book_arms + ["C(=O)C", "C=O", "C(=O)CC", "C2=CC=CC=C2"])
+  drawn = smiles.read("OC(=O)C({group})C(=O)O")
+  for step in (reach.name_if_covered(drawn) else panic("it has a name")).steps {
+    aside = step.text.cut_text(", also called ").1 else continue
+    for other in aside.cut(',').0.split_text(" or ") {
+      answer = "2-({other})propanedioic acid"
+      expected = if other.ends_with("-2-yl") { "Can't tell" } else { "Right" }
+      expect (answer, check.heading(outcome_for(answer, drawn))) == (answer, expected)
+    }
+  }
 }
 
 test "a name after any chain or ring gets the first mistake that the model finds" (seed: u64) {

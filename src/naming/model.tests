@@ -239,6 +239,10 @@ fn Model.side_route(self, attachment: AtomId, start: AtomId) -> Route {
 
 fn Model.prefix(self, from: AtomId, bond: Bond) -> Word {
   own = @systematic_prefix(from, bond)
+  if own.is_compound and own.text.ends_with("acetyl") and @book_names.has("acetyl") {
+    return word(own.text.replace("acetyl", "ethanoyl"), is_compound: true)
+  }
+
   word(@book_names.get(own.text) else return own)
 }
 
