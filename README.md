@@ -64,6 +64,7 @@ good as the program's, in any mix:
 - Unsubstituted isopropyl, isobutyl, sec-butyl, tert-butyl, vinyl, allyl and benzyl, and the ethers
   vinyloxy, allyloxy and benzyloxy. They're alphabetized as you wrote them, ignoring sec- and tert-,
   both for their order and for rules 10 and 11. Each counts on its own, so allyloxy isn't allyl.
+- Ethanoyl wherever the program has acetyl. It's alphabetized as you wrote it too.
 - As whole names: acetone, formaldehyde, acetaldehyde, formic acid, acetic acid and toluene.
 - A needless number, as in ethan-1-ol.
 - No brackets around a side group that has nothing on it and no multiplier: 1-pentyloxypentane,

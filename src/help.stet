@@ -107,7 +107,7 @@ fn answers() {
     "An ending's numbers before the stem: 2-butanol, 1,3-butadiene, 4-penten-2-ol, 1-propenyl."
   )
   bullet(
-    "With nothing on them: {books.side_groups.keys().join(", ")}. They're alphabetized as you wrote them, ignoring sec- and tert-, both for their order and for rules 10 and 11."
+    "With nothing on them: {books.side_groups.keys().join(", ")}. They're alphabetized as you wrote them, ignoring sec- and tert-, both for their order and for rules 10 and 11. Only ethanoyl may also have something on it."
   )
   bullet("As whole names: {books.whole_names.keys().join(", ")}.")
   bullet("A needless number, as in ethan-1-ol.")

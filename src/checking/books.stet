@@ -1,7 +1,7 @@
 // The names from other books that are as good as the program's.
 import /src/naming/prefix { Prefix }
 import ./typing
-import ./written { Backbone }
+import ./written { Backbone, Side }
 
 // Each side group's name in a book, and then the program's. A word comes before any that it starts
 // with.
@@ -16,6 +16,7 @@ pub const side_groups = Map<Text, Text>.of_pairs([
   ("vinyl", "ethenyl"),
   ("allyl", "prop-2-enyl"),
   ("benzyl", "phenylmethyl"),
+  ("ethanoyl", "acetyl"),
 ])
 
 // These can't take prefixes.
@@ -36,15 +37,18 @@ pub const bare_whole_names = Map.of_pairs(whole_names.map((book, own) => (bare(b
 
 fn bare(name: Str) -> Text { typing.Bare.of(name).text }
 
-// Returns a prefix for each book name that an answer gives to a whole side group, by the program's
-// name for that group.
+// Returns the book name that a side group was given. One with something added, such as
+// isopropyloxy, has none.
+pub fn name_of(side: Side) -> Text? {
+  word = typing.outline(side.tail)
+  side_groups.keys().first_where(book => typing.outline(book) == word)
+}
+
+// Returns a prefix for each book name that an answer uses, by the program's name for that group.
 pub fn used_in(backbone: Backbone) -> Map<Text, Prefix> {
   var used = Map<Text, Prefix>()
   for mention in backbone.mentions {
-    for book, own in side_groups {
-      if mention.side.tail == bare(book) { used[own] = Prefix(book, :simple) }
-    }
-
+    if name_of(mention.side) is some(book) { used[side_groups[book]] = Prefix(book, :simple) }
     :carbons(inner) = mention.side.core else continue
     for own, prefix in used_in(inner) { used[own] = prefix }
   }

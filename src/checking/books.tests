@@ -49,6 +49,11 @@ test "they're as good as the program's, in any mix" {
     "1-allyl-2-(1-propenyl)benzene",
     "2-benzyl-1-butanol",
     "2-(benzyloxy)ethanol",
+    "4-ethanoylbenzoic acid",
+    "3,5-diethanoylbenzoic acid",
+    "4-(ethan-1-oyl)benzoic acid",
+    "4-(2-chloroethanoyl)benzoic acid",
+    "3-(2-chloroacetyl)-5-ethanoylbenzoic acid",
     "2-(4-isobutylphenyl)propanoic acid",
     "(4-isopropyl-2-methylphenyl)methanol",
     "(1-isopropyl-2-methylpropyl)cyclohexane",

@@ -109,22 +109,29 @@ fn judge_sides(edit walk: Search, backbone: Backbone, placement: Placement) -> L
 
 fn judge(edit walk: Search, side: Side, branch: Branch) -> Judged {
   standard = walk.prefix(branch.from, branch.bond)
-  if is_book_name(side) { return Judged { prefix: standard, standard, is_right: true } }
-  systematic = walk.systematic_prefix(branch.from, branch.bond)
-  is_right = outline(systematic.text).ends_with(outline(side.tail)) and match side.core {
+  if is_book_name(side) and not side.has_prefixes() {
+    return Judged { prefix: standard, standard, is_right: true }
+  }
+
+  expected = if is_book_name(side) {
+    standard
+  } else {
+    walk.systematic_prefix(branch.from, branch.bond)
+  }
+
+  is_right = outline(expected.text).ends_with(outline(side.tail)) and match side.core {
     :simple(_) => true
     :carbons(backbone) => is_well_made(edit walk, backbone, branch.placement)
   }
 
-  is_respelled = is_right and letters(side.text) != letters(systematic.text)
-  prefix = if is_respelled { Prefix(hyphenated(side.text), systematic.form) } else { systematic }
+  is_respelled = is_right and letters(side.text) != letters(expected.text)
+  prefix = if is_respelled { Prefix(hyphenated(side.text), expected.form) } else { expected }
   Judged { prefix, standard, is_right }
 }
 
 fn letters(text: Str) -> List<u8> { text.bytes.filter(byte => byte.is_letter()) }
 
-// This is false for one with something added, such as isopropyloxy.
-fn is_book_name(side: Side) -> Bool { books.bare_side_groups.has(side.tail) }
+fn is_book_name(side: Side) -> Bool { books.name_of(side) is not none }
 
 // Says whether a side group has the right chain, numbers and prefixes.
 fn is_well_made(edit walk: Search, backbone: Backbone, placement: Placement) -> Bool {

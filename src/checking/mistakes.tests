@@ -124,7 +124,7 @@ test "then a side group's name" {
     (methyloxy)benzene                     | should be “methoxy”
     pentoxybenzene                         | should be “pentyloxy”
     (2-methylpentyloxy)benzene             | should be “(2-methylpentyl)oxy”
-    4-ethanoylbenzoic acid                 | should be “acetyl”
+    4-(2-methylethanoyl)benzoic acid       | should be “propanoyl”
     4-(1-oxoethyl)benzoic acid             | should be “acetyl”
     4-(2-hydroxy-2-oxoethyl)benzoic acid   | should be “carboxymethyl”
     4-propanyl-2-methylphenol              | should be “propyl”

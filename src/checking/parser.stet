@@ -201,11 +201,15 @@ fn book_side(own: Str) -> Side {
   Side { ..mention.side, is_book_name: true }
 }
 
-fn Parser.side_word(edit self) -> Side? {
+fn Parser.book_word(edit self) -> Side? {
   for book, own in books.bare_side_groups {
     if @eat(book) { return book_side(own) }
   }
 
+  none
+}
+
+fn Parser.side_word(edit self) -> Side? {
   for simple in Simple.all {
     if @eat(simple.name) { return Side { core: :simple(simple) } }
   }
@@ -221,7 +225,8 @@ fn Parser.side_word(edit self) -> Side? {
     return carbons(Backbone { shape: :chain, size: 2, endings: [at_first(:oyl)] })
   }
 
-  var backbone = try @stem()
+  // Ethanoyl is a book's name too, but is read by its stem, and so can take prefixes and a number.
+  var backbone = @attempt((edit ahead) => ahead.stem()) else return @book_word()
   _ = @bonds(edit backbone)
   is_contracted = @eat("oxy")
   backbone.endings.push(

@@ -161,10 +161,18 @@ fn Search.is_acid_hydroxyl(self, bond: Bond) -> Bool {
 // Names whatever is across a bond from an atom.
 pub fn Search.prefix(edit self, from: AtomId, bond: Bond) -> Prefix {
   if @prefixes.get((from, bond.to)) is some(known) { return known }
-  own = @systematic_prefix(from, bond)
-  named: Prefix = copy (@aliases.get(own.text) else own)
+  named = @aliased(@systematic_prefix(from, bond))
   @prefixes[(from, bond.to)] = named
   named
+}
+
+// Only acetyl keeps its alias when it has something on it, as in 2-chloroethanoyl.
+fn Search.aliased(self, take own: Prefix) -> Prefix {
+  if @aliases.get("acetyl") is some(alias) and own.text.strip_suffix("acetyl") is some(prefixes) {
+    return Prefix("{prefixes}{alias.text}", own.form)
+  }
+
+  @aliases.get(own.text) else own
 }
 
 // This uses the aliases only for what's on the group, and not for the group itself.
