@@ -52,6 +52,7 @@ fn expect_verdicts(drawing: Str, name: Str, heading: Str, lines: Str) {
 const right = "Right That's"
 const wrong_name = "Right molecule, wrong name"
 const different = "A different molecule"
+const cant_tell = "Can't tell"
 const butanol = "668o26"
 
 test "butan-2-ol, named rightly and wrongly" {
@@ -205,6 +206,15 @@ test "ethanoyl is as good as acetyl, and is alphabetized under e" {
   expect_verdicts(drawing, name, wrong_name, """
     4-ethanoyl-2-chlorobenzoic acid | out of alphabetical order: “chloro” should come before “ethanoyl”.
     """)
+}
+
+test "a number that may be a side group's own isn't called impossible" {
+  (drawing, name) = ("o66631=479", "(cyclohex-3-enyl)methanol")
+  expect_verdicts(drawing, name, cant_tell, """
+    3-cyclohexenylmethanol | side group's own number needs brackets
+    """)
+  expect_verdicts(drawing, name, right, "(3-cyclohexenyl)methanol\ncyclohex-3-enylmethanol")
+  expect_verdicts(drawing, name, "Impossible", "3-cyclohexylmethanol\n5-methylbutane")
 }
 
 test "checking changes nothing, and the verdict lasts until the drawing changes" {
