@@ -67,6 +67,36 @@ test "Can't tell says where the reading stopped, or what's in the way" {
   }
 }
 
+test "a right name that loses the brackets around a group's own number is never Impossible" {
+  (group, piece) = each(
+    ("1-propenyl", "C=CC"),
+    ("2-propynyl", "CC#C"),
+    ("3-butenyl", "CCC=C"),
+    ("2-cyclopentenyl", "C2C=CCC2"),
+    ("3-cyclohexen-1-yl", "C2CC=CCC2"),
+    ("4-pentenyloxy", "OCCCC=C"),
+    ("4-pentenoyl", "C(=O)CCC=C"),
+    ("4-hexen-1-ynyl", "C#CCC=CC"),
+    ("7-octenyl", "CCCCCCC=C"),
+  )
+
+  (name, structure) = each(
+    ("@methanol", "OC@"),
+    ("chloro-@methanol", "OC(Cl)@"),
+    ("@cyclodecane", "C1CCCCCCCCC1@"),
+    ("4-(@methyl)benzoic acid", "OC(=O)C1=CC=C(C@)C=C1"),
+  )
+
+  drawn = smiles.read(structure.replace("@", piece))
+  expect outcome_for(name.replace("@", "({group})"), drawn) is :right | :wrong_name(_, _)
+  answer = name.replace("@", group)
+  text = said(outcome_for(answer, drawn))
+  expect (answer, text.starts_with("Impossible")) == (answer, false)
+  if name.contains("meth") and not group.starts_with("1") {
+    expect text.starts_with("Can't tell") and text.contains("own number needs brackets")
+  }
+}
+
 test "stereochemistry can't be checked" {
   answer = each(
     "(R)-butan-2-ol",
