@@ -93,6 +93,9 @@
   where the program leaves it out, so methylpropane gets "Can't tell". So does a number too many.
 - A number before a prefix with no brackets is its place on the parent, so 1-propenylbenzene gets
   "Can't tell", and (1-propenyl)benzene is read.
+- A number that may be a side group's own gets "Can't tell" inside another side group too, as in
+  (3-cyclohexenylmethyl)benzene, and ahead of any other fault on that chain or ring. Vinyl and allyl
+  never take a number of their own, so 5-vinylbutane is impossible.
 - An answer of over 2,000 bytes, which is longer than any name, is shown only in part, and can be
   edited only at its end. All of it is checked.
 - An answer with brackets over 100 deep, or of over 100,000 atoms, gets "Can't tell".

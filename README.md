@@ -77,6 +77,11 @@ good as the program's, in any mix:
 Other spellings, such as propan-2-yl or isobutane, get "Can't tell", which doesn't mean that they're
 wrong.
 
+A side group's own number needs brackets if it comes first, as in (3-cyclohexenyl)methanol. Without
+them, it's read as the group's place on the parent, so 3-cyclohexenylpropan-1-ol has its ring on C3.
+If the parent has no such carbon, and the group has no number for its own double or triple bond, the
+verdict is "Can't tell", as it is for 3-cyclohexenylmethanol.
+
 ## Practicing with the name hidden
 `h` hides the name until you press `h` again, whatever you draw or open. The program always starts
 with it shown. While it's hidden:

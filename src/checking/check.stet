@@ -5,7 +5,7 @@ import /src/naming/scope { Reason }
 import /src/naming/skeleton { Skeleton }
 import ./fingerprint
 import ./mistakes { Mistake }
-import ./numbers { Impossible, MissingNumber }
+import ./numbers { Impossible, MissingNumber, UnclearNumber }
 import ./parser { Stopped }
 import ./structure { Structure, TooManyAtoms }
 import ./typing { Bare }
@@ -19,6 +19,7 @@ pub type Identity = named(Text) | unnamed(Reason)
 pub type Doubt =
   | stopped(before: Text, after: Text, is_at_stray_number: Bool)
   | missing_number(Text)
+  | unclear_number(Text)
   | stereochemistry
   | too_many_atoms
 
@@ -51,6 +52,7 @@ fn outcome_of(answer: Str, drawn: Molecule) -> Outcome {
     return match e {
       Impossible(impossible) => :impossible(impossible)
       MissingNumber(missing) => :cant_tell(:missing_number(missing.part))
+      UnclearNumber(unclear) => :cant_tell(:unclear_number(unclear.prefix))
       TooManyAtoms(_) => :cant_tell(:too_many_atoms)
     }
   }
@@ -113,6 +115,8 @@ fn Other.message(self) -> Text {
 // How much of the answer to quote on each side of a stop.
 const quoted_bytes = 24
 
+const bracket_advice = "A side group's own number needs brackets, as in (2-butenyl)."
+
 fn Doubt.message(self) -> Text {
   match self {
     :stopped(before, after, is_at_stray_number) => {
@@ -130,6 +134,7 @@ fn Doubt.message(self) -> Text {
       "The reading stopped {place}.{remark} The help lists the spellings that can be read."
     }
     :missing_number(part) => "A number is missing for “{part}”."
+    :unclear_number(prefix) => "It isn't clear whose number is in “{prefix}”. {bracket_advice}"
     :stereochemistry => "Cis, trans, E, Z, R and S can't be checked against a drawing."
     :too_many_atoms => {
       "The reading stopped, since that would have over {structure.most_atoms.with_commas()} atoms."

@@ -83,8 +83,8 @@ test "a right name that loses the brackets around a group's own number is never 
   (name, structure) = each(
     ("@methanol", "OC@"),
     ("chloro-@methanol", "OC(Cl)@"),
-    ("@cyclodecane", "C1CCCCCCCCC1@"),
-    ("4-(@methyl)benzoic acid", "OC(=O)C1=CC=C(C@)C=C1"),
+    ("@ethane", "CC@"),
+    ("2-(@methyl)propanedioic acid", "OC(=O)C(C@)C(=O)O"),
   )
 
   drawn = smiles.read(structure.replace("@", piece))

@@ -10,6 +10,9 @@ import ./written { Backbone, Ending, Side }
 // `part` is the piece of the answer that needs it.
 pub data MissingNumber { part: Text }
 
+// `prefix` has a number that can't be its place, but may be its own.
+pub data UnclearNumber { prefix: Text }
+
 pub type Flaw =
   | no_such_carbon(Int)
   | bond_past_end(Int)
@@ -44,6 +47,7 @@ pub fn complete(edit parent: Backbone) {
 
 // `is_small` says that the whole molecule is small enough to be built many times over.
 fn complete_backbone(edit backbone: Backbone, side_group: Str?, is_small: Bool) {
+  refuse_unclear_number(backbone)
   number_prefixes(edit backbone, is_parent: side_group is none)
   for edit ending in backbone.endings {
     if ending.locants.is_empty() {
@@ -63,6 +67,16 @@ fn complete_backbone(edit backbone: Backbone, side_group: Str?, is_small: Bool) 
   locant = left_out_locant(edit backbone, index, is_parent: side_group is none, is_small)
   backbone.endings[index].locants = [locant]
   refuse_flaw(backbone, side_group)
+}
+
+// This comes before any flaw, since the other prefixes may be meant for that group too.
+fn refuse_unclear_number(backbone: Backbone) {
+  for mention in backbone.mentions {
+    if mention.locants.any(locant => not 1 <= locant <= backbone.size)
+        and mention.may_own_its_numbers() {
+      fail UnclearNumber { prefix: hyphenated(mention.text) }
+    }
+  }
 }
 
 fn missing_from(part: Str) -> MissingNumber { MissingNumber { part: hyphenated(part) } }

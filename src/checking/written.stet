@@ -108,3 +108,11 @@ pub data Mention {
 
 // Says whether the answer gave it any locants.
 pub fn Mention.is_numbered(self) -> Bool { @text.bytes.first() is some('0'..='9') }
+
+// Says whether its locants could be meant for its own double or triple bonds, as the 3 of
+// 3-cyclohexenyl could.
+pub fn Mention.may_own_its_numbers(self) -> Bool {
+  if @text.contains("(") or @side.is_book_name { return false }
+  @side.core is :carbons(backbone)
+    and backbone.endings.any(ending => ending.kind.is_bond() and ending.locants.is_empty())
+}
