@@ -217,6 +217,15 @@ test "a number that may be a side group's own isn't called impossible" {
   expect_verdicts(drawing, name, "Impossible", "3-cyclohexylmethanol\n5-methylbutane")
 }
 
+test "a forgotten di is pointed out" {
+  expect_verdicts("682286", "2,2-dimethylpropane", cant_tell, """
+    2,2-methylpropane | “2,2-methyl” | two numbers need “di”
+    """)
+  expect_verdicts("o666o", "ethane-1,2-diol", cant_tell, """
+    ethane-1,2-ol | “1,2-ol” | two numbers need “di”
+    """)
+}
+
 test "checking changes nothing, and the verdict lasts until the drawing changes" {
   run_as_written()
   var window = Window {}
