@@ -3,6 +3,7 @@ import /src/naming/reach
 import /src/naming/reader
 import /src/naming/specimens
 import /src/smiles
+import ./mistakes { mistake_in }
 
 pub fn outcome_for(answer: Str, drawn: Molecule) -> Outcome {
   Check.of(answer, drawn, Naming.of(drawn).name()).outcome
@@ -74,6 +75,7 @@ test "a right name that loses the brackets around a group's own number is never 
     ("3-butenyl", "CCC=C"),
     ("2-cyclopentenyl", "C2C=CCC2"),
     ("3-cyclohexen-1-yl", "C2CC=CCC2"),
+    ("2,4-cyclohexadienyl", "C2C=CC=CC2"),
     ("4-pentenyloxy", "OCCCC=C"),
     ("4-pentenoyl", "C(=O)CCC=C"),
     ("4-hexen-1-ynyl", "C#CCC=CC"),
@@ -95,6 +97,52 @@ test "a right name that loses the brackets around a group's own number is never 
   if name.contains("meth") and not group.starts_with("1") {
     expect text.starts_with("Can't tell") and text.contains("own number needs brackets")
   }
+}
+
+test "a prefix or an ending with too many numbers is quoted, with the multiplier that mends it" {
+  // A # stands for the numbers, and an @ for the multiplier.
+  (name, part) = each(
+    ("#-@methylbenzene", "#-@methyl"),
+    ("#-@methoxybenzene", "#-@methoxy"),
+    ("#-@isopropylbenzene", "#-@isopropyl"),
+    ("#-@allyloxybenzene", "#-@allyloxy"),
+    ("#-@(prop-2-enyl)benzene", "#-@(prop-2-enyl)"),
+    ("#-@(pentyloxy)benzene", "#-@(pentyloxy)"),
+    ("#-@(chloromethyl)benzene", "#-@(chloromethyl)"),
+    ("(#-@chlorohexyl)benzene", "#-@chloro"),
+    ("hexane-#-@ol", "#-@ol"),
+    ("#-hexane@ol", "#-hexane@ol"),
+    ("hexa-#-@en-1-ol", "#-@en"),
+    ("hexa-#-@ene", "#-@ene"),
+    ("(#-hexa@enyl)benzene", "#-hexa@enyl"),
+    ("benzene-#-@carboxylic acid", "#-@carboxylic acid"),
+  )
+
+  (locants, count, given) =
+    each(("1,2", "two", ""), ("1,2,3", "three", ""), ("1,2,3", "three", "di"))
+  text = verdict(name.replace("#", locants).replace("@", given))
+  expect text.starts_with(
+    "Can't tell. “{part.replace("#", locants).replace("@", given)}” has too many numbers"
+  )
+  multiplier = (text.cut_text("{count} numbers need “").1 else panic("{text}")).cut_text("”").0
+  expect mistake_in(name.replace("#", locants).replace("@", multiplier)) is none
+}
+
+test "so is one with any count of numbers, even if there's no word for it" {
+  (count, words) = each(
+    (4, "four numbers need “tetra”."),
+    (12, "12 numbers need “dodeca”."),
+    (100, "100 numbers need “hecta”."),
+    (101, "no multiplier here is as large as 101."),
+  )
+
+  text = verdict("{"2,".repeat(count - 1)}2-methylpropane")
+  expect text.ends_with(",2-methyl” has too many numbers: {words}")
+}
+
+test "numbers that no multiplier would mend aren't given one" {
+  answer = each("2-butane", "1,2-butane", "1,2-phenol", "(ethane-1,2-yl)benzene")
+  expect verdict(answer).contains("A number there has nothing to go with.")
 }
 
 test "stereochemistry can't be checked" {
