@@ -90,7 +90,9 @@
   ring, ethanol, ethanamine, propene or propyne. So 2-chloroethenol and (propynyl)benzene get "Can't
   tell".
 - Each side group's ending may leave out one number too. A prefix's number can be left out only
-  where the program leaves it out, so methylpropane gets "Can't tell". So does a number too many.
+  where the program leaves it out, so methylpropane gets "Can't tell".
+- Too many numbers are told the multiplier that the program would use, so 1,4-(chloromethyl) needs
+  "bis". If they may be the group's own, as in 1,3-butadienylbenzene, I'm told of brackets too.
 - A number before a prefix with no brackets is its place on the parent, so 1-propenylbenzene gets
   "Can't tell", and (1-propenyl)benzene is read.
 - A number that may be a side group's own gets "Can't tell" inside another side group too, as in

@@ -55,7 +55,7 @@ Press `a`, type your name for the drawing, and press Enter. The verdict stays un
 | Right molecule, wrong name | Your first mistake, and your parent numbered your way on the drawing |
 | A different molecule | Its formula, its name or why it has none, and whether it's an isomer |
 | Impossible | The number that's beyond the chain or ring, or the atom with too many bonds |
-| Can't tell | Where the reading stopped, or that a number is missing, or that cis, trans, E, Z, R and S can't be checked |
+| Can't tell | Where the reading stopped, or that a number is missing or needs brackets or a multiplier, or that cis, trans, E, Z, R and S can't be checked |
 
 It reads every name that the program gives, and names built from the same parts that break the
 convention. Capitals, spaces and the shape of brackets don't matter. These book spellings are as

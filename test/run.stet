@@ -85,6 +85,7 @@ fn largest_drawings() {
     window.press("w" + "6o68228".repeat(24), "Formula: C₇₃H₁₄₈O₂₄")
     window.press("ej", "the numbered chain of 3 carbons")
     window.press("ew" + "6".repeat(1000), "Formula: C₁₀₀₁H₂₀₀₄")
+    if not window.text().contains("◄") or window.text().contains("►") { panic("it's mismarked") }
     window.press("slong\r", "Saved as")
     window.press("wg\x1b[B\r", "╭ long ─")
   })
@@ -122,6 +123,8 @@ fn largest_answers() {
       "100,000 atoms",
     )
     window.check("2-methyl".repeat(100_000) + "butane", "100,000 atoms")
+    window.check("2,".repeat(500_000) + "2-methylbutane", "“2,2,2,2")
+    window.check("3-cyclohexenyl".repeat(10_000) + "methanol", "needs brackets")
     window.check("(".repeat(1_000_000), "The reading stopped after")
     window.press("a\x15" + "(".repeat(5000) + "\r", "Can't tell")
     window.press("a\x15hectane\r", "Verdict: Right")

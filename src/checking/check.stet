@@ -1,12 +1,13 @@
 // Checks the user's own name for a molecule.
 import /src/molecule { Molecule }
 import /src/naming/naming { Naming }
-import /src/naming/scope { Reason }
+import /src/naming/scope { Reason, max_atoms }
 import /src/naming/skeleton { Skeleton }
+import /src/naming/words
 import ./fingerprint
 import ./mistakes { Mistake }
 import ./numbers { Impossible, MissingNumber, UnclearNumber }
-import ./parser { Stopped }
+import ./parser { Stopped, Surplus }
 import ./structure { Structure, TooManyAtoms }
 import ./typing { Bare }
 
@@ -20,6 +21,7 @@ pub type Doubt =
   | stopped(before: Text, after: Text, is_at_stray_number: Bool)
   | missing_number(Text)
   | unclear_number(Text)
+  | too_many_numbers(Surplus)
   | stereochemistry
   | too_many_atoms
 
@@ -80,8 +82,9 @@ fn identity_of(described: Molecule) -> Identity {
 
 fn doubt_at(stop: Stopped, answer: Str, bare: Bare) -> Doubt {
   if typing.has_stereochemistry(answer) { return :stereochemistry }
+  if stop.cause is :too_many_numbers(surplus) { return :too_many_numbers(surplus) }
   at = bare.offsets.get(stop.offset) else answer.size
-  :stopped(answer[..at].trim(), answer[at..].trim(), stop.is_at_stray_number)
+  :stopped(answer[..at].trim(), answer[at..].trim(), stop.cause is :stray_number)
 }
 
 pub table heading(outcome: Outcome) -> Str {
@@ -117,6 +120,26 @@ const quoted_bytes = 24
 
 const bracket_advice = "A side group's own number needs brackets, as in (2-butenyl)."
 
+const counts_from_two = ["two", "three", "four", "five", "six", "seven", "eight", "nine"]
+
+fn surplus_message(surplus: Surplus) -> Text {
+  (part, count) = (typing.hyphenated(surplus.part), surplus.count)
+  if count > max_atoms {
+    return "“{part}” has too many numbers: no multiplier here is as large as {count}."
+  }
+
+  multiplier = if surplus.is_compound {
+    words.compound_multiplier(count)
+  } else {
+    words.multiplier(count)
+  }
+
+  how_many: Text = counts_from_two.get(count - 2) else "{count}"
+  need = "{how_many} numbers need “{multiplier}”."
+  if not surplus.may_own_its_numbers { return "“{part}” has too many numbers: {need}" }
+  "It isn't clear whose numbers are in “{part}”. As its places, {need} {bracket_advice}"
+}
+
 fn Doubt.message(self) -> Text {
   match self {
     :stopped(before, after, is_at_stray_number) => {
@@ -135,6 +158,7 @@ fn Doubt.message(self) -> Text {
     }
     :missing_number(part) => "A number is missing for “{part}”."
     :unclear_number(prefix) => "It isn't clear whose number is in “{prefix}”. {bracket_advice}"
+    :too_many_numbers(surplus) => surplus_message(surplus)
     :stereochemistry => "Cis, trans, E, Z, R and S can't be checked against a drawing."
     :too_many_atoms => {
       "The reading stopped, since that would have over {structure.most_atoms.with_commas()} atoms."

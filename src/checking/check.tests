@@ -53,7 +53,7 @@ test "Can't tell says where the reading stopped, or what's in the way" {
       "2-methyl",
       "The reading stopped at the end, after “2-methyl”, since the name isn't finished.",
     ),
-    ("2,2-methylpropane", "The reading stopped at the start, “2,2-methylpropane”. A number there"),
+    ("2-butane", "The reading stopped at the start, “2-butane”. A number there"),
     ("butan–2–ol", "The reading stopped after “butan”, at “–2–ol”."),
     ("s-butylbenzene", "The reading stopped at the start"),
     ("(".repeat(5000), "The reading stopped after “…{"(".repeat(24)}”, at “{"(".repeat(24)}…”."),

@@ -5,8 +5,19 @@ import /src/naming/words
 import ./books
 import ./written { Backbone, Ending, Kind, Link, Mention, Side, Simple }
 
+// A prefix or an ending that has `count` numbers, which is more than its multiplier says.
+pub data Surplus {
+  part: Text,
+  count: Int,
+  // Whether it takes bis and tris, and not di and tri.
+  is_compound: Bool = false,
+  may_own_its_numbers: Bool = false,
+}
+
+pub type Cause = unknown_word | stray_number | too_many_numbers(Surplus)
+
 // `offset` is how many bytes made sense.
-pub data Stopped { offset: Size, is_at_stray_number: Bool = false }
+pub data Stopped { offset: Size, cause: Cause = :unknown_word }
 
 // Returns the parent, with everything that's on it.
 pub fn parse(bare: Str) -> Backbone {
@@ -99,6 +110,7 @@ fn at_first(kind: Kind) -> Ending { Ending { kind, locants: [1] } }
 // Reads something like 1,3dien. A multiplier may have lost its a, as in tetrol.
 fn Parser.ending(edit self, is_wanted: fn(Kind) -> Bool) -> Ending? {
   @attempt((edit ahead) => {
+    start = ahead.at
     locants = ahead.locants()
     for index, multiplier in multipliers {
       for form in [multiplier[..], multiplier.trim_suffix("a")] {
@@ -107,7 +119,8 @@ fn Parser.ending(edit self, is_wanted: fn(Kind) -> Bool) -> Ending? {
           if is_wanted(kind)
               and (index == 0 or not kind.is_joint())
               and ahead.eat("{form}{kind.word}") {
-            return Ending { kind, count: index + 1, locants }
+            end = ahead.at + if ahead.sees("e") { 1 } else { 0 }
+            return Ending { kind, count: index + 1, locants, text: ahead.text[start..end] }
           }
         }
       }
@@ -145,7 +158,7 @@ fn Parser.bonds(edit self, edit backbone: Backbone) -> Bool {
 // Gives the numbers that came before a stem, at `start`, to the first ending that needs that many.
 // Ethene's bond needs them least. Fails if that leaves a number that doesn't fit.
 fn place_leading(edit backbone: Backbone, locants: [Int], start: Size) {
-  stray = Stopped { offset: start, is_at_stray_number: true }
+  stray = Stopped { offset: start, cause: :stray_number }
   if not locants.is_empty() {
     is_ethene = backbone.size == 2
     index = backbone.endings.find_min_by(ending => {
@@ -158,9 +171,13 @@ fn place_leading(edit backbone: Backbone, locants: [Int], start: Size) {
 
     if not backbone.endings[index].locants.is_empty() { fail stray }
     backbone.endings[index].locants = locants
+    backbone.endings[index].text = backbone.base
   }
 
   if backbone.endings.any(ending => ending.has_stray_number()) { fail stray }
+  crowded = backbone.endings.first_where(ending => ending.locants.size > ending.count) else return
+  surplus = Surplus { part: crowded.text, count: crowded.locants.size }
+  fail Stopped { offset: start, cause: :too_many_numbers(surplus) }
 }
 
 const benzene_parents: List<(Text, Kind)> = [
@@ -302,9 +319,27 @@ fn Parser.bracketed(edit self, depth: Int) -> Side {
 
 // Reads a prefix whose locants, which began at `start`, have been read.
 fn Parser.mention(edit self, locants: [Int], start: Size, depth: Int) -> Mention {
+  found = @multiplied_side(locants, start, depth)
+  if locants.size <= found.count { return found }
+  surplus = Surplus {
+    part: found.text,
+    count: locants.size,
+    is_compound: is_compound(found.side),
+    may_own_its_numbers: found.may_own_its_numbers(),
+  }
+
+  fail Stopped { offset: start, cause: :too_many_numbers(surplus) }
+}
+
+// Chloromethyl and pentyloxy are, but methoxy, isopropyl and allyloxy aren't.
+fn is_compound(side: Side) -> Bool {
+  if side.is_book_name and books.name_of(side) is not none { return false }
+  side.has_prefixes() or side.tail.ends_with("yloxy") or side.tail.ends_with("carbonyl")
+}
+
+fn Parser.multiplied_side(edit self, locants: [Int], start: Size, depth: Int) -> Mention {
   word_start = @at
   count = @multiplier(expected: locants.size) else fail @stopped()
-  if locants.size > count { fail Stopped { offset: start, is_at_stray_number: true } }
   multiplier = @since(word_start)
   side_start = @at
   if not @eat("(") {

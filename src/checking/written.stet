@@ -27,12 +27,10 @@ pub fn Kind.is_bond(self) -> Bool { self is :double_bond | :triple_bond }
 pub fn Kind.is_joint(self) -> Bool { self is :ylidene | :yl | :oyl }
 
 // Such as 1,3-diene. There may be fewer locants than the count.
-pub data Ending { kind: Kind, count: Int = 1, locants: List<Int> = [] }
+pub data Ending { kind: Kind, count: Int = 1, locants: List<Int> = [], text: Str = "" }
 
 // A side group is numbered from where it's attached, so the 2 of propan-2-yl has no meaning here.
-pub fn Ending.has_stray_number(self) -> Bool {
-  @locants.size > @count or (@kind.is_joint() and @locants.any(locant => locant != 1))
-}
+pub fn Ending.has_stray_number(self) -> Bool { @kind.is_joint() and @locants is not [] | [1] }
 
 // A parent, or the chain or ring of a side group. `base` is what follows its prefixes.
 pub data Backbone {
