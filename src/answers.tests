@@ -226,6 +226,16 @@ test "a forgotten di is pointed out" {
     """)
 }
 
+test "a side group keeps its brackets in a figure for rule 11" {
+  (drawing, name) = ("6822869636644147", "1-(1,1-dimethylethyl)-4-ethylcyclohexane")
+  figures = "4-(1,1-dimethylethyl) against the winner's 1-(1,1-dimethylethyl)."
+  expect_verdicts(drawing, name, wrong_name, """
+    4-(1,1-dimethylethyl)-1-ethylcyclohexane | rule 11, | your {figures}
+    """)
+  var window = Window { session: ui.Session.new((100, 50)) }
+  expect panel(window.press("{drawing}e")).contains("its {figures}")
+}
+
 test "checking changes nothing, and the verdict lasts until the drawing changes" {
   run_as_written()
   var window = Window {}
