@@ -82,7 +82,7 @@ fn figure(slow: Model, rule: Int, route: Route, other: Route) -> Text {
 
   [ours, theirs] = [route, other].map(each => {
     slow.cited(each)
-      .map(((word, locant)) => if rule == 10 { word.text } else { "{locant}-{word.text}" })
+      .map(((word, locant)) => if rule == 10 { word.text } else { word.after(locant) })
   }) else panic("there are two")
 
   var at = 0

@@ -173,6 +173,11 @@ fn word(text: Str, is_compound: Bool = false) -> Word {
   }
 }
 
+// Returns a prefix with its number, as a name would have them.
+pub fn Word.after(self, locant: Int) -> Text {
+  "{locant}-{if @is_compound or not @numbers.is_empty() { bracketed(@text) } else { @text }}"
+}
+
 // Returns a route's substituents and their locants, in alphabetical order.
 pub fn Model.cited(self, route: Route) -> List<(Word, Int)> {
   route.branches.map(branch => (@prefix(branch.from, branch.bond), branch.locant)).sorted()

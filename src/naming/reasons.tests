@@ -19,7 +19,7 @@ fn evidence(slow: Model, rule: Int, winner: Route, loser: Route) -> Text {
   }
 
   sides = [winner, loser].map(route => slow.cited(route).map(((prefix, locant)) => {
-    if rule == 10 { prefix.text } else { "{locant}-{prefix.text}" }
+    if rule == 10 { prefix.text } else { prefix.after(locant) }
   }))
 
   var at = 0
@@ -189,6 +189,17 @@ test "each step gives the rule that decided, with the right figures and rival" (
   var rng = random.new(seed)
   expect_true_explanation(specimens.random_molecule(edit rng))
   expect_true_explanation(specimens.closely_matched(edit rng))
+}
+
+test "a side group that follows its number is spelled as it is in the name" {
+  group = each("C", "OC", "C=C", "CC=C", "CCl", "C(C)(C)C", "OCCCCC", "C(=O)CCl", "C(CCl)OC(C)C")
+  specimen = smiles.read("OC(=O)CC({group})C(CCCCCCCCCCCCCC)CC(=O)O")
+  naming = reach.name_if_covered(specimen) else panic("it has a name")
+  for step in naming.steps.filter(step => step.heading == "Numbers") {
+    expect step.text.contains("rule 11")
+    figure = step.text.cut_text("the winner's ").1 else panic("{step.text}")
+    expect naming.name().contains(figure.trim_suffix("."))
+  }
 }
 
 test "a ring's last bond leads back to C1" {
