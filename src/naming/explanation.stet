@@ -30,7 +30,7 @@ fn measure(rule: Rule, subject: Skeleton, other: Skeleton) -> Text {
         counterpart = other.substituents[index]
         if each.prefix != counterpart.prefix { return each.prefix.text }
         if rule == :low_alphabetical and each.locant != counterpart.locant {
-          return "{each.locant}-{each.prefix.text}"
+          return "{each.locant}-{each.prefix.multiplied(1, needs_brackets: false)}"
         }
       }
 
