@@ -95,12 +95,14 @@ test "the name stays hidden through a wipe, a save and the other dialogs" {
   expect panel(screen).starts_with(hidden)
 }
 
-test "a drawing with no name still says what stopped it" {
+test "a drawing with no name still says what stopped it, and that there's none to explain" {
   (drawing, reason) = each(("6l6", "an atom marked !"), ("68o=26o66", "an ester"))
   var window = Window {}
   shown = panel(window.press("h{drawing}"))
   expect shown.starts_with("No name.") and shown.contains(reason)
-  expect window.press("e").contains("Press h first.")
+  refused = window.press("e")
+  expect refused.contains("There's no name to explain.") and not refused.contains("Press h")
+  expect panel(refused) == shown
   expect panel(window.press("w")).starts_with(hidden)
 }
 
