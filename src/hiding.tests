@@ -106,6 +106,17 @@ test "a drawing with no name still says what stopped it, and that there's none t
   expect panel(window.press("w")).starts_with(hidden)
 }
 
+test "whatever stops a name, no key says that there's one to show" {
+  drawing = each("6l6", "66-", "68o=26o66", "6n6", "6o6o", "62487", "o")
+  var window = Window {}
+  reason = panel(window.press("h{drawing}"))
+  expect reason.starts_with("No name.")
+  for key in ["e", "j", "k", "a", "\x1b", "e", "h", "e", "h", "e"] {
+    screen = window.press(key)
+    expect panel(screen) == reason and not screen.contains("Press h")
+  }
+}
+
 test "the hints show h, and take no more rows for it" {
   (keys, hint, rows) = each(
     ("", "h hide", 2),
@@ -145,11 +156,14 @@ test "after any keys, a hidden name is on the screen only with a Right answer" (
     if keys.starts_with("a") and window.app.analysis.name() is none { continue }
     if keys == "h" { is_hidden = not is_hidden }
     screen = window.press(keys)
+
+    // Nothing says that there's a name to show when there isn't, or the other way round.
     name = window.app.analysis.name() else {
-      expect screen.contains("No name.")
+      expect screen.contains("No name.") and not screen.contains("Press h")
       continue
     }
 
+    expect not screen.lower_ascii().contains("no name")
     is_withheld = is_hidden and not screen.contains("That's a correct name")
     expect screen.contains(hidden) == is_withheld
     expect screen.contains(" {name} ") == not is_withheld
