@@ -44,8 +44,8 @@
 - The name before the last change is shown only if there's a name both before and after it, and
   the name isn't hidden.
 - A drawing with no name says what stopped it even while the name is hidden, as rule 4 requires.
-- While the name is hidden, `e` only says to press `h`, so it keeps a verdict that's showing.
-  Showing the name again doesn't reopen an explanation that hiding it closed.
+- While the name is hidden, `e` only gives a message, so it keeps a verdict that's showing. Showing
+  the name again doesn't reopen an explanation that hiding it closed.
 - A drawing that doesn't fit scrolls to the cursor, or after `e`, `j` or `k` to the numbered chain
   or ring. If that doesn't fit either, its C1 is shown.
 - A label that doesn't wholly fit is left blank, and counts as beyond that side. An atom beyond a

@@ -86,7 +86,8 @@ verdict is "Can't tell", as it is for 3-cyclohexenylmethanol.
 `h` hides the name until you press `h` again, whatever you draw or open. The program always starts
 with it shown. While it's hidden:
 - The formula and the rings stay, and so does the reason that a drawing has no name.
-- The explanation is closed, and `e` only tells you to press `h` first.
+- The explanation is closed, and `e` only tells you to press `h` first, or that there's no name to
+  explain.
 - A verdict gives the program's name only if your answer is Right. What it says of your mistake is
   the same as ever, and may spell out the correction. `h` keeps the verdict, and adds the name.
 

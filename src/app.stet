@@ -171,7 +171,11 @@ pub fn App.start_from(edit self, opened: Drawing, title: Title?) {
 
 pub fn App.set_explaining(edit self, is_on: Bool) {
   if is_on and @is_name_hidden {
-    @notice = "The explanation would give the name away. Press h first."
+    @notice = match @analysis.verdict {
+      :named(_) => "The explanation would give the name away. Press h first."
+      :withheld(obstacle) => "There's no name to explain. {obstacle.message()}"
+    }
+
     return
   }
 

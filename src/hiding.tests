@@ -107,7 +107,7 @@ test "a drawing with no name still says what stopped it, and that there's none t
 }
 
 test "whatever stops a name, no key says that there's one to show" {
-  drawing = each("6l6", "66-", "68o=26o66", "6n6", "6o6o", "62487", "o")
+  drawing = each("6l6", "66-", "68o=26o66", "6n6", "6o6o", "62483", "o")
   var window = Window {}
   reason = panel(window.press("h{drawing}"))
   expect reason.starts_with("No name.")
