@@ -1,8 +1,7 @@
 # Notes
 
 ## Open questions
-- Does my own title count as giving the name away? It's taken not to, so a drawing that I saved as
-  "butan-2-ol" has that in its heading and in the gallery, even while the name is hidden.
+None.
 
 ## Rules that must always hold
 1. **I'm never shown a wrong name.** A name describes the molecule that I drew, and no other.
@@ -14,7 +13,8 @@
 6. **Undo gives me back exactly what I had.**
 7. **I don't lose a drawing.** A saved one reopens as it was, and nothing is replaced or thrown
    away unless I agree.
-8. **Leaving never throws away the only copy of my work without my yes.**
+8. **Leaving never throws away the only copy of my work without my yes.** That's the drawing on the
+   screen, or one that I've just wiped, and not other work that only undo or redo could bring back.
 9. **Keeping my work never replaces or changes anything that's already in the folder.**
 10. **The bonds that I see are the bonds that are named.**
 11. **I'm told "Right" only for a correct name of the molecule that I drew,** and always for the
@@ -24,7 +24,8 @@
 13. **A verdict on the screen is always about the drawing as it is now.**
 14. **Checking an answer changes nothing** in the drawing, in undo or in what counts as saved.
 15. **No answer crashes the program,** or keeps me waiting for more than a second or two.
-16. **While the name is hidden, nothing gives it away but checking an answer.**
+16. **While the name is hidden, nothing gives it away but checking an answer.** My titles, my last
+    answer and the examples' titles don't count as giving it away.
 17. **Hiding or showing the name changes nothing** in the drawing, in undo or in what counts as
     saved.
 18. **Part of a drawing never passes for all of it,** and no atom is shown with a number, an element

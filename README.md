@@ -17,7 +17,8 @@ CH₃───CH₂───CH₂───C2────C3────C4──�
 Build it with `stet build`, and run `tmp/main`. Drawings are saved in ./sketches, or in another
 folder with `tmp/main FOLDER`. It needs a UTF-8 terminal, and is best at 80 by 24 or larger.
 A name of many lines needs a window larger than 80 by 24. Undo has no limit, so it takes much memory
-on drawings of thousands of atoms: about 600 MB for a chain of 3,000.
+on drawings of thousands of atoms: about 600 MB for a chain of 3,000. Closing the window keeps an
+unsaved drawing in the folder, so if that can't be written, the drawing is lost.
 
 | Keys | What they do |
 |-|-|
@@ -168,20 +169,24 @@ a `y`, here or in a save, counts just for the question that it answered.
   and which atoms to mark, for every very small structure and for random ones.
 - The explanation's words, figures and rivals, which are compared with the slow model's.
 - That any other answer gets the right verdict, and so that only a correct name is Right. The slow
-  model names random molecules after any chain or ring, with and without book names, and works out
-  the mistake and the figures to expect. Names with a number changed are compared with the separate
-  reader. Damaged names get the same verdict however the molecule is drawn. The rules on left-out
-  numbers, and the mistakes in order and spelling, are tested on examples.
+  model names random molecules after any chain or ring, with and without book names and brackets,
+  and works out the mistake and the figures to expect. Names with a number changed are compared with
+  the separate reader. Damaged names get the same verdict however the molecule is drawn. The rules
+  on numbers that are left out, unclear or too many, and the mistakes in order and spelling, are
+  tested on examples.
 - That no answer crashes the program or takes long, with random text, and with pasted answers of up
   to a million characters in the built program.
 - The screen. A test reads the molecule back from the terminal's cells, and checks the hydrogens,
   the flags, the name, the formula and the numbers on the drawing against it. On a small screen,
   it checks that what's numbered is scrolled into view.
+- That part of a drawing doesn't pass for all of it. Random drawings in small windows are compared
+  with the whole, for the marks on the border and for whole labels and bonds. Each dialog is tried
+  over a full drawing at each width from 40 to 130 columns.
 - That a bond shows all of its strokes at the edges of the screen, for random drawings at each width
   from 40 to 109 columns.
 - What each key does, including the arrows and the number pad's corners.
-- That a hidden name is nowhere on the screen but in a verdict, with random keys. Your own titles
-  and your last answer aren't hidden, even if they're the name.
+- That a hidden name is nowhere on the screen but in a verdict, with random keys. Your own titles,
+  the examples' titles and your last answer aren't hidden, even if they're the name.
 - The rings that are reported.
 - That no run of keys replaces a saved drawing unasked, or loses the one that "Leaving" protects.
   The test uses random keys in two windows that share a folder, a disk that's sometimes full, and
