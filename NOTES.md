@@ -84,7 +84,8 @@ None.
   isopropyl and the other book names are optional, even with a multiplier, but not straight after
   another prefix: chloro(vinyloxy)methanol.
 - A rival's group takes a book name for rules 10 and 11 if I used that very name, at any depth.
-  Allyloxy isn't allyl. If the letters tie, butyl comes before sec-butyl, and that before tert-butyl.
+  Allyloxy isn't allyl. If the letters tie, butyl comes before sec-butyl, and that before
+  tert-butyl.
 - An aldehyde keeps its hydrogen, so butan-2-al is impossible. A ketone's number that's left out
   goes where it makes a ketone, if there's such a place.
 - Where several molecules could be meant, a number that's left out of the ending means 1 only in a
