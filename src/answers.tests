@@ -1,31 +1,14 @@
 // Checks answers through the screen, as a student would.
 import random
 import system { FakeDisk }
-import extra/term_ui as ui
-import extra/tui { Frame }
 import ./analysis { Analysis }
-import ./app { App }
 import ./checking/check
-import ./view
+import ./window { Window, screen_after }
 
 with Fs, Disk, FileInfo, FileControl = FakeDisk.new()
 
-pub data Window { app: App = App.new(), session: ui.Session = ui.Session.new((80, 24)) }
-
-pub fn Window.frame_after(edit self, typed: Str) -> Frame {
-  @session.send_keys(typed, uses_alt: false)
-  @session.render((edit provider) => with ui.View = edit provider {
-    view.show(edit @app, "sketches")
-  })
-}
-
-pub fn Window.press(edit self, typed: Str) -> Text { @frame_after(typed).text() }
-
-// Ctrl-U clears the answer that's offered.
-pub fn Window.answer(edit self, answer: Str) -> Text { @press("a\x15{answer}\r") }
-
 fn screen_for(drawing: Str, answer: Str) -> Text {
-  var window = Window {}
+  var window = Window()
   _ = window.press(drawing)
   window.answer(answer)
 }
@@ -232,13 +215,12 @@ test "a side group keeps its brackets in a figure for rule 11" {
   expect_verdicts(drawing, name, wrong_name, """
     4-(1,1-dimethylethyl)-1-ethylcyclohexane | rule 11, | your {figures}
     """)
-  var window = Window { session: ui.Session.new((100, 50)) }
-  expect panel(window.press("{drawing}e")).contains("its {figures}")
+  expect panel(screen_after("{drawing}e", (100, 50))).contains("its {figures}")
 }
 
 test "checking changes nothing, and the verdict lasts until the drawing changes" {
   run_as_written()
-  var window = Window {}
+  var window = Window()
   saved = window.press("{butanol}sp4\r")
   expect window.press("aqwux6").contains("Your name for the drawing: qwux6")
   expect window.press("\x1b") == saved
@@ -254,7 +236,7 @@ test "checking changes nothing, and the verdict lasts until the drawing changes"
 
 test "Esc, e and any change to the drawing end a verdict" {
   run_as_written()
-  var window = Window {}
+  var window = Window()
   _ = window.press("{butanol}6usp4\r{each("", "e")}")
   expect window.answer("butan-3-ol").contains("Verdict")
   key = each("\x1b", "e", "6", "o", "=", "x", "w", "u", "r", "g\r")
@@ -265,7 +247,7 @@ test "Esc, e and any change to the drawing end a verdict" {
 
 test "nothing else ends it" {
   run_as_written()
-  var window = Window {}
+  var window = Window()
   _ = window.press(butanol)
   _ = window.answer("butan-3-ol")
   key = each("4", "\t", "4 ", "c", "r", "j", "sp4\r", "?\x1b", "q\x1b", "axyz\x1b")
@@ -273,13 +255,13 @@ test "nothing else ends it" {
 }
 
 test "the last answer can be edited" {
-  var window = Window {}
+  var window = Window()
   _ = window.press("{butanol}abutan-3-ol\r")
   expect window.press("a\x1b[D\x1b[D\x1b[D\x7f2\r").contains("Verdict: Right ")
 }
 
 test "a drawing with no name gets only its reason" {
-  var window = Window {}
+  var window = Window()
   screen = window.press("68o=26o66a")
   expect screen.contains("There's no name to check.") and screen.contains("an ester")
   expect not screen.contains("Verdict") and window.app.dialog is none
@@ -287,20 +269,20 @@ test "a drawing with no name gets only its reason" {
 
 test "the longest chain is checked, and so is a flood of brackets" {
   set_time_limit(120s)
-  var window = Window {}
+  var window = Window()
   _ = window.press("6".repeat(99))
   expect window.answer("(".repeat(5000)).contains("Verdict: Can't tell")
   expect window.answer("hectane").contains("Verdict: Right ")
 }
 
 test "an answer that's longer than any name can still be typed, pasted and erased" {
-  var window = Window {}
+  var window = Window()
   _ = window.press("{butanol}a\x1b[200~{" ".repeat(3000)}\x1b[201~")
   expect window.press("\x1b[200~2-Buta\x1b[201~Nox\x7fl\r").contains("Your answer:    2-ButaNol ")
 }
 
 test "a long verdict leaves room for the drawing, and can be scrolled" {
-  var window = Window {}
+  var window = Window()
   _ = window.press(butanol)
   locants = List.filled_by(32, index => "{index + 2},{index + 2}").join(",")
   first = window.answer("{locants}-tetrahexacontamethylhexatriacontane")
@@ -311,19 +293,19 @@ test "a long verdict leaves room for the drawing, and can be scrolled" {
 }
 
 test "a verdict can be drawn on a screen of any size" (columns: u8, rows: u8) {
-  var window = Window { session: ui.Session.new((Int(columns), Int(rows))) }
+  var window = Window((Int(columns), Int(rows)))
   _ = window.press("{butanol}abutan-3-ol\rja")
   expect window.app.check is not none
 }
 
 test "the hints show a" {
-  var window = Window {}
+  var window = Window()
   (keys, hint) = each(("", "a check my answer"), ("e", "a answer"), ("amethane\r", "a answer"))
   expect window.press(keys).replace("\u{a0}", " ").contains(hint)
 }
 
 test "the help gives the spellings that are read" {
-  var window = Window { session: ui.Session.new((100, 140)) }
+  var window = Window((100, 140))
   help = window.press("?")
   for words in [
     "Check your own name",
@@ -345,7 +327,7 @@ const phrases: List<Str> = [
 ]
 
 test "after any keys, a verdict is about the drawing as it is now" (seed: u64) {
-  var rng = random.new(seed), window = Window {}
+  var rng = random.new(seed), window = Window()
   for _ in 0..25 {
     screen = window.press(phrases[rng.below(phrases.size)])
     if not screen.contains("Verdict: ") or window.app.dialog is not none { continue }

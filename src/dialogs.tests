@@ -3,11 +3,9 @@
 import random
 import system { FakeDisk }
 import ./drawing { Drawing }
-import ./view
+import ./window { Window, folder }
 
 with Fs, Disk, FileInfo, FileControl = FakeDisk.new()
-
-const folder: Path = "sketches"
 
 fn on_disk() -> Map<Text, Drawing> {
   Map.of(shelf.titles(folder), title => (Text(title), shelf.load(folder, title)))
@@ -45,9 +43,9 @@ fn Pieces.follow(edit self, key: Str, has_changed: Bool) {
   }
 }
 
-type Window {
-  app: App = App.new(),
-  session: ui.Session = ui.Session.new((80, 24)),
+// Someone at a window, and what the test has seen them do there.
+type User {
+  window: Window = Window(),
   screen: Text = "",
   pieces: Pieces = Pieces {},
   // What this window last opened or saved, its title, and which piece of work that was.
@@ -58,18 +56,15 @@ type Window {
   has_agreed: Bool = false,
 }
 
-fn Window.press(edit self, key: Str) -> Outcome? {
-  (before, files, question) = (copy @app, on_disk(), copy @screen)
+fn User.press(edit self, key: Str) -> Outcome? {
+  (before, files, question) = (copy @window.app, on_disk(), copy @screen)
   work = @work()
-  @session.send_keys(key, uses_alt: false)
-  @screen = @session
-    .render((edit provider) => with ui.View = edit provider { view.show(edit @app, folder) })
-    .text()
+  @screen = @window.press(key)
 
   // Choosing to save a wiped drawing undoes the wipe.
   meaning = if key == "s" and question.contains("that you wiped") { "u" } else { key }
   if before.dialog is none or meaning != key {
-    @pieces.follow(meaning, has_changed: @app.sketch().drawing != before.sketch().drawing)
+    @pieces.follow(meaning, has_changed: @window.app.sketch().drawing != before.sketch().drawing)
   }
 
   if key == "y" and question.contains("and lose it?") { @has_agreed = true }
@@ -82,8 +77,8 @@ fn Window.press(edit self, key: Str) -> Outcome? {
   }
 
   if not @screen.contains("Gallery") { @has_agreed = false }
-  if @app.dialog is none and not @screen.is_empty() {
-    mark = if @is_kept_or_blank(@app.sketch().drawing) { "" } else { " (unsaved)" }
+  if @window.app.dialog is none and not @screen.is_empty() {
+    mark = if @is_kept_or_blank(@window.app.sketch().drawing) { "" } else { " (unsaved)" }
     heading = @screen.trim_prefix("╭ ").cut_text(" ─").0.cut(':').0
     expect heading == "{@title() else "Sketchpad"}{mark}"
   }
@@ -92,38 +87,38 @@ fn Window.press(edit self, key: Str) -> Outcome? {
 }
 
 // A title belongs to the piece of work that it was given to, and to no other.
-fn Window.title(self) -> Text? {
+fn User.title(self) -> Text? {
   if @pieces.current == @kept_piece { @kept_as } else { none }
 }
 
 // On a grid that's blank because of a wipe, the work is what one undo would bring back.
-fn Window.work(self) -> Drawing {
-  var back = copy @app
+fn User.work(self) -> Drawing {
+  var back = copy @window.app
   is_after_wipe = @pieces.done.last() is some(earlier) and earlier != @pieces.current
-  if is_after_wipe and @app.sketch().drawing == Drawing.new() { back.undo() }
+  if is_after_wipe and @window.app.sketch().drawing == Drawing.new() { back.undo() }
   back.sketch().drawing
 }
 
-fn Window.is_kept_or_blank(self, drawing: Drawing) -> Bool {
+fn User.is_kept_or_blank(self, drawing: Drawing) -> Bool {
   drawing == @kept or drawing == Drawing.new()
 }
 
 // What was kept with no title is an example.
-fn Window.has_another_copy(self, drawing: Drawing) -> Bool {
+fn User.has_another_copy(self, drawing: Drawing) -> Bool {
   if drawing == Drawing.new() { return true }
   title = @kept_as else return drawing == @kept
   drawing == @kept and on_disk().get(title) == drawing
 }
 
-fn Window.check_files(edit self, before: Map<Text, Drawing>, key: Str, question: Str) -> Outcome? {
+fn User.check_files(edit self, before: Map<Text, Drawing>, key: Str, question: Str) -> Outcome? {
   after = on_disk()
-  drawing = @app.sketch().drawing
+  drawing = @window.app.sketch().drawing
   is_save = (key == "\r" and question.contains("Save as"))
     or (key == "y" and question.contains("Replace it?"))
   notice = @screen.cut_text("Saved as “").1
 
   // The notice of an earlier save may still be showing.
-  if not is_save or @app.dialog is not none or notice is none {
+  if not is_save or @window.app.dialog is not none or notice is none {
     expect after == before
     return none
   }
@@ -143,24 +138,18 @@ fn Window.check_files(edit self, before: Map<Text, Drawing>, key: Str, question:
   :replaced_after_yes
 }
 
-fn Window.check_drawing(
-  edit self,
-  before: App,
-  work: Drawing,
-  key: Str,
-  question: Str,
-) -> Outcome? {
-  (was, now) = (before.sketch().drawing, @app.sketch().drawing)
+fn User.check_drawing(edit self, before: App, work: Drawing, key: Str, question: Str) -> Outcome? {
+  (was, now) = (before.sketch().drawing, @window.app.sketch().drawing)
   is_chosen = key == "\r" and question.contains("Gallery")
   refused = @screen.cut_text("Can't open “").1?.cut_text("”").0
   is_opened = is_chosen and refused is none and not @screen.contains("and lose it?")
   if is_chosen and not is_opened {
-    expect now == was and @app.title() == before.title()
-    if @app.dialog is none and refused is some(title) { expect not on_disk().has(title) }
+    expect now == was and @window.app.title() == before.title()
+    if @window.app.dialog is none and refused is some(title) { expect not on_disk().has(title) }
   }
 
-  if not is_opened and not @session.has_quit() {
-    var back = copy @app
+  if not is_opened and not @window.session.has_quit() {
+    var back = copy @window.app
     if key == "u" { back.redo() } else { back.undo() }
     expect now == was or back.sketch().drawing == was
     return none
@@ -168,12 +157,12 @@ fn Window.check_drawing(
 
   is_safe = @has_another_copy(work)
   expect is_safe or @has_agreed
-  if @session.has_quit() {
-    self = Window {}
+  if @window.session.has_quit() {
+    self = User {}
     return if is_safe { :quit_with_nothing_to_lose } else { :quit_after_yes }
   }
 
-  (@kept, @kept_as) = (now, @app.title().map(title => Text(title)))
+  (@kept, @kept_as) = (now, @window.app.title().map(title => Text(title)))
   (@pieces, @kept_piece) = (Pieces {}, 0)
   if @kept_as is some(title) { expect on_disk().get(title) == now }
   if is_safe { :opened_with_nothing_to_lose } else { :opened_after_yes }
@@ -203,7 +192,7 @@ fn delete_a_file(edit rng: random.Rng) {
 }
 
 fn play(seed: u64, choices: [Str]) -> Set<Outcome> {
-  var rng = random.new(seed), windows = [Window {}, Window {}], outcomes = Set<Outcome>()
+  var rng = random.new(seed), users = [User {}, User {}], outcomes = Set<Outcome>()
   var turn = 0
   for _ in 0..40 {
     if rng.below(5) == 0 { turn = 1 - turn }
@@ -217,7 +206,7 @@ fn play(seed: u64, choices: [Str]) -> Set<Outcome> {
       }
 
       key = "{char}".replace("↓", "\x1b[B").replace("⌫", "\x7f")
-      if windows[turn].press(key) is some(outcome) { outcomes.add(outcome) }
+      if users[turn].press(key) is some(outcome) { outcomes.add(outcome) }
     }
   }
 

@@ -1,16 +1,10 @@
 // Looks at drawings that don't fit, through the screen.
 import random { Rng }
 import system { FakeDisk }
-import extra/term_ui as ui
-import ./answers { Window }
 import ./app { App, Dialog, Gallery }
+import ./window { Window, screen_after }
 
 with Fs, Disk, FileInfo, FileControl = FakeDisk.new()
-
-fn screen_after(typed: Str, size: (Int, Int) = (80, 24)) -> Text {
-  var window = Window { session: ui.Session.new(size) }
-  window.press(typed)
-}
 
 // A label, a cell of a level bond, or all the strokes of any other bond.
 data Piece { column: Int, row: Int, text: Text }
@@ -65,7 +59,7 @@ test "a drawing that's cut at the top or the bottom is marked there" {
 }
 
 test "the mark goes when the window grows" {
-  var window = Window {}
+  var window = Window()
   expect look_at(window.press("o" + "2".repeat(10))).marks == "▲"
   window.session.resize((80, 50))
   expect look_at(window.press("")).marks == ""
@@ -129,7 +123,7 @@ fn sprawling(edit rng: Rng) -> Text {
 }
 
 fn check_every_view(seed: u64) {
-  var rng = random.new(seed), window = Window { session: ui.Session.new((320, 70)) }
+  var rng = random.new(seed), window = Window((320, 70))
   _ = window.press(sprawling(edit rng))
   if rng.below(3) == 0 { window.app.mark_saved("a long title, ".repeat(8).trim()) }
   var views: List<Text> = ["", "e", "jj", "\t"]
@@ -141,7 +135,7 @@ fn check_every_view(seed: u64) {
     expect whole.marks == ""
     for _ in 0..6 {
       size = (5 + rng.below(130), 24 + rng.below(12))
-      var small = Window { app: window.app, session: ui.Session.new(size) }
+      var small = Window(size, window.app)
       screen = small.press("")
 
       // In a very narrow window, the hints can take every row.
@@ -174,7 +168,7 @@ const boxes: List<(Text, Dialog)> = [
 ]
 
 fn check_boxes(drawn: App, size: (Int, Int)) {
-  var window = Window { app: drawn, session: ui.Session.new(size) }
+  var window = Window(size, drawn)
   uncovered = look_at(window.press(""))
   for (title, dialog) in boxes {
     window.app.dialog = dialog
@@ -203,7 +197,7 @@ fn check_boxes(drawn: App, size: (Int, Int)) {
 
 test "any box hides all of each label and bond that it touches, and nothing else" {
   set_time_limit(120s)
-  var window = Window {}
+  var window = Window()
 
   // This fills the panel with labels, and with double and triple bonds.
   _ = window.press("{"63==7".repeat(18)}2{"42==8".repeat(18)}2".repeat(5) + "\t".repeat(100))

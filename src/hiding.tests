@@ -1,8 +1,8 @@
 // Practices with the name hidden, through the screen.
 import random
 import system { FakeDisk }
-import extra/term_ui as ui
-import ./answers { Window, panel }
+import ./answers { panel }
+import ./window { Window }
 
 with Fs, Disk, FileInfo, FileControl = FakeDisk.new()
 
@@ -10,7 +10,7 @@ const hidden = "Hidden. Press h to show the name."
 const butanol = "668o26"
 
 test "h hides the name and the one before it, and h shows them again" {
-  var window = Window {}
+  var window = Window()
   expect panel(window.press("{butanol}h")) == "{hidden} Formula: C₄H₁₀O Rings: none "
   screen = window.press("6")
   expect panel(screen) == "{hidden} Formula: C₅H₁₂O Rings: none " and not screen.contains("-ol")
@@ -19,7 +19,7 @@ test "h hides the name and the one before it, and h shows them again" {
 }
 
 test "a verdict gives the hidden name only if the answer is Right, and h keeps it" {
-  var window = Window {}
+  var window = Window()
   _ = window.press("{butanol}h")
   wrong = window.answer("butan-3-ol")
   expect panel(wrong).contains("rule 5, the lowest numbers for principal groups: your 3 against")
@@ -37,7 +37,7 @@ test "a verdict gives the hidden name only if the answer is Right, and h keeps i
 
 test "all else in a verdict stays as it is, even a correction that spells out the name" {
   answer = each("butan2ol", "2-hydroxybutane", "1-butanol", "butan-5-ol", "butanol", "")
-  var plain = Window {}, hiding = Window {}
+  var plain = Window(), hiding = Window()
   _ = plain.press(butanol)
   _ = hiding.press("{butanol}h")
   (before, some(_)) = panel(plain.answer(answer)).cut_text("Program's name") else panic("no name")
@@ -46,7 +46,7 @@ test "all else in a verdict stays as it is, even a correction that spells out th
 }
 
 test "hiding closes the explanation, and e then asks for h" {
-  var window = Window {}
+  var window = Window()
   expect window.press("666644228848e").contains("C3")
   closed = window.press("h")
   expect panel(closed) == "{hidden} Formula: C₈H₁₈ Rings: none " and not closed.contains("C3")
@@ -67,7 +67,7 @@ test "hiding closes the explanation, and e then asks for h" {
 }
 
 test "an example opens with its name hidden" {
-  var window = Window {}
+  var window = Window()
   screen = window.press("hg\r")
   expect screen.contains("Formula: C₇H₁₆") and not screen.contains("3-methylhexane")
   expect window.press("h").contains("│ 3-methylhexane ")
@@ -75,7 +75,7 @@ test "an example opens with its name hidden" {
 
 test "hiding leaves undo and the save alone, and isn't saved itself" {
   run_as_written()
-  var window = Window {}
+  var window = Window()
   saved = window.press("{butanol}shw 4\rh")
   expect saved.contains("╭ hw 4 ─") and saved.contains(hidden)
   expect panel(window.press("u")).starts_with("{hidden} Formula: C₃H₈O ")
@@ -83,21 +83,21 @@ test "hiding leaves undo and the save alone, and isn't saved itself" {
   _ = window.press("q")
   expect window.session.has_quit()
 
-  var next = Window {}
+  var next = Window()
   expect next.press("").contains("│ methane ")
   expect next.press("g\r").contains("│ butan-2-ol ")
 }
 
 test "the name stays hidden through a wipe, a save and the other dialogs" {
   run_as_written()
-  var window = Window {}
+  var window = Window()
   screen = window.press("{butanol}h{each("w", "wu", "sh\r", "sh\rg\r", "?h\x1b", "qh\x1b")}")
   expect panel(screen).starts_with(hidden)
 }
 
 test "a drawing with no name still says what stopped it, and that there's none to explain" {
   (drawing, reason) = each(("6l6", "an atom marked !"), ("68o=26o66", "an ester"))
-  var window = Window {}
+  var window = Window()
   shown = panel(window.press("h{drawing}"))
   expect shown.starts_with("No name.") and shown.contains(reason)
   refused = window.press("e")
@@ -108,7 +108,7 @@ test "a drawing with no name still says what stopped it, and that there's none t
 
 test "whatever stops a name, no key says that there's one to show" {
   drawing = each("6l6", "66-", "68o=26o66", "6n6", "6o6o", "62483", "o")
-  var window = Window {}
+  var window = Window()
   reason = panel(window.press("h{drawing}"))
   expect reason.starts_with("No name.")
   for key in ["e", "j", "k", "a", "\x1b", "e", "h", "e", "h", "e"] {
@@ -126,7 +126,7 @@ test "the hints show h, and take no more rows for it" {
     ("haethane\r", "h show", 1),
   )
 
-  var window = Window {}
+  var window = Window()
   screen = window.press(keys).replace("\u{a0}", " ")
   below = screen.lines().reversed().find_where(row => row.starts_with("╰"))
   expect screen.contains(hint) and screen.contains("q quit")
@@ -134,7 +134,7 @@ test "the hints show h, and take no more rows for it" {
 }
 
 test "the help gives h" {
-  var window = Window { session: ui.Session.new((100, 140)) }
+  var window = Window((100, 140))
   expect window.press("?").contains("h        Hide the name while you practice")
 }
 
@@ -148,7 +148,7 @@ const phrases: List<Str> = [
 test "after any keys, a hidden name is on the screen only with a Right answer" (seed: u64) {
   run_as_written()
   var rng = random.new(seed), is_hidden = false
-  var window = Window { session: ui.Session.new((each(80, 200), 30)) }
+  var window = Window((each(80, 200), 30))
   for _ in 0..25 {
     keys = phrases[rng.below(phrases.size)]
 

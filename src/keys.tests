@@ -1,18 +1,8 @@
 // Sends the bytes that a terminal sends for each key, and looks at what's drawn.
 import system { FakeDisk }
-import extra/term_ui as ui
-import ./app { App }
-import ./view
+import ./window { screen_after }
 
 with Fs, Disk, FileInfo, FileControl = FakeDisk.new()
-
-fn screen_after(typed: Str) -> Text {
-  var app = App.new(), session = ui.Session.new((80, 24))
-  session.send_keys(typed, uses_alt: false)
-  session
-    .render((edit provider) => with ui.View = edit provider { view.show(edit app, "sketches") })
-    .text()
-}
 
 // Returns the column and the row where this label first appears.
 fn place_of(screen: Str, label: Str) -> (Int, Int) {

@@ -6,6 +6,7 @@ import tasks
 import unix { FakeTerminal }
 import ./analysis { Analysis }
 import ./examples { Example }
+import ./window { screen_after }
 
 with Env = FakeEnv.new(),
   Fs, Disk, FileInfo, FileControl = FakeDisk.new(),
@@ -69,20 +70,12 @@ fn run_while<E>(meddle: concurrent fn() fails E) {
   )
 }
 
-fn type_in_another_window(typed: Str) {
-  var app = App.new(), session = ui.Session.new((80, 24))
-  session.send_keys(typed, uses_alt: false)
-  _ = session.render((edit provider) => with ui.View = edit provider {
-    view.show(edit app, "sketches")
-  })
-}
-
 test "Ctrl-C keeps a drawing whose file another window has replaced" {
   run_as_written()
   Stdin.after(1s, "668o26sp4\r")
   Stdin.after(3s, "g\x1b")
   Stdin.after(4s, "\x03")
-  run_while(() => type_in_another_window("6osp4\ry"))
+  run_while(() => { _ = screen_after("6osp4\ry") })
   expect shelf.titles("sketches") == ["p4", "unsaved 1"]
   expect name_of("unsaved 1") == "butan-2-ol" and name_of("p4") == "methanol"
 }

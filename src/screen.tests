@@ -3,15 +3,13 @@
 import random { Rng }
 import system { FakeDisk }
 import extra/term_ui as ui
-import extra/tui { Frame }
-import ./app { App }
 import ./grid { Point }
 import ./keys
 import ./molecule { AtomId, Element, Molecule, Order }
 import ./naming/model { Model }
 import ./naming/reach
 import ./sketch { Sketch }
-import ./view
+import ./window { Window }
 
 with Fs, Disk, FileInfo, FileControl = FakeDisk.new()
 
@@ -92,27 +90,14 @@ fn read_screen(screen: Str) -> Reading {
   Reading { title: drawing.lines()[0], molecule: seen, labels, caption: squeezed(caption) }
 }
 
-type Window { app: App, session: ui.Session }
-
-// The screen is tall enough for every step of an explanation to be seen.
-fn Window.new() -> Window {
-  Window { app: App.new(), session: ui.Session.new((108, 90)) }
-}
-
-fn Window.frame_after(edit self, typed: Str) -> Frame {
-  @session.send_keys(typed, uses_alt: false)
-  @session.render((edit provider) => with ui.View = edit provider {
-    view.show(edit @app, "sketches")
-  })
-}
-
-fn Window.press(edit self, typed: Str) -> Reading { read_screen(@frame_after(typed).text()) }
+// This is tall enough for every step of an explanation to be seen.
+const tall_screen = (108, 90)
 
 test "the hydrogens, the flags, the name and the formula are those of what's on the screen" (
   seed: u64,
 ) {
-  var rng = random.new(seed), window = Window.new()
-  Reading { molecule: seen, labels, caption, .. } = window.press(random_keys(edit rng))
+  var rng = random.new(seed), window = Window(tall_screen)
+  Reading { molecule: seen, labels, caption, .. } = read_screen(window.press(random_keys(edit rng)))
   expect seen.atoms.size == window.app.sketch().drawing.atoms.size
   for id, atom in seen.atoms {
     spare = atom.element.valence - atom.bonds.sum(bond => bond.order)
@@ -141,17 +126,17 @@ fn numbered_atoms(reading: Reading) -> List<AtomId> {
 }
 
 test "the numbers on the drawing are those in the name, or of the rival that lost" (seed: u64) {
-  var rng = random.new(seed), window = Window.new()
-  seen = window.press(random_keys(edit rng)).molecule
+  var rng = random.new(seed), window = Window(tall_screen)
+  seen = read_screen(window.press(random_keys(edit rng))).molecule
   if reach.expected_obstacle(seen) is not none { return }
   slow = Model(seen)
-  first = window.press("e")
+  first = read_screen(window.press("e"))
   parent = slow.route(numbered_atoms(first))
   expect (slow.chains + slow.laps).has(parent.atoms)
   expect first.caption.contains("╮" + squeezed("{slow.name(parent)} Formula:"))
 
   for _ in 1..window.app.analysis.steps().size {
-    reading = window.press("j")
+    reading = read_screen(window.press("j"))
     step = (reading.caption.cut_text("▸").1 else "").cut('.').0
     shown = slow.route(numbered_atoms(reading))
     expect reading.title.contains("a rival") == step.contains("loses")
@@ -177,11 +162,11 @@ fn would_fit(points: [Point], rows: Int) -> Bool {
 test "on a small screen, each step shows what it numbers, and a key that draws shows the cursor" (
   seed: u64,
 ) {
-  var rng = random.new(seed), window = Window { app: App.new(), session: ui.Session.new((80, 24)) }
+  var rng = random.new(seed), window = Window()
   tail = ["6", "2", "8", "3", "7"][rng.below(5)].repeat(rng.below(15))
-  _ = window.frame_after(random_keys(edit rng) + tail + "\t".repeat(rng.below(4)))
+  _ = window.press(random_keys(edit rng) + tail + "\t".repeat(rng.below(4)))
   for key in ["e", "j", "j", "j", "k"] {
-    rows = canvas_rows(window.frame_after(key).text())
+    rows = canvas_rows(window.press(key))
     numbered = (window.app.highlight() else return).skeleton.atoms
     labels = rows.join(" ").replace("─", " ").replace("═", " ").replace("≡", " ").replace("│", " ")
     is_shown = List.filled_by(numbered.size, index => labels.words().has("C{index + 1}"))

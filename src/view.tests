@@ -1,26 +1,9 @@
-// A Session runs the view with no terminal.
 import io
 import system { FakeDisk }
-import extra/tui { Frame }
 import ./analysis { Analysis }
+import ./window { Window, screen_after }
 
 with Fs, Disk, FileInfo, FileControl = FakeDisk.new()
-
-type Window { app: App = App.new(), session: ui.Session = ui.Session.new((80, 24)) }
-
-fn Window.frame_after(edit self, typed: Str) -> Frame {
-  @session.send_keys(typed, uses_alt: false)
-  @session.render((edit provider) => with ui.View = edit provider { show(edit @app, "sketches") })
-}
-
-fn Window.press(edit self, typed: Str) -> Text { @frame_after(typed).text() }
-
-fn frame_after(typed: Str, size: (Int, Int) = (80, 24)) -> Frame {
-  var window = Window { session: ui.Session.new(size) }
-  window.frame_after(typed)
-}
-
-fn screen_after(typed: Str) -> Text { frame_after(typed).text() }
 
 // Returns the screen down to the formula. What's below that depends on how the drawing was reached.
 fn result_after(typed: Str) -> Text { screen_after(typed).cut_text("Rings:").0 }
@@ -37,14 +20,15 @@ test "a refused key says why, until the next key" {
 
 test "the cursor stays in view when the drawing is larger than the screen" {
   out = each("6", "3", "2", "1", "4", "7", "8", "9").repeat(30)
-  expect ui.highlighted_text(frame_after(out)).contains("C")
+  var window = Window()
+  expect ui.highlighted_text(window.frame_after(out)).contains("C")
 }
 
 test "an upright triple bond at the left edge has three strokes" {
   (columns, length, name) =
     each((77, 12, "tetradec-1-yne"), (78, 12, "tetradec-1-yne"), (83, 13, "pentadec-1-yne"))
   typed = "8==2" + "6".repeat(length) + each("", "e", "\t", "\te")
-  screen = frame_after(typed, (columns, 24)).text()
+  screen = screen_after(typed, (columns, 24))
   expect screen.contains("│ {name} ")
 
   // The top atom is alone in its row, so the bond is the only thing in the next.
@@ -121,7 +105,7 @@ test "an invalid drawing shows the reason, and no name at all" {
 }
 
 test "a screen of any size can be drawn" (columns: u8, rows: u8) {
-  _ = frame_after(each("6642l", "6642lej"), (Int(columns), Int(rows)))
+  _ = screen_after(each("6642l", "6642lej"), (Int(columns), Int(rows)))
 }
 
 test "the explanation numbers the parent, and a rival when its step is selected" {
@@ -210,7 +194,7 @@ const lost_copy = "The saved copy is missing or has changed."
 
 test "q asks if the drawing's file was deleted, and s saves it again" {
   run_as_written()
-  var window = Window {}
+  var window = Window()
   _ = window.press("668o26sp4\r")
   io.remove("sketches/p4.sketch")
   question = window.press("q")
@@ -224,7 +208,7 @@ test "q asks if the drawing's file was deleted, and s saves it again" {
 
 test "g asks if another window has replaced the drawing's file, and so does saving over that" {
   run_as_written()
-  var window = Window {}
+  var window = Window()
   _ = window.press("668o26sp4\r")
   _ = screen_after("6osp4\ry")
   question = window.press("g")
@@ -235,7 +219,7 @@ test "g asks if another window has replaced the drawing's file, and so does savi
 test "q asks about a wiped drawing whose file was damaged, and a yes leaves the file alone" {
   run_as_written()
   _ = screen_after("668o26sp4\r")
-  var window = Window {}
+  var window = Window()
   _ = window.press("g\r")
   io.save("sketches/p4.sketch", "junk")
   question = window.press("wq")
@@ -246,7 +230,7 @@ test "q asks about a wiped drawing whose file was damaged, and a yes leaves the 
 
 test "the gallery asks if the drawing's file was deleted while it was open" {
   run_as_written()
-  var window = Window {}
+  var window = Window()
   expect window.press("668o26sp4\rg").contains("Gallery")
   io.remove("sketches/p4.sketch")
   expect window.press("\x1b[B\r").contains(lost_copy)
@@ -255,7 +239,7 @@ test "the gallery asks if the drawing's file was deleted while it was open" {
 
 test "q quits at once if the file still holds the drawing, or it's an untouched example" {
   run_as_written()
-  var window = Window {}
+  var window = Window()
   _ = window.press(each("668o26sp4\rq", "g\rq", "g\rwq"))
   expect window.session.has_quit()
 }
@@ -283,7 +267,7 @@ test "whichever use of the folder fails, the reason can be read at any usual siz
   _ = screen_after("6sa\r")
   (path, typed) = each(("sketches", "g"), ("sketches/a.sketch", "g\r"), ("sketches", "6sb\r"))
   Fs.denied = [path]
-  screen = frame_after(typed, (80 + Int(extra_columns) / 2, 24 + Int(extra_rows) / 8)).text()
+  screen = screen_after(typed, (80 + Int(extra_columns) / 2, 24 + Int(extra_rows) / 8))
   for word in "\"{path}\": access is denied".words() { expect screen.contains(word) }
 }
 
@@ -295,7 +279,7 @@ test "the gallery has the examples, after the user's own drawings" {
 }
 
 test "the help states the convention, and numbers its rules as the explanation does" {
-  help = frame_after("?", (100, 120)).text()
+  help = screen_after("?", (100, 120))
   expect help.contains("IUPAC 1979") and help.contains("an ester or an anhydride")
   expect help.contains("9.  the lowest numbers for substituents")
   expect screen_after("?\x1b[F").contains("aldehyde groups on one branched chain")
@@ -303,7 +287,7 @@ test "the help states the convention, and numbers its rules as the explanation d
 }
 
 test "a C=O doesn't count as one of a chain's double bonds, as the help says" {
-  expect frame_after("?", (100, 120)).text().contains("so a C=O doesn't")
+  expect screen_after("?", (100, 120)).contains("so a C=O doesn't")
   expect screen_after("o68o=2666644422o=86").contains("│ 2-acetylpentanoic acid")
 }
 
@@ -321,16 +305,14 @@ const any_keys = "66224831979conflbi==- \txwurrejjk?sgyna\r\x1b"
 
 test "after any keys, the screen has the name of the drawing as it is now" (choices: List<u8>) {
   set_time_limit(120s)
-  var app = App.new(), session = ui.Session.new((120, 30))
+  var window = Window((120, 30))
   for choice in choices {
     index = choice % any_keys.size
-    session.send_keys(any_keys[index..index + 1], uses_alt: false)
-    frame =
-      session.render((edit provider) => with ui.View = edit provider { show(edit app, "sketches") })
-    fresh = Analysis.of(app.sketch().drawing)
-    expect app.analysis == fresh
-    if app.dialog is none {
-      expect frame.text().contains(fresh.name()?.first_bytes(20) else "No name.")
+    screen = window.press(any_keys[index..index + 1])
+    fresh = Analysis.of(window.app.sketch().drawing)
+    expect window.app.analysis == fresh
+    if window.app.dialog is none {
+      expect screen.contains(fresh.name()?.first_bytes(20) else "No name.")
     }
   }
 }
