@@ -3,6 +3,7 @@ import random
 import system { FakeDisk }
 import ./analysis { Analysis }
 import ./checking/check
+import ./panels { drawing_panel, name_panel }
 import ./window { Window, screen_after }
 
 with Fs, Disk, FileInfo, FileControl = FakeDisk.new()
@@ -13,19 +14,12 @@ fn screen_for(drawing: Str, answer: Str) -> Text {
   window.answer(answer)
 }
 
-// Returns the name's panel as one line.
-pub fn panel(screen: Str) -> Text {
-  (_, some(rest)) = screen.cut_text("╭ Name") else panic("there's no name's panel")
-  rows = rest.cut_text("╰").0.lines()[1..]
-  rows.map(row => Text(row.replace("│", "").replace("┃", "").trim())).join(" ").replace("- ", "-")
-}
-
 // Each line has an answer, and then pieces of what's said about it, with bars between them. Both
 // names have to be there too, under their labels.
 fn expect_verdicts(drawing: Str, name: Str, heading: Str, lines: Str) {
   for line in lines.lines() {
     answer = line.cut('|').0
-    shown = panel(screen_for(drawing, answer))
+    shown = name_panel(screen_for(drawing, answer))
     expect shown.starts_with("Verdict: {heading} ")
     expect shown.contains("Your answer:    {answer.trim()} Program's name: {name}")
     for words in line.split('|').list()[1..] { expect shown.contains(words.trim()) }
@@ -50,7 +44,7 @@ test "butan-2-ol, named rightly and wrongly" {
 test "the drawing shows my parent, numbered my way" {
   screen = screen_for(butanol, "butan-3-ol")
   expect screen.contains("your parent, numbered your way")
-  rows = screen.lines().map(row => Text(row.replace("│", " ").trim_end()))
+  rows = drawing_panel(screen).rows.map(row => Text(row.trim_end()))
   top = rows.find_where(row => row.ends_with("OH")) else panic("there's no OH")
   expect rows[top + 2].ends_with("C1────C2────C3────C4")
   expect rows[top + 2].cut_text("C3").0.char_count() == rows[top].cut_text("OH").0.char_count()
@@ -170,7 +164,7 @@ test "writing allyloxy isn't writing allyl" {
 test "writing vinyloxy isn't writing vinyl" {
   drawing = "o668f268o88=222244o6666=44868f266o"
   loser = "2,4-difluoro-3-[1-(hydroxymethyl)prop-2-enyl]-3-vinyloxypentane-1,5-diol"
-  shown = panel(screen_for(drawing, loser))
+  shown = name_panel(screen_for(drawing, loser))
   expect shown.contains("by rule 10,")
     and shown.contains("your fluoro against the winner's ethenyl.")
   winner = "2-ethenyl-4-fluoro-3-(1-fluoro-2-hydroxyethyl)-3-vinyloxypentane-1,5-diol"
@@ -215,7 +209,7 @@ test "a side group keeps its brackets in a figure for rule 11" {
   expect_verdicts(drawing, name, wrong_name, """
     4-(1,1-dimethylethyl)-1-ethylcyclohexane | rule 11, | your {figures}
     """)
-  expect panel(screen_after("{drawing}e", (100, 50))).contains("its {figures}")
+  expect name_panel(screen_after("{drawing}e", (100, 50))).contains("its {figures}")
 }
 
 test "checking changes nothing, and the verdict lasts until the drawing changes" {
@@ -251,7 +245,7 @@ test "nothing else ends it" {
   _ = window.press(butanol)
   _ = window.answer("butan-3-ol")
   key = each("4", "\t", "4 ", "c", "r", "j", "sp4\r", "?\x1b", "q\x1b", "axyz\x1b")
-  expect panel(window.press(key)).contains("Your answer:    butan-3-ol Program's name")
+  expect name_panel(window.press(key)).contains("Your answer:    butan-3-ol Program's name")
 }
 
 test "the last answer can be edited" {
@@ -333,7 +327,7 @@ test "after any keys, a verdict is about the drawing as it is now" (seed: u64) {
     if not screen.contains("Verdict: ") or window.app.dialog is not none { continue }
     answer = (window.app.check else panic("there's a verdict")).answer
     fresh = Analysis.of(window.app.sketch().drawing).check(answer) else panic("there's a name")
-    expect panel(screen).starts_with(
+    expect name_panel(screen).starts_with(
       "Verdict: {check.heading(fresh.outcome)} {check.reason(fresh.outcome).replace("- ", "-")}"
     )
   }

@@ -2,6 +2,7 @@
 import random { Rng }
 import system { FakeDisk }
 import ./app { App, Dialog, Gallery }
+import ./panels { drawing_panel }
 import ./window { Window, screen_after }
 
 with Fs, Disk, FileInfo, FileControl = FakeDisk.new()
@@ -33,20 +34,10 @@ fn pieces_in(line: [Char], row: Int) -> List<Piece> {
 }
 
 fn look_at(screen: Str) -> Seen {
-  lines = screen.lines().map(line => line.char_list())
-  right = lines[0].find('╮') else panic("the panel has no top")
-  bottom = lines.find_where(line => line.first() == '╰') else panic("the panel has no bottom")
-  sides = [
-    ("▲", lines[0].has('▲')),
-    ("▼", lines[bottom].has('▼')),
-    ("◄", lines[..bottom].any(line => line[0] == '◄')),
-    ("►", lines[..bottom].any(line => line[right] == '►')),
-  ]
-
+  panel = drawing_panel(screen)
   var pieces = List<Piece>()
-  for row, line in lines[1..bottom] { pieces.append(pieces_in(line[1..right], row)) }
-  marks = sides.filter(side => side.1).map(side => side.0).join("")
-  Seen { columns: right - 1, rows: bottom - 1, pieces, marks }
+  for row, line in panel.rows { pieces.append(pieces_in(line.char_list(), row)) }
+  Seen { columns: panel.columns, rows: panel.rows.size, pieces, marks: panel.marks }
 }
 
 test "a drawing that's cut at the top or the bottom is marked there" {

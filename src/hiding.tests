@@ -1,7 +1,7 @@
 // Practices with the name hidden, through the screen.
 import random
 import system { FakeDisk }
-import ./answers { panel }
+import ./panels { drawing_panel, name_panel }
 import ./window { Window }
 
 with Fs, Disk, FileInfo, FileControl = FakeDisk.new()
@@ -11,10 +11,11 @@ const butanol = "668o26"
 
 test "h hides the name and the one before it, and h shows them again" {
   var window = Window()
-  expect panel(window.press("{butanol}h")) == "{hidden} Formula: C₄H₁₀O Rings: none "
+  expect name_panel(window.press("{butanol}h")) == "{hidden} Formula: C₄H₁₀O Rings: none "
   screen = window.press("6")
-  expect panel(screen) == "{hidden} Formula: C₅H₁₂O Rings: none " and not screen.contains("-ol")
-  expect panel(window.press("h"))
+  expect name_panel(screen) == "{hidden} Formula: C₅H₁₂O Rings: none "
+    and not screen.contains("-ol")
+  expect name_panel(window.press("h"))
     == "pentan-3-ol Formula: C₅H₁₂O Rings: none Before the change: butan-2-ol"
 }
 
@@ -22,17 +23,18 @@ test "a verdict gives the hidden name only if the answer is Right, and h keeps i
   var window = Window()
   _ = window.press("{butanol}h")
   wrong = window.answer("butan-3-ol")
-  expect panel(wrong).contains("rule 5, the lowest numbers for principal groups: your 3 against")
-  expect panel(wrong).ends_with("2. Your answer:    butan-3-ol Program's name: {hidden}")
+  expect name_panel(wrong)
+    .contains("rule 5, the lowest numbers for principal groups: your 3 against")
+  expect name_panel(wrong).ends_with("2. Your answer:    butan-3-ol Program's name: {hidden}")
   expect wrong.contains("C1────C2────C3────C4") and not wrong.contains("butan-2-ol")
   shown = window.press("h")
-  expect panel(shown) == panel(wrong).replace(hidden, "butan-2-ol")
-  expect shown.cut_text("╭ Name").0 == wrong.cut_text("╭ Name").0
+  expect name_panel(shown) == name_panel(wrong).replace(hidden, "butan-2-ol")
+  expect drawing_panel(shown) == drawing_panel(wrong)
   expect window.press("h") == wrong
 
-  right = panel(window.answer("2-butanol"))
+  right = name_panel(window.answer("2-butanol"))
   expect right.starts_with("Verdict: Right That's") and right.ends_with("name: butan-2-ol")
-  expect panel(window.press(each("\x1b", "6", "6u"))).starts_with(hidden)
+  expect name_panel(window.press(each("\x1b", "6", "6u"))).starts_with(hidden)
 }
 
 test "all else in a verdict stays as it is, even a correction that spells out the name" {
@@ -40,8 +42,9 @@ test "all else in a verdict stays as it is, even a correction that spells out th
   var plain = Window(), hiding = Window()
   _ = plain.press(butanol)
   _ = hiding.press("{butanol}h")
-  (before, some(_)) = panel(plain.answer(answer)).cut_text("Program's name") else panic("no name")
-  expect panel(hiding.answer(answer)) == "{before}Program's name: {hidden}"
+  (before, some(_)) =
+    name_panel(plain.answer(answer)).cut_text("Program's name") else panic("no name")
+  expect name_panel(hiding.answer(answer)) == "{before}Program's name: {hidden}"
   expect before.contains("“butan-2-ol”") == (answer == "butan2ol")
 }
 
@@ -49,17 +52,17 @@ test "hiding closes the explanation, and e then asks for h" {
   var window = Window()
   expect window.press("666644228848e").contains("C3")
   closed = window.press("h")
-  expect panel(closed) == "{hidden} Formula: C₈H₁₈ Rings: none " and not closed.contains("C3")
+  expect name_panel(closed) == "{hidden} Formula: C₈H₁₈ Rings: none " and not closed.contains("C3")
   refused = window.press("e")
   expect refused.contains("Press h first.")
-  expect panel(refused) == panel(closed) and not refused.contains("C3")
+  expect name_panel(refused) == name_panel(closed) and not refused.contains("C3")
 
   _ = window.press("a")
   for char in "3-ethyl-2-methylhexane".chars { _ = window.press("{char}") }
-  verdict = panel(window.press("\r"))
+  verdict = name_panel(window.press("\r"))
   expect verdict.starts_with("Verdict: A different molecule Your answer describes C₉H₂₀")
   expect verdict.ends_with("3-ethyl-2-methylhexane Program's name: {hidden}")
-  expect panel(window.press("e")) == verdict
+  expect name_panel(window.press("e")) == verdict
 
   shown = window.press("h")
   expect not shown.contains("Press h") and not shown.contains("▸ Group")
@@ -78,7 +81,7 @@ test "hiding leaves undo and the save alone, and isn't saved itself" {
   var window = Window()
   saved = window.press("{butanol}shw 4\rh")
   expect saved.contains("╭ hw 4 ─") and saved.contains(hidden)
-  expect panel(window.press("u")).starts_with("{hidden} Formula: C₃H₈O ")
+  expect name_panel(window.press("u")).starts_with("{hidden} Formula: C₃H₈O ")
   expect window.press("r") == saved
   _ = window.press("q")
   expect window.session.has_quit()
@@ -92,28 +95,28 @@ test "the name stays hidden through a wipe, a save and the other dialogs" {
   run_as_written()
   var window = Window()
   screen = window.press("{butanol}h{each("w", "wu", "sh\r", "sh\rg\r", "?h\x1b", "qh\x1b")}")
-  expect panel(screen).starts_with(hidden)
+  expect name_panel(screen).starts_with(hidden)
 }
 
 test "a drawing with no name still says what stopped it, and that there's none to explain" {
   (drawing, reason) = each(("6l6", "an atom marked !"), ("68o=26o66", "an ester"))
   var window = Window()
-  shown = panel(window.press("h{drawing}"))
+  shown = name_panel(window.press("h{drawing}"))
   expect shown.starts_with("No name.") and shown.contains(reason)
   refused = window.press("e")
   expect refused.contains("There's no name to explain.") and not refused.contains("Press h")
-  expect panel(refused) == shown
-  expect panel(window.press("w")).starts_with(hidden)
+  expect name_panel(refused) == shown
+  expect name_panel(window.press("w")).starts_with(hidden)
 }
 
 test "whatever stops a name, no key says that there's one to show" {
   drawing = each("6l6", "66-", "68o=26o66", "6n6", "6o6o", "62483", "o")
   var window = Window()
-  reason = panel(window.press("h{drawing}"))
+  reason = name_panel(window.press("h{drawing}"))
   expect reason.starts_with("No name.")
   for key in ["e", "j", "k", "a", "\x1b", "e", "h", "e", "h", "e"] {
     screen = window.press(key)
-    expect panel(screen) == reason and not screen.contains("Press h")
+    expect name_panel(screen) == reason and not screen.contains("Press h")
   }
 }
 

@@ -8,6 +8,7 @@ import ./keys
 import ./molecule { AtomId, Element, Molecule, Order }
 import ./naming/model { Model }
 import ./naming/reach
+import ./panels { drawing_panel, name_panel }
 import ./sketch { Sketch }
 import ./window { Window }
 
@@ -32,10 +33,10 @@ fn random_keys(edit rng: Rng) -> Text {
 }
 
 // `labels` has the text at each of the molecule's atoms, and `caption` has the name's panel without
-// its spaces or line breaks.
+// its spaces.
 data Reading { title: Text, molecule: Molecule, labels: List<Text>, caption: Text }
 
-fn squeezed(text: Str) -> Text { text.replace(" ", "").replace("│", "").replace("\n", "") }
+fn squeezed(text: Str) -> Text { text.replace(" ", "") }
 
 // Returns the order of the bond that's drawn in these cells, if there is one.
 fn order_in(cells: [Char], strokes: Str) -> Order? {
@@ -61,10 +62,12 @@ fn label_at(row: [Char], column: Int) -> Text {
 }
 
 fn read_screen(screen: Str) -> Reading {
-  (drawing, some(caption)) = screen.cut_text("╭ Name") else panic("there's no name's panel")
-  rows = drawing.lines().map(line => line.char_list())
+  panel = drawing_panel(screen)
+
+  // The blank row is where the lowest atoms look for their bonds.
+  rows = (panel.rows + [" ".repeat(panel.columns)]).map(row => row.char_list())
   var seen = Molecule.new(), labels = List<Text>(), ids = Map<(Int, Int), AtomId>()
-  for y in 1..rows.size {
+  for y in 0..rows.size {
     for x in 1..rows[y].size {
       if rows[y][x] is not 'A'..='Z' or rows[y][x - 1] is 'A'..='Z' | '₂' { continue }
       label = label_at(rows[y], x)
@@ -87,7 +90,7 @@ fn read_screen(screen: Str) -> Reading {
     }
   }
 
-  Reading { title: drawing.lines()[0], molecule: seen, labels, caption: squeezed(caption) }
+  Reading { title: panel.top_border, molecule: seen, labels, caption: squeezed(name_panel(screen)) }
 }
 
 // This is tall enough for every step of an explanation to be seen.
@@ -106,14 +109,14 @@ test "the hydrogens, the flags, the name and the formula are those of what's on 
   }
 
   obstacle = reach.expected_obstacle(seen)
-  verdict: Text = match obstacle {
+  name_or_reason: Text = match obstacle {
     some(found) => "No name. {found.message()}"
     none => Model(seen).name(Model(seen).parent())
   }
 
   is_invalid = obstacle?.reason is some(:overbonded | :separate_pieces)
   formula: Text = if is_invalid { "none" } else { molecule.textbook_formula(seen) }
-  expect caption.contains("╮" + squeezed("{verdict} Formula: {formula} Rings:"))
+  expect caption.starts_with(squeezed("{name_or_reason} Formula: {formula} Rings:"))
 }
 
 // Returns the atoms that are labeled C1, C2 and so on.
@@ -133,7 +136,7 @@ test "the numbers on the drawing are those in the name, or of the rival that los
   first = read_screen(window.press("e"))
   parent = slow.route(numbered_atoms(first))
   expect (slow.chains + slow.laps).has(parent.atoms)
-  expect first.caption.contains("╮" + squeezed("{slow.name(parent)} Formula:"))
+  expect first.caption.starts_with(squeezed("{slow.name(parent)} Formula:"))
 
   for _ in 1..window.app.analysis.steps().size {
     reading = read_screen(window.press("j"))
@@ -149,11 +152,6 @@ test "the numbers on the drawing are those in the name, or of the rival that los
   }
 }
 
-// Returns the rows between the top and the bottom of the drawing's panel.
-fn canvas_rows(screen: Str) -> List<Text> {
-  screen.cut_text("╰").0.lines()[1..].map(line => Text(line))
-}
-
 // Says whether these atoms, with their labels, would fit on a canvas of this many rows.
 fn would_fit(points: [Point], rows: Int) -> Bool {
   points.all(a => points.all(b => (a.x - b.x) * 6 + 3 <= 78 and (a.y - b.y) * 2 + 1 <= rows))
@@ -166,7 +164,7 @@ test "on a small screen, each step shows what it numbers, and a key that draws s
   tail = ["6", "2", "8", "3", "7"][rng.below(5)].repeat(rng.below(15))
   _ = window.press(random_keys(edit rng) + tail + "\t".repeat(rng.below(4)))
   for key in ["e", "j", "j", "j", "k"] {
-    rows = canvas_rows(window.press(key))
+    rows = drawing_panel(window.press(key)).rows
     numbered = (window.app.highlight() else return).skeleton.atoms
     labels = rows.join(" ").replace("─", " ").replace("═", " ").replace("≡", " ").replace("│", " ")
     is_shown = List.filled_by(numbered.size, index => labels.words().has("C{index + 1}"))

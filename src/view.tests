@@ -1,6 +1,7 @@
 import io
 import system { FakeDisk }
 import ./analysis { Analysis }
+import ./panels
 import ./window { Window, screen_after }
 
 with Fs, Disk, FileInfo, FileControl = FakeDisk.new()
@@ -32,10 +33,7 @@ test "an upright triple bond at the left edge has three strokes" {
   expect screen.contains("│ {name} ")
 
   // The top atom is alone in its row, so the bond is the only thing in the next.
-  rows = screen.cut_text("╰").0
-    .lines()[1..]
-    .map(row => row.replace("◄", "│").replace("►", "│"))
-    .map(row => Text(row["│".size..].trim_suffix("│")))
+  rows = panels.drawing_panel(screen).rows
   top = rows.find_where(row => row.contains("C")) else panic("there's no atom")
   if rows.count(row => row.contains("C")) == 2 {
     expect rows[top + 1].trim() == "│││"
@@ -121,7 +119,7 @@ test "the explanation numbers the parent, and a rival when its step is selected"
 test "the explanation shows the parent, even if the cursor is far from it" {
   screen = screen_after("o663147988888e")
   expect screen.contains("│ 1-pentylcyclohexan-1-ol") and screen.contains("the numbered ring")
-  drawing = screen.cut_text("╭ Name").0
+  drawing = panels.drawing_panel(screen).rows.join("\n")
   for locant in 1..=6 { expect drawing.contains("C{locant}") }
 }
 
