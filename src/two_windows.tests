@@ -1,8 +1,11 @@
 // Two windows share a folder and take random keys. After each key, the test looks at the screens
 // and the files to see that nothing was lost or replaced without a yes.
+import io
 import random
 import system { FakeDisk }
+import ./app { App }
 import ./drawing { Drawing }
+import ./shelf
 import ./window { Window, folder }
 
 with Fs, Disk, FileInfo, FileControl = FakeDisk.new()
@@ -239,7 +242,7 @@ test "a run that chooses a drawing whose file was deleted while the gallery was 
   _ = play(32, deleting_phrases)
 }
 
-// Without this, the keys could stop reaching a dialog, and the test above would still pass.
+// Without this, the keys could stop reaching a dialog, and the random tests would still pass.
 test "the random keys reach every way to save and to leave" {
   run_as_written()
   var met = Set<Outcome>()
