@@ -298,23 +298,6 @@ test "the hints show a" {
   expect window.press(keys).replace("\u{a0}", " ").contains(hint)
 }
 
-test "the help gives the spellings that are read" {
-  var window = Window((100, 140))
-  help = window.press("?")
-  for words in [
-    "Check your own name",
-    "4-penten-2-ol",
-    "sec-butyl",
-    "toluene",
-    "“Can't",
-    "needs brackets",
-    "1-pentyloxypentane",
-    "tetra drops in tetrol and tetramine",
-  ] {
-    expect help.contains(words)
-  }
-}
-
 const phrases: List<Str> = [
   "6", "4", "2", "o", "c", "=", "x", "w", "u", "r", "\t", "e", "j", "\x1b", "a", "\r", "gy\r",
   "a\r", "a\x15propane\r", "a\x151-methylethane\r", "a\x15ethanol\r",

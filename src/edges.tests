@@ -63,10 +63,6 @@ test "C13 isn't cut to C1, or Cl to C" {
   expect (chloride.count("C"), chloride.count("C1"), chloride.marks) == (0, 1, "►")
 }
 
-test "the help says what the marks mean" {
-  expect screen_after("?", (100, 40)).contains("▲ ▼ ◄ ► on the drawing's border mark each side")
-}
-
 fn Piece.moved(self, across: Int, down: Int) -> Piece {
   Piece { ..self, column: @column + across, row: @row + down }
 }

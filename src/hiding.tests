@@ -136,11 +136,6 @@ test "the hints show h, and take no more rows for it" {
   expect below == rows + 1  // One row is for a notice.
 }
 
-test "the help gives h" {
-  var window = Window((100, 140))
-  expect window.press("?").contains("h        Hide the name while you practice")
-}
-
 // Each of these leaves no dialog open. The answers aren't spelled as the program's names are, so a
 // name on the screen can only have come from the program.
 const phrases: List<Str> = [

@@ -36,3 +36,44 @@ test "x, Backspace and Delete each erase the atom" {
 test "= and + raise the bond, and - lowers it" {
   expect screen_after("6" + each("=", "+", "==-")).contains("│ ethene ")
 }
+
+test "arrows and digits grow a chain" {
+  expect screen_after("\x1b[C\x1b[C").contains("CH₃───CH₂───CH₃")
+  expect screen_after("66") == screen_after("\x1b[C\x1b[C")
+}
+
+test "each element has a key" {
+  for (key, label) in [
+    ("n", "NH₂"),
+    ("f", "F"),
+    ("l", "Cl"),
+    ("b", "Br"),
+    ("i", "I"),
+    ("oc", "CH₃"),
+  ] {
+    expect screen_after("6{key}").contains("CH₃───{label} ")
+  }
+}
+
+// Returns the screen down to the formula. What's below that depends on how the drawing was reached.
+fn result_after(typed: Str) -> Text { screen_after(typed).cut_text("Rings:").0 }
+
+test "Tab and Shift-Tab move without drawing, Space picks a bond, and x erases" {
+  expect screen_after("66\to").contains("OH────CH₂───CH₃")
+  expect screen_after("66\x1b[Zo").contains("CH₃───O─────CH₃")
+  expect screen_after("664 =").contains("CH₂═══CH────CH₃")
+  expect result_after("66x") == result_after("6")
+}
+
+test "u undoes and r redoes, and moving the cursor isn't a step" {
+  expect result_after("66o=uu") == result_after("66")
+  expect result_after("66o=uur") == result_after("66o")
+  expect result_after("66o44u") == result_after("66")
+  expect screen_after("u").contains("nothing to undo")
+  expect screen_after("6u2r").contains("nothing to redo")
+}
+
+test "a refused key says why, until the next key" {
+  expect screen_after("381").contains("would cross")
+  expect not screen_after("3816").contains("would cross")
+}

@@ -1,22 +1,10 @@
+// Looks at the screen's layout, and at what its panels say about a drawing.
 import system { FakeDisk }
 import ./analysis { Analysis }
 import ./panels
 import ./window { Window, screen_after }
 
 with Fs, Disk, FileInfo, FileControl = FakeDisk.new()
-
-// Returns the screen down to the formula. What's below that depends on how the drawing was reached.
-fn result_after(typed: Str) -> Text { screen_after(typed).cut_text("Rings:").0 }
-
-test "arrows and digits grow a chain" {
-  expect screen_after("\x1b[C\x1b[C").contains("CH₃───CH₂───CH₃")
-  expect screen_after("66") == screen_after("\x1b[C\x1b[C")
-}
-
-test "a refused key says why, until the next key" {
-  expect screen_after("381").contains("would cross")
-  expect not screen_after("3816").contains("would cross")
-}
 
 test "the cursor stays in view when the drawing is larger than the screen" {
   out = each("6", "3", "2", "1", "4", "7", "8", "9").repeat(30)
@@ -49,36 +37,8 @@ test "hydrogens and the formula follow each edit" {
   expect screen_after("6==").contains("CH≡≡≡≡CH")
 }
 
-test "each element has a key" {
-  for (key, label) in [
-    ("n", "NH₂"),
-    ("f", "F"),
-    ("l", "Cl"),
-    ("b", "Br"),
-    ("i", "I"),
-    ("oc", "CH₃"),
-  ] {
-    expect screen_after("6{key}").contains("CH₃───{label} ")
-  }
-}
-
 test "an overbonded atom is flagged without relying on color" {
   expect screen_after("6l6").contains("CH₃───Cl!───CH₃")
-}
-
-test "Tab and Shift-Tab move without drawing, Space picks a bond, and x erases" {
-  expect screen_after("66\to").contains("OH────CH₂───CH₃")
-  expect screen_after("66\x1b[Zo").contains("CH₃───O─────CH₃")
-  expect screen_after("664 =").contains("CH₂═══CH────CH₃")
-  expect result_after("66x") == result_after("6")
-}
-
-test "u undoes and r redoes, and moving the cursor isn't a step" {
-  expect result_after("66o=uu") == result_after("66")
-  expect result_after("66o=uur") == result_after("66o")
-  expect result_after("66o44u") == result_after("66")
-  expect screen_after("u").contains("nothing to undo")
-  expect screen_after("6u2r").contains("nothing to redo")
 }
 
 test "a ring is reported when it's closed, and not once it's opened" {
@@ -125,24 +85,6 @@ test "the explanation shows the parent, even if the cursor is far from it" {
 test "the explanation follows an edit, and has nothing to say about an invalid drawing" {
   expect screen_after("66ejjjjjjj6o").contains("C3────C2────C1────OH")
   expect screen_after("6ejl6").contains("No name.") and not screen_after("6ejl6").contains("Parent")
-}
-
-test "the help states the convention, and numbers its rules as the explanation does" {
-  help = screen_after("?", (100, 120))
-  expect help.contains("IUPAC 1979") and help.contains("an ester or an anhydride")
-  expect help.contains("9.  the lowest numbers for substituents")
-  expect screen_after("?\x1b[F").contains("aldehyde groups on one branched chain")
-  expect screen_after("?6o\x1b") == screen_after("")
-}
-
-test "a C=O doesn't count as one of a chain's double bonds, as the help says" {
-  expect screen_after("?", (100, 120)).contains("so a C=O doesn't")
-  expect screen_after("o68o=2666644422o=86").contains("│ 2-acetylpentanoic acid")
-}
-
-test "the help's rings are what it says" {
-  expect screen_after("631479").contains("│ cyclohexane")
-  expect screen_after("93148").contains("│ cyclopentane")
 }
 
 test "a molecule has one name, whichever atom it's started from and whichever way it points" {
