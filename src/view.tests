@@ -6,30 +6,6 @@ import ./window { Window, screen_after }
 
 with Fs, Disk, FileInfo, FileControl = FakeDisk.new()
 
-test "the cursor stays in view when the drawing is larger than the screen" {
-  out = each("6", "3", "2", "1", "4", "7", "8", "9").repeat(30)
-  var window = Window()
-  expect ui.highlighted_text(window.frame_after(out)).contains("C")
-}
-
-test "an upright triple bond at the left edge has three strokes" {
-  (columns, length, name) =
-    each((77, 12, "tetradec-1-yne"), (78, 12, "tetradec-1-yne"), (83, 13, "pentadec-1-yne"))
-  typed = "8==2" + "6".repeat(length) + each("", "e", "\t", "\te")
-  screen = screen_after(typed, (columns, 24))
-  expect screen.contains("│ {name} ")
-
-  // The top atom is alone in its row, so the bond is the only thing in the next.
-  rows = panels.drawing_panel(screen).rows
-  top = rows.find_where(row => row.contains("C")) else panic("there's no atom")
-  if rows.count(row => row.contains("C")) == 2 {
-    expect rows[top + 1].trim() == "│││"
-  } else {
-    // The chain is a column too long, so the view has scrolled to the cursor at its other end.
-    expect columns != 78 and not typed.ends_with("e") and not typed.ends_with("\t")
-  }
-}
-
 test "hydrogens and the formula follow each edit" {
   expect screen_after("66o").contains("CH₃───CH₂───OH")
   expect screen_after("66o=").contains("CH₃───CH════O")

@@ -1,4 +1,12 @@
-// The window that every test of the screen types into. It runs the view with no terminal.
+// The window that every test of the screen types into. It runs the view with no terminal, and
+// panels.tests cuts up what it shows. A test of the screen belongs in one of these:
+// - view.tests, for the layout, the name and the explanation
+// - keys.tests, for the keys that draw
+// - picture.tests, for whole labels and bonds, and drawings that don't fit
+// - answers.tests, hiding.tests and help.tests, for what a, h and ? do
+// - saving.tests, for examples of saving, opening and leaving, and two_windows.tests for random
+//   runs
+// - screen.tests, for comparing the screen with the slow models
 import extra/term_ui as ui
 import extra/tui { Frame }
 import ./app { App }

@@ -1,6 +1,6 @@
 // Types into the built program, PROGRAM, on a terminal of its own, and checks what it draws. This
-// covers real files and the largest drawings and answers. Whole screens are tested in
-// src/view.tests.
+// covers real files and the largest drawings and answers. Whole screens are tested in src/, in the
+// files that window.tests lists.
 import exec
 import file_details
 import io
