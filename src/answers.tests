@@ -203,6 +203,22 @@ test "a forgotten di is pointed out" {
     """)
 }
 
+test "a book's name with oxy added, or with a number that doesn't fit" {
+  expect_verdicts(butanol, "butan-2-ol", cant_tell, """
+    1,2-isopropyloxybenzene | two numbers need “bis”
+    1,2-ethanoylbenzene     | two numbers need “di”
+    """)
+  expect_verdicts(butanol, "butan-2-ol", different, "2-ethanoyloxybutane | C₆H₁₂O₂")
+  expect_verdicts(butanol, "butan-2-ol", "Impossible", "5-vinylbutane | There's no C5")
+}
+
+test "propanal, with a ring's suffix or numbered from the wrong end" {
+  expect_verdicts("666o=", "propanal", wrong_name, """
+    ethanecarbaldehyde | “carbaldehyde” is only for rings
+    propan-3-al        | rule 5, | your 3 against the winner's 1.
+    """)
+}
+
 test "a side group keeps its brackets in a figure for rule 11" {
   (drawing, name) = ("6822869636644147", "1-(1,1-dimethylethyl)-4-ethylcyclohexane")
   figures = "4-(1,1-dimethylethyl) against the winner's 1-(1,1-dimethylethyl)."
@@ -273,6 +289,11 @@ test "an answer that's longer than any name can still be typed, pasted and erase
   var window = Window()
   _ = window.press("{butanol}a\x1b[200~{" ".repeat(3000)}\x1b[201~")
   expect window.press("\x1b[200~2-Buta\x1b[201~Nox\x7fl\r").contains("Your answer:    2-ButaNol ")
+}
+
+test "the line shows just the end of an answer of over 2,000 bytes" {
+  screen = screen_after("{butanol}a\x1b[200~{"x".repeat(2001)}\x1b[201~")
+  expect screen.lines().has("Your name for the drawing: …{"x".repeat(40)}")
 }
 
 test "a long verdict leaves room for the drawing, and can be scrolled" {

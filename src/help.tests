@@ -1,6 +1,6 @@
 // Reads the help through the screen.
 import system { FakeDisk }
-import ./window { screen_after }
+import ./window { Window, screen_after }
 
 with Fs, Disk, FileInfo, FileControl = FakeDisk.new()
 
@@ -44,4 +44,11 @@ test "the help gives the spellings that are read" {
 
 test "the help gives h" {
   expect screen_after("?", (100, 140)).contains("h        Hide the name while you practice")
+}
+
+test "? and q close the help, and q doesn't go on to ask about quitting" {
+  var window = Window()
+  before = window.press("668o26")
+  expect window.press("?").contains("╭ Help")
+  expect window.press(each("?", "q")) == before
 }

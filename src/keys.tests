@@ -77,3 +77,9 @@ test "a refused key says why, until the next key" {
   expect screen_after("381").contains("would cross")
   expect not screen_after("3816").contains("would cross")
 }
+
+test "x and = say why they can't be used" {
+  expect screen_after("x").contains("That's the only atom, so it can be changed but not erased.")
+  expect screen_after("=").contains("This atom has no bond to change.")
+  expect screen_after("6===").contains("A bond can't be more than triple.")
+}

@@ -148,6 +148,22 @@ test "unsaved work that can't be kept is printed" {
   expect main() == 130 and Stdout.out.contains(`"oxygen"`)
 }
 
+test "drawings are saved and kept in the folder that's given, and a title is trimmed" {
+  run_as_written()
+  Env.arguments = ["hw"]
+  Stdin.after(1s, "668o26s  p4 \r")
+  Stdin.after(2s, "6\x03")
+  expect main() == 130 and Stdout.out.contains("Saved as “p4”.")
+  expect Log.lines == [`sketchpad: your drawing is in the gallery as "unsaved 1"`]
+  expect io.list_names("hw") == ["p4.sketch", "unsaved 1.sketch"] and not io.exists("sketches")
+}
+
+test "two folders are refused" {
+  run_as_written()
+  Env.arguments = ["hw", "more"]
+  expect main() == 2
+}
+
 test "it says so if there's no terminal" {
   Terminal.attached = false
   expect main() == 1 and Log.lines.any(line => line.contains("can't use the terminal"))

@@ -30,6 +30,28 @@ test "the name follows each edit, with the one before it for comparison" {
   expect screen_after("6642l8").contains("Before the change: 2-methylpropane")
 }
 
+test "there's no earlier name after opening a drawing, or after one that had no name" {
+  expect screen_after("66").contains("Before the change: ethane")
+  (typed, name) = each(("66gy\r", "3-methylhexane"), ("6l6x", "chloromethane"))
+  screen = screen_after(typed)
+  expect screen.contains("│ {name} ") and not screen.contains("Before the change")
+}
+
+test "the name's panel is beside the drawing from 110 columns, and below it until then" {
+  expect screen_after("668o26", (110, 24)).lines()[0].contains("╮╭ Name")
+  expect screen_after("668o26", (109, 24)).contains("╯\n╭ Name")
+}
+
+test "a name's prefixes, stem and suffix each have a color" {
+  var window = Window()
+  row = window.frame_after("682286o")
+      .runs()
+      .first_where(runs => runs.any(run => run.style.bold and run.text == "2-methyl"))
+    else panic("there's no name")
+  expect row.filter(run => run.style.bold).map(run => (run.text, run.style.color))
+    == [("2-methyl", :green), ("propan", :cyan), ("-2-ol", :magenta)]
+}
+
 test "an invalid drawing shows the reason, and no name at all" {
   expect screen_after("6l6").contains("No name. This isn't a valid molecule: an atom marked !")
   expect screen_after("66-").contains("in separate pieces")

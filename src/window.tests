@@ -4,8 +4,8 @@
 // - keys.tests, for the keys that draw
 // - picture.tests, for whole labels and bonds, and drawings that don't fit
 // - answers.tests, hiding.tests and help.tests, for what a, h and ? do
-// - saving.tests, for examples of saving, opening and leaving, and two_windows.tests for random
-//   runs
+// - saving.tests, for examples of saving, opening and leaving
+// - two_windows.tests, for the same with random keys
 // - screen.tests, for comparing the screen with the slow models
 import extra/term_ui as ui
 import extra/tui { Frame }

@@ -140,6 +140,23 @@ test "so is one with any count of numbers, even if there's no word for it" {
   expect text.ends_with(",2-methyl” has too many numbers: {words}")
 }
 
+test "the multiplier suits a side group as it's written, even if that isn't its right name" {
+  for (multiplier, groups) in [
+    (
+      "bis",
+      "methyloxy phenyloxy benzoyloxy ethanoyloxy vinylcarbonyl chlorocarbonyl methoxycarbonyloxy (methyl)carbonyl (2-chloroethanoyl) (2-chloroethyl)oxy (isopropyl)oxy benzyloxyoxy",
+    ),
+    (
+      "di",
+      "pentoxy phenoxy benzoyl benzyl benzyloxy aminooxy carboxyoxy methyloxyoxy (pentyl)oxy (vinyl)oxy",
+    ),
+  ] {
+    for group in groups.words() {
+      expect verdict("1,2-{group}benzene").ends_with("two numbers need “{multiplier}”.")
+    }
+  }
+}
+
 test "numbers that no multiplier would mend aren't given one" {
   answer = each("2-butane", "1,2-butane", "1,2-phenol", "(ethane-1,2-yl)benzene")
   expect verdict(answer).contains("A number there has nothing to go with.")
