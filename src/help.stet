@@ -1,7 +1,7 @@
 // The help: the keys, the naming convention and how far it reaches.
 import extra/term_ui as ui
 import extra/tui { Style }
-import ./checking/books
+import ./naming/book_names { BookName, whole_names }
 import ./naming/groups { Group }
 import ./naming/scope { Reason }
 import ./naming/skeleton { Rule }
@@ -98,6 +98,8 @@ fn convention() {
   )
 }
 
+fn words_for(names: [BookName]) -> Text { names.map(name => name.word).join(", ") }
+
 fn answers() {
   heading("Checking your answer")
   ui.text(
@@ -107,9 +109,9 @@ fn answers() {
     "An ending's numbers before the stem: 2-butanol, 1,3-butadiene, 4-penten-2-ol, 1-propenyl."
   )
   bullet(
-    "With nothing on them: {books.side_groups.keys().join(", ")}. They're alphabetized as you wrote them, ignoring sec- and tert-, both for their order and for rules 10 and 11. Only ethanoyl may also have something on it."
+    "With nothing on them: {words_for(BookName.all)}. They're alphabetized as you wrote them, ignoring sec- and tert-, both for their order and for rules 10 and 11. Only {words_for(BookName.all.filter(name => name.takes_prefixes))} may also have something on it."
   )
-  bullet("As whole names: {books.whole_names.keys().join(", ")}.")
+  bullet("As whole names: {whole_names.keys().join(", ")}.")
   bullet("A needless number, as in ethan-1-ol.")
   bullet(
     "No brackets around a side group that has nothing on it and no multiplier, unless it's straight after another prefix: 1-pentyloxypentane, (pentyloxymethyl)benzene."

@@ -219,7 +219,7 @@ fn book_side(own: Str) -> Side {
 }
 
 fn Parser.book_word(edit self) -> Side? {
-  for book, own in books.bare_side_groups {
+  for book, own in books.fixed_side_groups {
     if @eat(book) { return book_side(own) }
   }
 
@@ -242,7 +242,6 @@ fn Parser.side_word(edit self) -> Side? {
     return carbons(Backbone { shape: :chain, size: 2, endings: [at_first(:oyl)] })
   }
 
-  // Ethanoyl is a book's name too, but is read by its stem, and so can take prefixes and a number.
   var backbone = @attempt((edit ahead) => ahead.stem()) else return @book_word()
   _ = @bonds(edit backbone)
   is_contracted = @eat("oxy")

@@ -1,5 +1,6 @@
 // Says why a molecule has its name, from the same skeletons and rules that chose it.
 import /src/molecule { AtomId }
+import ./book_names { BookName }
 import ./groups { Group }
 import ./skeleton { Rule, Skeleton }
 import ./spelling { Part, locant_list }
@@ -145,16 +146,8 @@ fn numbering_step(parent: Skeleton, numberings: [Skeleton]) -> Step {
 fn on_carbons(locants: [Int]) -> Text { locants.map(locant => "C{locant}").join(", ") }
 
 // The names that a student may find for the same side group in another book.
-table other_name(prefix: Str) -> Str? {
-  "1-methylethyl"     => "isopropyl or propan-2-yl"
-  "1-methylpropyl"    => "sec-butyl or butan-2-yl"
-  "2-methylpropyl"    => "isobutyl"
-  "1,1-dimethylethyl" => "tert-butyl"
-  "ethenyl"           => "vinyl"
-  "prop-2-enyl"       => "allyl"
-  "phenylmethyl"      => "benzyl"
-  "acetyl"            => "ethanoyl"
-  else                => none
+fn other_name(prefix: Str) -> Str? {
+  (try BookName.all.first_where(name => name.own == prefix)).aside
 }
 
 fn bonds_meaning(parent: Skeleton) -> Text {

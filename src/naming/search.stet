@@ -2,6 +2,7 @@
 // each. The molecule has to have passed `scope.check`.
 import /src/molecule { AtomId, Bond, Molecule }
 import /src/rings { Rings }
+import ./book_names { BookName }
 import ./groups { Group }
 import ./prefix { Prefix }
 import ./scope
@@ -23,8 +24,8 @@ pub type Search {
   rings: read Rings,
   group_of: List<Group?>,
   principal: Group?,
-  // The prefixes to use in place of some of the program's, as when an answer says isopropyl.
-  aliases: Map<Text, Prefix>,
+  // The names to use in place of the program's, as when an answer says isopropyl.
+  book_names: Set<BookName>,
   // The side group across each bond, by the atoms at its near and far ends. Without this, nested
   // groups would be named an exponential number of times.
   prefixes: Map<(AtomId, AtomId), Prefix> = Map(),
@@ -33,10 +34,10 @@ pub type Search {
 pub fn Search.new(
   molecule: Molecule,
   rings: Rings,
-  take aliases: Map<Text, Prefix> = Map(),
+  take book_names: Set<BookName> = Set(),
 ) -> Search {
   group_of = groups.find(molecule)
-  Search { molecule, rings, principal: groups.principal(group_of), group_of, aliases }
+  Search { molecule, rings, principal: groups.principal(group_of), group_of, book_names }
 }
 
 fn Search.is_chain_carbon(self, atom: AtomId) -> Bool {
@@ -161,21 +162,20 @@ fn Search.is_acid_hydroxyl(self, bond: Bond) -> Bool {
 // Names whatever is across a bond from an atom.
 pub fn Search.prefix(edit self, from: AtomId, bond: Bond) -> Prefix {
   if @prefixes.get((from, bond.to)) is some(known) { return known }
-  named = @aliased(@systematic_prefix(from, bond))
+  named = @with_book_name(@systematic_prefix(from, bond))
   @prefixes[(from, bond.to)] = named
   named
 }
 
-// Only acetyl keeps its alias when it has something on it, as in 2-chloroethanoyl.
-fn Search.aliased(self, take own: Prefix) -> Prefix {
-  if @aliases.get("acetyl") is some(alias) and own.text.strip_suffix("acetyl") is some(prefixes) {
-    return Prefix("{prefixes}{alias.text}", own.form)
+fn Search.with_book_name(self, take own: Prefix) -> Prefix {
+  for name in @book_names {
+    if name.in_place_of(own) is some(renamed) { return renamed }
   }
 
-  @aliases.get(own.text) else own
+  own
 }
 
-// This uses the aliases only for what's on the group, and not for the group itself.
+// This uses the book names only for what's on the group, and not for the group itself.
 pub fn Search.systematic_prefix(edit self, from: AtomId, bond: Bond) -> Prefix {
   match @molecule.atoms[bond.to].element {
     :fluorine => Prefix("fluoro", :halogen)
