@@ -3,7 +3,6 @@ import /src/molecule { Molecule }
 import /src/naming/naming { Naming }
 import /src/naming/scope { Reason, max_atoms }
 import /src/naming/skeleton { Skeleton }
-import /src/naming/words
 import ./fingerprint
 import ./mistakes { Mistake }
 import ./numbers { Impossible, MissingNumber, UnclearNumber }
@@ -128,14 +127,8 @@ fn surplus_message(surplus: Surplus) -> Text {
     return "“{part}” has too many numbers: no multiplier here is as large as {count}."
   }
 
-  multiplier = if surplus.is_compound {
-    words.compound_multiplier(count)
-  } else {
-    words.multiplier(count)
-  }
-
   how_many: Text = counts_from_two.get(count - 2) else "{count}"
-  need = "{how_many} numbers need “{multiplier}”."
+  need = "{how_many} numbers need “{surplus.form.multiplier(count)}”."
   if not surplus.may_own_its_numbers { return "“{part}” has too many numbers: {need}" }
   "It isn't clear whose numbers are in “{part}”. As its places, {need} {bracket_advice}"
 }

@@ -109,15 +109,12 @@ fn judge_sides(edit walk: Search, backbone: Backbone, placement: Placement) -> L
 
 fn judge(edit walk: Search, side: Side, branch: Branch) -> Judged {
   standard = walk.prefix(branch.from, branch.bond)
-  if is_book_name(side) and not side.has_prefixes() {
+  has_book_name = books.name_of(side) is not none
+  if has_book_name and not side.has_prefixes() {
     return Judged { prefix: standard, standard, is_right: true }
   }
 
-  expected = if is_book_name(side) {
-    standard
-  } else {
-    walk.systematic_prefix(branch.from, branch.bond)
-  }
+  expected = if has_book_name { standard } else { walk.systematic_prefix(branch.from, branch.bond) }
 
   is_right = outline(expected.text).ends_with(outline(side.tail)) and match side.core {
     :simple(_) => true
@@ -130,8 +127,6 @@ fn judge(edit walk: Search, side: Side, branch: Branch) -> Judged {
 }
 
 fn letters(text: Str) -> List<u8> { text.bytes.filter(byte => byte.is_letter()) }
-
-fn is_book_name(side: Side) -> Bool { books.name_of(side) is not none }
 
 // Says whether a side group has the right chain, numbers and prefixes.
 fn is_well_made(edit walk: Search, backbone: Backbone, placement: Placement) -> Bool {
@@ -212,7 +207,7 @@ fn is_well_spelled(mention: Mention, prefix: Prefix, index: Int, backbone: Backb
   }
 
   // A book's name may keep the brackets of the name that it replaces.
-  if is_book_name(mention.side) {
+  if books.name_of(mention.side) is not none {
     allowed.extend([
       prefix.multiplied(mention.count, needs_brackets: true),
       Prefix(prefix.text, :compound).multiplied(mention.count, needs_brackets: true),

@@ -1,18 +1,13 @@
 // Reads an answer into its parts. It takes any name that's built from the program's words, and
 // leaves it to later steps to say what's wrong with one.
+import /src/naming/prefix { Form }
 import /src/naming/scope { max_atoms }
 import /src/naming/words
 import ./books
 import ./written { Backbone, Ending, Kind, Link, Mention, Side, Simple }
 
 // A prefix or an ending that has `count` numbers, which is more than its multiplier says.
-pub data Surplus {
-  part: Text,
-  count: Int,
-  // Whether it takes bis and tris, and not di and tri.
-  is_compound: Bool = false,
-  may_own_its_numbers: Bool = false,
-}
+pub data Surplus { part: Text, count: Int, form: Form = :simple, may_own_its_numbers: Bool = false }
 
 pub type Cause = unknown_word | stray_number | too_many_numbers(Surplus)
 
@@ -215,7 +210,7 @@ fn book_side(own: Str) -> Side {
     panic("the program's names can be read")
   }
 
-  Side { ..mention.side, is_book_name: true }
+  Side { ..mention.side, has_fixed_core: true, form: :simple }
 }
 
 fn Parser.book_word(edit self) -> Side? {
@@ -251,11 +246,12 @@ fn Parser.side_word(edit self) -> Side? {
   carbons(backbone, if is_contracted { [:oxy] } else { [] })
 }
 
-fn Parser.add_links(edit self, edit side: Side) {
+fn Parser.add_links(edit self, edit side: Side, follows_bracket: Bool = false) {
   if side.order() > 1 { return }
+  start = @at
   while Link.all.first_where(link => @sees(link.name)) is some(link) {
+    side.add_link(link, is_after_bracket: follows_bracket and @at == start)
     @eat(link.name)
-    side.links.push(link)
   }
 }
 
@@ -283,9 +279,10 @@ fn Parser.complete(
 ) {
   from self
 
-  if not side.is_book_name and edit side.core is :carbons(backbone) {
+  if not side.has_fixed_core and edit side.core is :carbons(backbone) {
     (backbone.mentions, backbone.base) = (mentions, @since(start))
     place_leading(edit backbone, leading, start)
+    if side.has_prefixes() { side.form = :compound }
   } else if not mentions.is_empty() or not leading.is_empty() {
     fail Stopped { offset: start }
   }
@@ -323,17 +320,11 @@ fn Parser.mention(edit self, locants: [Int], start: Size, depth: Int) -> Mention
   surplus = Surplus {
     part: found.text,
     count: locants.size,
-    is_compound: is_compound(found.side),
+    form: found.side.form,
     may_own_its_numbers: found.may_own_its_numbers(),
   }
 
   fail Stopped { offset: start, cause: :too_many_numbers(surplus) }
-}
-
-// Chloromethyl and pentyloxy are, but methoxy, isopropyl and allyloxy aren't.
-fn is_compound(side: Side) -> Bool {
-  if side.is_book_name and books.name_of(side) is not none { return false }
-  side.has_prefixes() or side.tail.ends_with("yloxy") or side.tail.ends_with("carbonyl")
 }
 
 fn Parser.multiplied_side(edit self, locants: [Int], start: Size, depth: Int) -> Mention {
@@ -349,7 +340,7 @@ fn Parser.multiplied_side(edit self, locants: [Int], start: Size, depth: Int) ->
 
   var side = @bracketed(depth + 1)
   closing = @at - 1
-  @add_links(edit side)
+  @add_links(edit side, follows_bracket: true)
   is_bracketed = @at == closing + 1
   if not is_bracketed {
     (side.text, side.tail) = (@since(side_start), @since(closing - side.tail.size))

@@ -2,6 +2,7 @@
 // bare answer.
 import /src/molecule { Element, Order }
 import /src/naming/groups { Group }
+import /src/naming/prefix { Form }
 import /src/naming/skeleton { Shape }
 
 // What can follow a stem. `bonds` is how many of its carbon's spare bonds it takes, which for an
@@ -71,14 +72,25 @@ pub type Link = oxy | carbonyl
 pub data Side {
   core: Core,
   links: List<Link> = [],
-  // Whether the core was given as a word such as isopropyl, which takes no prefixes.
-  is_book_name: Bool = false,
+  // Whether the core came from a word that can't be given prefixes or numbers, as in isopropyloxy.
+  has_fixed_core: Bool = false,
+  // The form that it's written in, as far as its multiplier goes. That's simple or compound.
+  form: Form = :simple,
   text: Str = "",
   tail: Str = "",
 }
 
 pub fn Side.has_prefixes(self) -> Bool {
   @core is :carbons(backbone) and not backbone.mentions.is_empty()
+}
+
+// Adds a link that's written out in full, which makes a compound word such as pentyloxy. An oxy
+// does that only if it's joined straight to a carbon's word, so not in aminooxy or (pentyl)oxy.
+pub fn Side.add_link(edit self, link: Link, is_after_bracket: Bool) {
+  is_on_carbon = if @links.last() is some(last) { last == :carbonyl } else { @core is :carbons(_) }
+  is_compound = link == :carbonyl or (is_on_carbon and not is_after_bracket) or @has_prefixes()
+  @form = if is_compound { :compound } else { :simple }
+  @links.push(link)
 }
 
 // Returns the order of the bond that attaches the side group.
@@ -110,7 +122,7 @@ pub fn Mention.is_numbered(self) -> Bool { @text.bytes.first() is some('0'..='9'
 // Says whether its locants could be meant for its own double or triple bonds, as the 3 of
 // 3-cyclohexenyl could.
 pub fn Mention.may_own_its_numbers(self) -> Bool {
-  if @text.contains("(") or @side.is_book_name { return false }
+  if @text.contains("(") or @side.has_fixed_core { return false }
   @side.core is :carbons(backbone)
     and backbone.endings.any(ending => ending.kind.is_bond() and ending.locants.is_empty())
 }

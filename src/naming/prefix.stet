@@ -9,6 +9,10 @@ pub type Form =
   | numbered  // di(prop-2-enyl)
   | compound  // bis(1-methylethyl)
 
+pub fn Form.multiplier(self, count: Int) -> Text {
+  if self == :compound { words.compound_multiplier(count) } else { words.multiplier(count) }
+}
+
 pub type Prefix {
   pub readonly text: Text,
   pub readonly form: Form,
@@ -33,9 +37,8 @@ const not_digits = ascii_set_where(byte => byte is not '0'..='9')
 
 // Returns the prefix as it's written for this many of the group, without their locants.
 pub fn Prefix.multiplied(self, count: Int, needs_brackets: Bool) -> Text {
-  if @form == :compound { return words.compound_multiplier(count) + enclosed(@text) }
-  is_enclosed = needs_brackets or @form == :numbered or (@form == :long and count > 1)
-  words.multiplier(count) + if is_enclosed { enclosed(@text) } else { @text }
+  is_enclosed = needs_brackets or @form is :compound | :numbered or (@form == :long and count > 1)
+  @form.multiplier(count) + if is_enclosed { enclosed(@text) } else { @text }
 }
 
 // Returns the prefix for this group when it's attached through another, as in cyclohexylcarbonyl.
