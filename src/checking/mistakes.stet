@@ -8,6 +8,7 @@ import /src/naming/skeleton { Rule, Skeleton }
 import /src/naming/spelling
 import /src/rings
 import ./books
+import ./brackets
 import ./structure { Branch, Placement, Structure }
 import ./typing { Bare, hyphenated, outline }
 import ./written { Backbone, Mention, Side }
@@ -183,38 +184,8 @@ fn prefix_mistake(backbone: Backbone, sides: [Judged]) -> Mistake? {
 
 // Says whether a prefix has the right multiplier and brackets, and its numbers in order.
 fn is_well_spelled(mention: Mention, prefix: Prefix, index: Int, backbone: Backbone) -> Bool {
-  given = mention.multiplier + if mention.is_bracketed { "({prefix.text})" } else { prefix.text }
   could_merge = backbone.size == 1 and spelling.could_merge(index, prefix)
-  var allowed: List<Text> = [prefix.multiplied(mention.count, could_merge)]
-
-  // Brackets aren't needed to part two prefixes that a number parts, or to hold a number that's
-  // left out. But they may hold a needless one.
-  if mention.is_numbered() {
-    allowed.push(prefix.multiplied(mention.count, needs_brackets: false))
-  }
-
-  if mention.side.text.bytes.any(byte => byte.is_digit()) {
-    allowed.push(prefix.multiplied(mention.count, needs_brackets: true))
-  } else if prefix.form == :numbered {
-    allowed.push(Prefix(prefix.text, :simple).multiplied(mention.count, could_merge))
-  }
-
-  // One group with nothing on it needs brackets only straight after another prefix.
-  if mention.count == 1
-      and not mention.side.has_prefixes()
-      and (mention.is_numbered() or not could_merge) {
-    allowed.push(prefix.text)
-  }
-
-  // A book's name may keep the brackets of the name that it replaces.
-  if books.name_of(mention.side) is not none {
-    allowed.extend([
-      prefix.multiplied(mention.count, needs_brackets: true),
-      Prefix(prefix.text, :compound).multiplied(mention.count, needs_brackets: true),
-    ])
-  }
-
-  mention.locants.is_sorted() and allowed.any(each => outline(each) == outline(given))
+  mention.locants.is_sorted() and brackets.are_right(mention, prefix.form, could_merge)
 }
 
 fn has_ordered_endings(backbone: Backbone) -> Bool {

@@ -84,6 +84,8 @@ pub fn Side.has_prefixes(self) -> Bool {
   @core is :carbons(backbone) and not backbone.mentions.is_empty()
 }
 
+pub fn Side.has_number(self) -> Bool { @text.bytes.any(byte => byte.is_digit()) }
+
 // Adds a link that's written out in full, which makes a compound word such as pentyloxy. An oxy
 // does that only if it's joined straight to a carbon's word, so not in aminooxy or (pentyl)oxy.
 pub fn Side.add_link(edit self, link: Link, is_after_bracket: Bool) {
