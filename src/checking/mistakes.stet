@@ -5,13 +5,13 @@ import /src/naming/groups { Group }
 import /src/naming/prefix { Prefix }
 import /src/naming/search { Search }
 import /src/naming/skeleton { Rule, Skeleton }
-import /src/naming/spelling
+import /src/naming/spelling { Citation }
 import /src/rings
 import ./books
 import ./brackets
 import ./structure { Branch, Placement, Structure }
 import ./typing { Bare, hyphenated, outline }
-import ./written { Backbone, Mention, Side }
+import ./written { Backbone, Side }
 
 // In the order that they're looked for.
 pub type Topic = suffix | ring_or_chain | rule(Rule) | side_group | order | spelling
@@ -143,15 +143,21 @@ fn is_well_made(edit walk: Search, backbone: Backbone, placement: Placement) -> 
 }
 
 fn prefix_mistake(backbone: Backbone, sides: [Judged]) -> Mistake? {
-  mentions = backbone.mentions
-  if sides.find_where(side => not side.is_right) is some(index) {
-    given = hyphenated(mentions[index].side.text)
-    return Mistake {
-      topic: :side_group,
-      text: "Your side group “{given}” should be “{sides[index].prefix.text}”.",
-    }
-  }
+  side_group_mistake(backbone, sides)
+    else order_mistake(sides)
+    else citation_mistake(backbone, sides)
+}
 
+fn side_group_mistake(backbone: Backbone, sides: [Judged]) -> Mistake? {
+  index = try sides.find_where(side => not side.is_right)
+  given = hyphenated(backbone.mentions[index].side.text)
+  Mistake {
+    topic: :side_group,
+    text: "Your side group “{given}” should be “{sides[index].prefix.text}”.",
+  }
+}
+
+fn order_mistake(sides: [Judged]) -> Mistake? {
   for index in 1..sides.size {
     (earlier, later) = (sides[index - 1].prefix, sides[index].prefix)
     if later.sort_key < earlier.sort_key {
@@ -162,30 +168,38 @@ fn prefix_mistake(backbone: Backbone, sides: [Judged]) -> Mistake? {
     }
   }
 
+  none
+}
+
+// Each group has to be cited once, with its numbers in order and the right multiplier and brackets.
+fn citation_mistake(backbone: Backbone, sides: [Judged]) -> Mistake? {
+  mentions = backbone.mentions
   for index, mention in mentions {
     prefix = sides[index].prefix
     same = List
       .filled_by(sides.size, other => other)
       .filter(other => sides[other].standard == sides[index].standard)
-    if same.size == 1 and is_well_spelled(mention, prefix, index, backbone) { continue }
+    could_merge = backbone.size == 1 and spelling.could_merge(index, prefix)
+    if same.size == 1
+        and mention.locants.is_sorted()
+        and brackets.are_right(mention, prefix.form, could_merge) {
+      continue
+    }
+
     given = same.map(other => hyphenated(mentions[other].text)).join("” and “")
-    locants = same.flat_map(other => mentions[other].locants).sorted()
-    is_numbered = backbone.size > 1 and mention.is_numbered()
-    numbers: Text = if is_numbered { "{spelling.locant_list(locants)}-" } else { "" }
-    word = prefix.multiplied(locants.size, not is_numbered and spelling.could_merge(index, prefix))
+    citation = Citation {
+      prefix,
+      locants: same.flat_map(other => mentions[other].locants).sorted(),
+    }
+
+    right = citation.spelled(index, shows_locants: backbone.size > 1 and mention.is_numbered())
     return Mistake {
       topic: :spelling,
-      text: "Your “{given}” should be “{numbers}{typing.with_italics_set_off(word)}”.",
+      text: "Your “{given}” should be “{typing.with_italics_set_off(right)}”.",
     }
   }
 
   none
-}
-
-// Says whether a prefix has the right multiplier and brackets, and its numbers in order.
-fn is_well_spelled(mention: Mention, prefix: Prefix, index: Int, backbone: Backbone) -> Bool {
-  could_merge = backbone.size == 1 and spelling.could_merge(index, prefix)
-  mention.locants.is_sorted() and brackets.are_right(mention, prefix.form, could_merge)
 }
 
 fn has_ordered_endings(backbone: Backbone) -> Bool {

@@ -30,13 +30,17 @@ fn citations(skeleton: Skeleton) -> List<Citation> {
 // With no locant between two prefixes, the first could be read as part of the second.
 pub fn could_merge(index: Int, prefix: Prefix) -> Bool { index > 0 and prefix.form != :halogen }
 
+// `index` is how many other prefixes come before it.
+pub fn Citation.spelled(self, index: Int, shows_locants: Bool) -> Text {
+  word = @prefix.multiplied(@locants.size, not shows_locants and could_merge(index, @prefix))
+  if shows_locants { "{locant_list(@locants)}-{word}" } else { word }
+}
+
 fn prefix_parts(skeleton: Skeleton, shows_locants: Bool) -> List<Part> {
   var parts = List<Part>()
   for index, citation in citations(skeleton) {
-    needs_brackets = not shows_locants and could_merge(index, citation.prefix)
-    word = citation.prefix.multiplied(citation.locants.size, needs_brackets)
-    hyphen = if index > 0 { "-" } else { "" }
-    text = if shows_locants { "{hyphen}{locant_list(citation.locants)}-{word}" } else { word }
+    hyphen = if shows_locants and index > 0 { "-" } else { "" }
+    text = "{hyphen}{citation.spelled(index, shows_locants)}"
     parts.push(Part { text, role: :substituents(citation) })
   }
 
