@@ -1,28 +1,20 @@
 // Checks the user's own name for a molecule.
 import /src/molecule { Molecule }
 import /src/naming/naming { Naming }
-import /src/naming/scope { Reason, max_atoms }
+import /src/naming/scope { Reason }
 import /src/naming/skeleton { Skeleton }
+import ./doubts { Doubt }
 import ./fingerprint
 import ./mistakes { Mistake }
-import ./numbers { Impossible, MissingNumber, UnclearNumber }
-import ./parser { Stopped, Surplus }
-import ./structure { Structure, TooManyAtoms }
+import ./numbers { Impossible }
+import ./parser { Stopped }
+import ./structure { Structure }
 import ./typing { Bare }
 
 // The molecule that an answer describes, when that isn't the drawing.
 pub data Other { formula: Text, is_isomer: Bool, identity: Identity }
 
 pub type Identity = named(Text) | unnamed(Reason)
-
-// `before` and `after` are what was typed on each side of the place where the reading stopped.
-pub type Doubt =
-  | stopped(before: Text, after: Text, is_at_stray_number: Bool)
-  | missing_number(Text)
-  | unclear_number(Text)
-  | too_many_numbers(Surplus)
-  | stereochemistry
-  | too_many_atoms
 
 // A wrong name's `parent` has the drawing's atoms, in the order that the answer numbers them.
 pub type Outcome =
@@ -45,16 +37,18 @@ pub fn Check.of(answer: Str, drawn: Molecule, name: Str) -> Check {
 
 fn outcome_of(answer: Str, drawn: Molecule) -> Outcome {
   bare = Bare.of(answer)
-  var parent = parser.parse(bare.text) catch stop {
-    return :cant_tell(doubt_at(stop, answer, bare))
+  var parent = parser.parse(bare.text) catch e {
+    if typing.has_stereochemistry(answer) { return :cant_tell(:stereochemistry) }
+    return match e {
+      Stopped(stop) => :cant_tell(as_typed(stop, answer, bare))
+      Doubt(doubt) => :cant_tell(doubt)
+    }
   }
 
   numbers.complete(edit parent) catch e {
     return match e {
       Impossible(impossible) => :impossible(impossible)
-      MissingNumber(missing) => :cant_tell(:missing_number(missing.part))
-      UnclearNumber(unclear) => :cant_tell(:unclear_number(unclear.prefix))
-      TooManyAtoms(_) => :cant_tell(:too_many_atoms)
+      Doubt(doubt) => :cant_tell(doubt)
     }
   }
 
@@ -79,11 +73,10 @@ fn identity_of(described: Molecule) -> Identity {
   :named((Naming.of(described) catch obstacle { return :unnamed(obstacle.reason) }).name())
 }
 
-fn doubt_at(stop: Stopped, answer: Str, bare: Bare) -> Doubt {
-  if typing.has_stereochemistry(answer) { return :stereochemistry }
-  if stop.cause is :too_many_numbers(surplus) { return :too_many_numbers(surplus) }
+// The parser sees only the bare answer, so this finds its stop in what was typed.
+fn as_typed(stop: Stopped, answer: Str, bare: Bare) -> Doubt {
   at = bare.offsets.get(stop.offset) else answer.size
-  :stopped(answer[..at].trim(), answer[at..].trim(), stop.cause is :stray_number)
+  :stopped(answer[..at].trim(), answer[at..].trim(), stop.is_at_stray_number)
 }
 
 pub table heading(outcome: Outcome) -> Str {
@@ -112,49 +105,4 @@ fn Other.message(self) -> Text {
   }
 
   "Your answer describes {@formula}, which is {relation} of your drawing. {naming}"
-}
-
-// How much of the answer to quote on each side of a stop.
-const quoted_bytes = 24
-
-const bracket_advice = "A side group's own number needs brackets, as in (2-butenyl)."
-
-const counts_from_two = ["two", "three", "four", "five", "six", "seven", "eight", "nine"]
-
-fn surplus_message(surplus: Surplus) -> Text {
-  (part, count) = (typing.hyphenated(surplus.part), surplus.count)
-  if count > max_atoms {
-    return "“{part}” has too many numbers: no multiplier here is as large as {count}."
-  }
-
-  how_many: Text = counts_from_two.get(count - 2) else "{count}"
-  need = "{how_many} numbers need “{surplus.form.multiplier(count)}”."
-  if not surplus.may_own_its_numbers { return "“{part}” has too many numbers: {need}" }
-  "It isn't clear whose numbers are in “{part}”. As its places, {need} {bracket_advice}"
-}
-
-fn Doubt.message(self) -> Text {
-  match self {
-    :stopped(before, after, is_at_stray_number) => {
-      (ending, start) = (before.last_bytes(quoted_bytes), after.first_bytes(quoted_bytes))
-      behind = "“{if ending == before { "" } else { "…" }}{ending}”"
-      ahead = "“{start}{if start == after { "" } else { "…" }}”"
-      place: Text = match (before.is_empty(), after.is_empty()) {
-        (true, true) => return "There's no answer to read."
-        (true, false) => "at the start, {ahead}"
-        (false, true) => "at the end, after {behind}, since the name isn't finished"
-        (false, false) => "after {behind}, at {ahead}"
-      }
-
-      remark = if is_at_stray_number { " A number there has nothing to go with." } else { "" }
-      "The reading stopped {place}.{remark} The help lists the spellings that can be read."
-    }
-    :missing_number(part) => "A number is missing for “{part}”."
-    :unclear_number(prefix) => "It isn't clear whose number is in “{prefix}”. {bracket_advice}"
-    :too_many_numbers(surplus) => surplus_message(surplus)
-    :stereochemistry => "Cis, trans, E, Z, R and S can't be checked against a drawing."
-    :too_many_atoms => {
-      "The reading stopped, since that would have over {structure.most_atoms.with_commas()} atoms."
-    }
-  }
 }

@@ -2,16 +2,11 @@
 // numbers put on them.
 import /src/molecule { Element }
 import /src/naming/scope { max_atoms }
+import ./doubts { Doubt }
 import ./fingerprint
 import ./structure { Structure }
 import ./typing { hyphenated }
 import ./written { Backbone, Ending, Side }
-
-// `part` is the piece of the answer that needs it.
-pub data MissingNumber { part: Text }
-
-// `prefix` has a number that can't be its place, but may be its own.
-pub data UnclearNumber { prefix: Text }
 
 pub type Flaw =
   | no_such_carbon(Int)
@@ -74,12 +69,12 @@ fn refuse_unclear_number(backbone: Backbone) {
   for mention in backbone.mentions {
     if mention.locants.any(locant => not 1 <= locant <= backbone.size)
         and mention.may_own_its_numbers() {
-      fail UnclearNumber { prefix: hyphenated(mention.text) }
+      fail Doubt.unclear_number(hyphenated(mention.text))
     }
   }
 }
 
-fn missing_from(part: Str) -> MissingNumber { MissingNumber { part: hyphenated(part) } }
+fn missing_from(part: Str) -> Doubt { :missing_number(hyphenated(part)) }
 
 // A prefix can do without its number just where the program's names do.
 fn number_prefixes(edit backbone: Backbone, is_parent: Bool) {

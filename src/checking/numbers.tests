@@ -4,7 +4,7 @@ import ./structure { expect_readings, molecule_for }
 fn refusal(answer: Str) -> Text {
   _ = molecule_for(answer) catch e {
     return match e {
-      MissingNumber(missing) => "missing from {missing.part}"
+      Doubt(:missing_number(part)) => "missing from {part}"
       Impossible(impossible) => impossible.message()
       else => panic("it couldn't be read")
     }

@@ -1,18 +1,13 @@
 // Reads an answer into its parts. It takes any name that's built from the program's words, and
 // leaves it to later steps to say what's wrong with one.
-import /src/naming/prefix { Form }
 import /src/naming/scope { max_atoms }
 import /src/naming/words
 import ./books
+import ./doubts { Doubt, Surplus }
 import ./written { Backbone, Ending, Kind, Link, Mention, Side, Simple }
 
-// A prefix or an ending that has `count` numbers, which is more than its multiplier says.
-pub data Surplus { part: Text, count: Int, form: Form = :simple, may_own_its_numbers: Bool = false }
-
-pub type Cause = unknown_word | stray_number | too_many_numbers(Surplus)
-
 // `offset` is how many bytes made sense.
-pub data Stopped { offset: Size, cause: Cause = :unknown_word }
+pub data Stopped { offset: Size, is_at_stray_number: Bool = false }
 
 // Returns the parent, with everything that's on it.
 pub fn parse(bare: Str) -> Backbone {
@@ -153,7 +148,7 @@ fn Parser.bonds(edit self, edit backbone: Backbone) -> Bool {
 // Gives the numbers that came before a stem, at `start`, to the first ending that needs that many.
 // Ethene's bond needs them least. Fails if that leaves a number that doesn't fit.
 fn place_leading(edit backbone: Backbone, locants: [Int], start: Size) {
-  stray = Stopped { offset: start, cause: :stray_number }
+  stray = Stopped { offset: start, is_at_stray_number: true }
   if not locants.is_empty() {
     is_ethene = backbone.size == 2
     index = backbone.endings.find_min_by(ending => {
@@ -172,7 +167,7 @@ fn place_leading(edit backbone: Backbone, locants: [Int], start: Size) {
   if backbone.endings.any(ending => ending.has_stray_number()) { fail stray }
   crowded = backbone.endings.first_where(ending => ending.locants.size > ending.count) else return
   surplus = Surplus { part: crowded.text, count: crowded.locants.size }
-  fail Stopped { offset: start, cause: :too_many_numbers(surplus) }
+  fail Doubt.too_many_numbers(surplus)
 }
 
 const benzene_parents: List<(Text, Kind)> = [
@@ -324,7 +319,7 @@ fn Parser.mention(edit self, locants: [Int], start: Size, depth: Int) -> Mention
     may_own_its_numbers: found.may_own_its_numbers(),
   }
 
-  fail Stopped { offset: start, cause: :too_many_numbers(surplus) }
+  fail Doubt.too_many_numbers(surplus)
 }
 
 fn Parser.multiplied_side(edit self, locants: [Int], start: Size, depth: Int) -> Mention {

@@ -20,7 +20,7 @@ fn shown_side(side: Side) -> Text {
 // Returns the parts, or else what's left where the reading stopped.
 fn parts_of(answer: Str) -> Text {
   bare = Bare.of(answer).text
-  shown(parse(bare) catch e { return "stops at {bare[e.offset..]}" })
+  shown(parse(bare) catch Stopped(stop) { return "stops at {bare[stop.offset..]}" })
 }
 
 test "a name is read into its prefixes, its stem and its endings" {
@@ -72,8 +72,6 @@ test "the reading stops where the answer stops making sense" {
     ("2-(methylamino)ethanol", "amino)ethanol"),
     ("2-butane", "2butane"),
     ("2-but-2-ene", "2but2ene"),
-    ("2,2-methylpropane", "2,2methylpropane"),
-    ("butane-1,2-ol", "butane1,2ol"),
     ("4-(propan-2-yl)heptane", "propan2yl)heptane"),
     ("4-(2-propyl)heptane", "2propyl)heptane"),
     ("butan-02-ol", "02ol"),
@@ -81,6 +79,15 @@ test "the reading stops where the answer stops making sense" {
   ] {
     expect parts_of(answer) == "stops at {rest}"
   }
+}
+
+test "a part that has too many numbers isn't read" {
+  expect parts_of("2,2-methylpropane") fails Doubt.too_many_numbers(Surplus {
+    part: "2,2methyl",
+    ..,
+  })
+
+  expect parts_of("butane-1,2-ol") fails Doubt.too_many_numbers(Surplus { part: "1,2ol", .. })
 }
 
 test "brackets are read only as deep as a name's can be" {

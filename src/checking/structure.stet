@@ -1,5 +1,6 @@
 // Builds the molecule that a name describes. The name has to have passed `numbers.complete`.
 import /src/molecule { AtomId, Bond, Element, Molecule, Order }
+import ./doubts { Doubt }
 import ./written { Backbone, Kind, Side }
 
 // Where a backbone is in the molecule. `anchor` is the atom that it hangs from, and is none for the
@@ -19,9 +20,7 @@ pub fn Structure.of(parent: Backbone) -> Structure {
 }
 
 // Multipliers inside multipliers let a short answer describe more atoms than could ever be built.
-pub const most_atoms = 100_000
-
-pub data TooManyAtoms {}
+const most_atoms = 100_000
 
 // Counts the atoms besides hydrogen. This doesn't need the numbers.
 pub fn atom_count(backbone: Backbone) -> Int {
@@ -36,7 +35,7 @@ pub fn atom_count(backbone: Backbone) -> Int {
       * (core + mention.side.links.sum(link => if link == :oxy { 1 } else { 2 }))
   }
 
-  if total > most_atoms { fail TooManyAtoms {} }
+  if total > most_atoms { fail Doubt.too_many_atoms(most_atoms) }
   total
 }
 

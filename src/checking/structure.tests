@@ -65,5 +65,5 @@ test "names that break the convention, or are beyond it, are read too" {
 test "an answer can't ask for more atoms than could be built" {
   expect molecule_for(
     "tris(".repeat(30) + "methyl" + ")methyl".repeat(29) + ")methane"
-  ) fails TooManyAtoms {}
+  ) fails Doubt.too_many_atoms(100_000)
 }
