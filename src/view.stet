@@ -5,6 +5,7 @@ import ./app { App }
 import ./border
 import ./checking/check { Check, Outcome }
 import ./dialogs
+import ./hints
 import ./keys
 import ./naming/spelling { Part, Role }
 import ./picture { Area }
@@ -18,50 +19,6 @@ const wide_screen = 110
 // Past this many bytes, which is longer than any name, an answer isn't laid out in full. Otherwise
 // each key would take longer than the last.
 const long_answer = 2000
-
-const drawing_hints: List<(Text, Text)> = [
-  ("←↑↓→", "draw"),
-  ("7 9 1 3", "diagonals"),
-  ("c o n f l b i", "element"),
-  ("= -", "bond"),
-  ("x", "erase"),
-  ("u", "undo"),
-  ("w", "wipe"),
-  ("e", "explain"),
-  ("a", "check my answer"),
-  ("h", "hide"),
-  ("s", "save"),
-  ("g", "gallery"),
-  ("?", "help"),
-  ("q", "quit"),
-]
-
-const explanation_hints: List<(Text, Text)> = [
-  ("j k", "next and previous step"),
-  ("e", "close"),
-  ("←↑↓→", "draw"),
-  ("a", "answer"),
-  ("h", "hide"),
-  ("?", "help"),
-  ("q", "quit"),
-]
-
-const verdict_hints: List<(Text, Text)> = [
-  ("a", "answer"),
-  ("e", "explain"),
-  ("Esc", "close"),
-  ("j k", "scroll"),
-  ("←↑↓→", "draw"),
-  ("h", "hide"),
-  ("?", "help"),
-  ("q", "quit"),
-]
-
-const answer_hints: List<(Text, Text)> = [
-  ("Enter", "check"),
-  ("Ctrl-U", "clear"),
-  ("Esc", "cancel"),
-]
 
 // Says whether the last key that the view tested for was y, and it had been pressed.
 spec fn has_said_yes() -> Bool { last ui.is_pressed(key) returned true and key == :char('y') }
@@ -125,16 +82,7 @@ fn panels_and_hints(edit app: App, cover: Area?) {
 
   if app.dialog is some(:answer) { return answer_line(edit app) }
   ui.text(if app.notice.is_empty() { " " } else { app.notice[..] }, style: Style { color: :yellow })
-  key_hints(
-    app,
-    if app.check is not none {
-      verdict_hints[..]
-    } else if app.is_explaining {
-      explanation_hints[..]
-    } else {
-      drawing_hints[..]
-    },
-  )
+  hints.show(hints.under_panels(app))
 }
 
 fn drawing_panel(app: App, cover: Area?) {
@@ -247,7 +195,7 @@ fn answer_line(edit app: App) {
     }
   })
 
-  key_hints(app, answer_hints)
+  hints.show(hints.under_answer)
   if ui.is_pressed(:escape) { app.dialog = none }
 }
 
@@ -287,18 +235,6 @@ fn step_list(app: App) {
     ui.label("{marker} {steps[index].heading}", style: Style { bold: true }, width: :fixed(11))
     ui.text(steps[index].text, width: :fill)
   }))
-}
-
-// The spaces inside a hint don't break, so that a row never ends between a key and its meaning.
-fn key_hints(app: App, hints: [(Text, Text)]) {
-  var runs = List<Run>()
-  for (pressed, usual) in hints {
-    meaning = if pressed == "h" and app.is_name_hidden { "show" } else { usual[..] }
-    runs.push(Run { text: "{pressed} ".replace(" ", "\u{a0}"), style: Style { bold: true } })
-    runs.push(Run { text: meaning.replace(" ", "\u{a0}") + "  ", style: muted })
-  }
-
-  ui.styled_text(runs)
 }
 
 fn handle_drawing_keys(edit app: App, folder: Path) {
