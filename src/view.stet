@@ -1,24 +1,17 @@
 // What the screen shows, and what each key does.
 import extra/term_ui as ui
-import extra/tui { Color, Run, Style }
+import extra/tui { Style }
 import ./app { App }
 import ./border
-import ./checking/check { Check, Outcome }
 import ./dialogs
 import ./hints
 import ./keys
-import ./naming/spelling { Part, Role }
+import ./name_panel { long_answer }
 import ./picture { Area }
 import ./shelf
 
-const muted = Style { dim: true }
-
 // From this many columns, the text goes beside the drawing and not below it.
 const wide_screen = 110
-
-// Past this many bytes, which is longer than any name, an answer isn't laid out in full. Otherwise
-// each key would take longer than the last.
-const long_answer = 2000
 
 // Says whether the last key that the view tested for was y, and it had been pressed.
 spec fn has_said_yes() -> Bool { last ui.is_pressed(key) returned true and key == :char('y') }
@@ -73,11 +66,11 @@ fn panels_and_hints(edit app: App, cover: Area?) {
   ui.with_size((columns, rows) => if columns >= wide_screen {
     ui.row(height: :fill, () => {
       drawing_panel(app, cover)
-      ui.column(width: :percent(42), () => name_panel(app, most_rows: rows / 4))
+      ui.column(width: :percent(42), () => name_panel.show(app, most_rows: rows / 4))
     })
   } else {
     drawing_panel(app, cover)
-    name_panel(app, most_rows: rows / 7)
+    name_panel.show(app, most_rows: rows / 7)
   })
 
   if app.dialog is some(:answer) { return answer_line(edit app) }
@@ -108,90 +101,12 @@ fn drawing_panel(app: App, cover: Area?) {
   })
 }
 
-table role_color(role: Role) -> Color {
-  :substituents(_) => :green
-  :stem or :bonds  => :cyan
-  :suffix(_)       => :magenta
-}
-
-fn colored_name(parts: [Part]) {
-  ui.styled_text(parts.map(part => {
-    Run { text: part.text, style: Style { color: role_color(part.role), bold: true } }
-  }))
-}
-
-// The reason that there's no name gives none away, so it's never hidden.
-fn name_or_reason(app: App) {
-  match app.analysis.verdict {
-    :named(_) if not app.may_show_name() => ui.text("Hidden. Press h to show the name.")
-    :named(naming) => colored_name(naming.parts)
-    :withheld(obstacle) => {
-      color: Color = if obstacle.reason.is_invalid { :red } else { :yellow }
-      ui.text("No name. {obstacle.message()}", style: Style { color })
-    }
-  }
-}
-
-// `most_rows` is the room for each part of a verdict, which leaves some for the drawing.
-fn name_panel(app: App, most_rows: Size) {
-  // A hidden name is written only for an answer that's Right, and its explanation never is.
-  claim before colored_name(_) {
-    not app.is_name_hidden or app.check is some(Check { outcome: :right, .. })
-  }
-
-  claim before step_list(_) { not app.is_name_hidden }
-
-  analysis = app.analysis
-  ui.panel("Name", padding: (1, 0), () => {
-    if app.check is some(shown) { return verdict(app, shown, max(most_rows, 1)) }
-    name_or_reason(app)
-    ui.label("Formula: {analysis.formula else "none"}")
-    if app.is_explaining and not analysis.steps().is_empty() { return step_list(app) }
-    ui.label("Rings: {analysis.rings.describe()}")
-    earlier = if app.is_name_hidden { none } else { app.previous_name }
-    ui.label(if earlier is some(name) { "Before the change: {name}" } else { "" }, style: muted)
-  })
-}
-
-table outcome_color(outcome: Outcome) -> Color {
-  :right        => :green
-  :wrong_name(_, _) or :different(_) or :impossible(_) => :red
-  :cant_tell(_) => :usual
-}
-
-// The parts of a verdict that can be too long for their room.
-table Scrolled | label: Str {
-  reason       | ""
-  answer       | "Your answer:"
-  name         | "Program's name:"
-}
-
-fn verdict(app: App, shown: Check, most_rows: Size) {
-  style = Style { color: outcome_color(shown.outcome), bold: true }
-  ui.label("Verdict: {check.heading(shown.outcome)}", style)
-  for part in Scrolled.all {
-    ui.row(() => {
-      if part != :reason { ui.label(part.label, width: :fixed(16)) }
-      ui.scroll(part.name, takes_focus: false, height: :at_most(most_rows), () => match part {
-        :reason => ui.text(check.reason(shown.outcome))
-        :answer => {
-          answer = shown.answer.trim()
-          ui.text(
-            answer.first_bytes(long_answer) + if answer.size > long_answer { "…" } else { "" }
-          )
-        }
-        :name => name_or_reason(app)
-      })
-    })
-  }
-}
-
 fn answer_line(edit app: App) {
   ui.row(() => {
     ui.label("Your name for the drawing: ", style: Style { bold: true }, width: :fit)
     if answer_input(edit app.typed_answer) {
       app.check_answer()
-      for part in Scrolled.all { ui.scroll_to(part.name, 0) }
+      name_panel.scroll_verdict_to_top()
     }
   })
 
@@ -221,20 +136,7 @@ fn answer_input(edit typed: Text) -> Bool {
 // j and k go through the explanation, or scroll a verdict.
 fn move_text(edit app: App, distance: Int) {
   if app.is_explaining { app.move_step(distance) }
-  if app.check is not none {
-    for part in Scrolled.all { ui.scroll_by(part.name, distance) }
-  }
-}
-
-fn step_list(app: App) {
-  steps = app.analysis.steps()
-
-  // The arrows still draw, so the list's own keys never reach it.
-  _ = ui.list("steps", steps.size, app.step, takes_focus: false, index => ui.row(() => {
-    marker = if index == app.step { "▸" } else { " " }
-    ui.label("{marker} {steps[index].heading}", style: Style { bold: true }, width: :fixed(11))
-    ui.text(steps[index].text, width: :fill)
-  }))
+  if app.check is not none { name_panel.scroll_verdict(distance) }
 }
 
 fn handle_drawing_keys(edit app: App, folder: Path) {
