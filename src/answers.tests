@@ -274,7 +274,7 @@ test "a drawing with no name gets only its reason" {
   var window = Window()
   screen = window.press("68o=26o66a")
   expect screen.contains("There's no name to check.") and screen.contains("an ester")
-  expect not screen.contains("Verdict") and window.app.dialog is none
+  expect not screen.contains("Verdict") and window.app.takes_commands()
 }
 
 test "the longest chain is checked, and so is a flood of brackets" {
@@ -328,7 +328,7 @@ test "after any keys, a verdict is about the drawing as it is now" (seed: u64) {
   var rng = random.new(seed), window = Window()
   for _ in 0..25 {
     screen = window.press(phrases[rng.below(phrases.size)])
-    if not screen.contains("Verdict: ") or window.app.dialog is not none { continue }
+    if not screen.contains("Verdict: ") or not window.app.takes_commands() { continue }
     answer = (window.app.check else panic("there's a verdict")).answer
     fresh = Analysis.of(window.app.sketch().drawing).check(answer) else panic("there's a name")
     expect name_panel(screen).starts_with(

@@ -21,7 +21,7 @@ pub type Entry = saved(Title) | example(Example)
 // covers. `has_agreed` says whether the user said yes to losing the drawing, on the way here.
 pub data Gallery { entries: List<Entry>, problem: Text?, has_agreed: Bool }
 
-pub type Dialog = save | replace(Title) | open(Gallery) | discard(Departure, Risk) | help | answer
+pub type Dialog = save | replace(Title) | open(Gallery) | discard(Departure, Risk) | help
 
 // The drawing as it was opened or last saved, what it was called, and the history's sheet that it's
 // on.
@@ -44,7 +44,8 @@ pub type App {
   baseline: Baseline,
   pub dialog: Dialog? = none,
   pub typed_title: Text = "",
-  pub typed_answer: Text = "",
+  // What's on the answer line, while that's open.
+  pub typed_answer: Text? = none,
   // The selected row of the gallery.
   pub choice: Size = 0,
   // A message about the last key.
@@ -73,6 +74,9 @@ pub fn App.new() -> App {
 }
 
 pub fn App.sketch(self) -> read Sketch { @history.current }
+
+// While a dialog or the answer line is open, the keys go to that.
+pub fn App.takes_commands(self) -> Bool { @dialog is none and @typed_answer is none }
 
 // Each sheet is a separate piece of work, which mustn't be saved over another unasked.
 pub fn App.title(self) -> Title? {
@@ -203,18 +207,18 @@ pub fn App.may_show_name(self) -> Bool {
 
 pub fn App.start_answering(edit self) {
   match @analysis.verdict {
-    :named(_) => (@dialog, @typed_answer) = (:answer, @last_answer)
+    :named(_) => @typed_answer = @last_answer
     :withheld(obstacle) => @notice = "There's no name to check. {obstacle.message()}"
   }
 }
 
-pub fn App.check_answer(edit self) {
+pub fn App.check_answer(edit self, take answer: Text) {
   // Checking changes nothing in the drawing, in undo or in what counts as saved.
   claim identical(@history, old @history) and identical(@baseline, old @baseline)
 
-  @last_answer = @typed_answer
+  @last_answer = answer
   @check = @analysis.check(@last_answer)
-  @dialog = none
+  @typed_answer = none
   @notice.clear()
   @is_explaining = false
   @is_following_step = true

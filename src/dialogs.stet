@@ -17,7 +17,6 @@ pub fn show(edit app: App, folder: Path) {
     :open(gallery) => gallery_dialog(edit app, folder, gallery)
     :discard(departure, risk) => discard_dialog(edit app, folder, departure, risk)
     :help => if help.show() { app.dialog = none }
-    :answer => {}  // A box would cover the drawing, so the view has a line for this.
   }
 }
 
@@ -27,7 +26,7 @@ const gallery_percent_of_rows = 85
 
 // Returns the cells that a dialog's box covers, on a screen of this size. term_ui doesn't say, so
 // this follows its layout, and a test compares the two.
-pub fn area_of(dialog: Dialog, columns: Size, rows: Size) -> Area? {
+pub fn area_of(dialog: Dialog, columns: Size, rows: Size) -> Area {
   // A question has a border, a blank row and a hint besides its own rows.
   (width, height): (Int, Int) = match dialog {
     :save | :discard(_, :unsaved) => (question_columns, 4 + 1)
@@ -38,7 +37,6 @@ pub fn area_of(dialog: Dialog, columns: Size, rows: Size) -> Area? {
     )
     :open(_) => (gallery_columns, rows * gallery_percent_of_rows / 100)
     :help => (help.most_columns, rows)
-    :answer => return none
   }
 
   Area { column: (columns - width) / 2, row: (rows - height) / 2, columns: width, rows: height }

@@ -66,7 +66,7 @@ fn User.press(edit self, key: Str) -> Outcome? {
 
   // Choosing to save a wiped drawing undoes the wipe.
   meaning = if key == "s" and question.contains("that you wiped") { "u" } else { key }
-  if before.dialog is none or meaning != key {
+  if before.takes_commands() or meaning != key {
     @pieces.follow(meaning, has_changed: @window.app.sketch().drawing != before.sketch().drawing)
   }
 
@@ -80,7 +80,7 @@ fn User.press(edit self, key: Str) -> Outcome? {
   }
 
   if not @screen.contains("Gallery") { @has_agreed = false }
-  if @window.app.dialog is none and not @screen.is_empty() {
+  if @window.app.takes_commands() and not @screen.is_empty() {
     mark = if @is_kept_or_blank(@window.app.sketch().drawing) { "" } else { " (unsaved)" }
     heading = @screen.trim_prefix("╭ ").cut_text(" ─").0.cut(':').0
     expect heading == "{@title() else "Sketchpad"}{mark}"
@@ -121,7 +121,7 @@ fn User.check_files(edit self, before: Map<Text, Drawing>, key: Str, question: S
   notice = @screen.cut_text("Saved as “").1
 
   // The notice of an earlier save may still be showing.
-  if not is_save or @window.app.dialog is not none or notice is none {
+  if not is_save or not @window.app.takes_commands() or notice is none {
     expect after == before
     return none
   }
@@ -148,7 +148,7 @@ fn User.check_drawing(edit self, before: App, work: Drawing, key: Str, question:
   is_opened = is_chosen and refused is none and not @screen.contains("and lose it?")
   if is_chosen and not is_opened {
     expect now == was and @window.app.title() == before.title()
-    if @window.app.dialog is none and refused is some(title) { expect not on_disk().has(title) }
+    if @window.app.takes_commands() and refused is some(title) { expect not on_disk().has(title) }
   }
 
   if not is_opened and not @window.session.has_quit() {

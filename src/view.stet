@@ -1,12 +1,13 @@
 // What the screen shows, and what each key does.
 import extra/term_ui as ui
 import extra/tui { Style }
+import ./answer_line
 import ./app { App }
 import ./border
 import ./dialogs
 import ./hints
 import ./keys
-import ./name_panel { long_answer }
+import ./name_panel
 import ./picture { Area }
 import ./shelf
 
@@ -50,19 +51,19 @@ pub fn show(edit app: App, folder: Path) {
       and saved == marked.sketch().drawing
   }
 
-  is_answering = app.dialog is some(:answer)
+  // This is asked first, or the Esc that closes the answer line would go on to end the verdict.
+  takes_commands = app.takes_commands()
   ui.with_size((columns, rows) => {
-    cover = if app.dialog is some(dialog) { dialogs.area_of(dialog, columns, rows) } else { none }
-    panels_and_hints(edit app, cover)
+    drawing_and_name(app, cover: app.dialog.map(dialog => dialogs.area_of(dialog, columns, rows)))
+    if app.typed_answer is none { notice_and_hints(app) } else { answer_line.show(edit app) }
   })
 
-  if is_answering { return }
-  if app.dialog is none { handle_drawing_keys(edit app, folder) }
+  if takes_commands { handle_drawing_keys(edit app, folder) }
   dialogs.show(edit app, folder)
 }
 
 // `cover` is the part of the screen that a dialog will be drawn over.
-fn panels_and_hints(edit app: App, cover: Area?) {
+fn drawing_and_name(app: App, cover: Area?) {
   ui.with_size((columns, rows) => if columns >= wide_screen {
     ui.row(height: :fill, () => {
       drawing_panel(app, cover)
@@ -72,8 +73,9 @@ fn panels_and_hints(edit app: App, cover: Area?) {
     drawing_panel(app, cover)
     name_panel.show(app, most_rows: rows / 7)
   })
+}
 
-  if app.dialog is some(:answer) { return answer_line(edit app) }
+fn notice_and_hints(app: App) {
   ui.text(if app.notice.is_empty() { " " } else { app.notice[..] }, style: Style { color: :yellow })
   hints.show(hints.under_panels(app))
 }
@@ -99,38 +101,6 @@ fn drawing_panel(app: App, cover: Area?) {
     // A canvas has no size of its own, so this keeps the border's rows in a short window.
     ui.column(width: :fixed(0), height: :fixed(2), () => {})
   })
-}
-
-fn answer_line(edit app: App) {
-  ui.row(() => {
-    ui.label("Your name for the drawing: ", style: Style { bold: true }, width: :fit)
-    if answer_input(edit app.typed_answer) {
-      app.check_answer()
-      name_panel.scroll_verdict_to_top()
-    }
-  })
-
-  hints.show(hints.under_answer)
-  if ui.is_pressed(:escape) { app.dialog = none }
-}
-
-// Returns true at Enter. A long answer can be edited only at its end.
-fn answer_input(edit typed: Text) -> Bool {
-  if typed.size <= long_answer { return ui.text_input("typed answer", edit typed) }
-  ui.label("…{typed.last_bytes(40)}", width: :fill)
-  ui.intercept_keys(event => {
-    match event {
-      :key(:char(char), :plain) => typed.push_char(char)
-      :paste(text) => typed += text
-      :key(:backspace, _) => _ = typed.pop()
-      :key(:char('u'), :ctrl) => typed.clear()
-      else => return false
-    }
-
-    true
-  })
-
-  ui.is_pressed(:enter)
 }
 
 // j and k go through the explanation, or scroll a verdict.

@@ -100,7 +100,7 @@ test "after any keys, the screen has the name of the drawing as it is now" (choi
     screen = window.press(any_keys[index..index + 1])
     fresh = Analysis.of(window.app.sketch().drawing)
     expect window.app.analysis == fresh
-    if window.app.dialog is none {
+    if window.app.takes_commands() {
       expect screen.contains(fresh.name()?.first_bytes(20) else "No name.")
     }
   }
