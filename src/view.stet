@@ -1,12 +1,12 @@
-// What the screen shows, and what each key does.
+// Lays out the screen, and passes the keys to whichever part takes them.
 import extra/term_ui as ui
 import extra/tui { Style }
 import ./answer_line
 import ./app { App }
 import ./border
+import ./commands
 import ./dialogs
 import ./hints
-import ./keys
 import ./name_panel
 import ./picture { Area }
 import ./shelf
@@ -58,7 +58,7 @@ pub fn show(edit app: App, folder: Path) {
     if app.typed_answer is none { notice_and_hints(app) } else { answer_line.show(edit app) }
   })
 
-  if takes_commands { handle_drawing_keys(edit app, folder) }
+  if takes_commands { commands.handle(edit app, folder) }
   dialogs.show(edit app, folder)
 }
 
@@ -101,32 +101,4 @@ fn drawing_panel(app: App, cover: Area?) {
     // A canvas has no size of its own, so this keeps the border's rows in a short window.
     ui.column(width: :fixed(0), height: :fixed(2), () => {})
   })
-}
-
-// j and k go through the explanation, or scroll a verdict.
-fn move_text(edit app: App, distance: Int) {
-  if app.is_explaining { app.move_step(distance) }
-  if app.check is not none { name_panel.scroll_verdict(distance) }
-}
-
-fn handle_drawing_keys(edit app: App, folder: Path) {
-  ui.intercept_keys(event => {
-    :key(key, :plain) = event else return false
-    app.apply(keys.edit_for(key) else return false)
-    true
-  })
-
-  if ui.is_pressed(:tab, mods: :shift) { app.apply(:previous_atom) }
-  if ui.is_pressed(:char('u')) { app.undo() }
-  if ui.is_pressed(:char('r')) { app.redo() }
-  if ui.is_pressed(:char('e')) { app.set_explaining(not app.is_explaining) }
-  if ui.is_pressed(:escape) { app.set_explaining(false) }
-  if ui.is_pressed(:char('j')) { move_text(edit app, 1) }
-  if ui.is_pressed(:char('k')) { move_text(edit app, -1) }
-  if ui.is_pressed(:char('a')) { app.start_answering() }
-  if ui.is_pressed(:char('h')) { app.toggle_name() }
-  if ui.is_pressed(:char('s')) { dialogs.start_saving(edit app) }
-  if ui.is_pressed(:char('g')) { dialogs.leave_drawing(edit app, folder, :open) }
-  if ui.is_pressed(:char('?')) { app.dialog = :help }
-  if ui.is_pressed(:char('q')) { dialogs.leave_drawing(edit app, folder, :quit) }
 }
