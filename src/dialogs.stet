@@ -20,30 +20,32 @@ pub fn show(edit app: App, folder: Path) {
   }
 }
 
-const question_columns = 50
-const gallery_columns = 60
-const gallery_percent_of_rows = 85
-
 // Returns the cells that a dialog's box covers, on a screen of this size. term_ui doesn't say, so
 // this follows its layout, and a test compares the two.
 pub fn area_of(dialog: Dialog, columns: Size, rows: Size) -> Area {
-  // A question has a border, a blank row and a hint besides its own rows.
   (width, height): (Int, Int) = match dialog {
-    :save | :discard(_, :unsaved) => (question_columns, 4 + 1)
-    :discard(_, :saved_copy_lost) => (question_columns, 4 + 3)
-    :replace(title) => (
-      question_columns,
-      4 + tui.wrap([Run { text: title_taken(title) }], question_columns - 4).size,
-    )
-    :open(_) => (gallery_columns, rows * gallery_percent_of_rows / 100)
-    :help => (help.most_columns, rows)
+    :save => save_size()
+    :replace(title) => question_size([title_taken(title)])
+    :open(_) => gallery_size(rows)
+    :discard(departure, risk) => question_size(discard_paragraphs(departure, risk))
+    :help => help.size(rows)
   }
 
   Area { column: (columns - width) / 2, row: (rows - height) / 2, columns: width, rows: height }
 }
 
+const question_columns = 50
+
 fn question(name: Str, title: Str, children: fn()) {
   ui.dialog(name, title, width: :fixed(question_columns), gap: 1, children)
+}
+
+// Returns the size of a question that has these paragraphs, each with a gap after it, and a hint.
+fn question_size(paragraphs: [Text]) -> (Int, Int) {
+  (border, padding, gap, hint) = (1, 1, 1, 1)
+  room = question_columns - 2 * (border + padding)
+  body = paragraphs.sum(text => tui.wrap([Run { text }], room).size + gap)
+  (question_columns, body + hint + 2 * border)
 }
 
 fn cancel_on_escape(edit app: App, hint: Str) {
@@ -56,9 +58,14 @@ pub fn start_saving(edit app: App) {
   app.dialog = :save
 }
 
+const title_placeholder = "a title, such as problem 4"
+
+// The input keeps to its placeholder's one row, whatever is typed.
+fn save_size() -> (Int, Int) { question_size([title_placeholder]) }
+
 fn save_dialog(edit app: App, folder: Path) {
   question("save", "Save as", () => {
-    if ui.text_input("title", edit app.typed_title, placeholder: "a title, such as problem 4") {
+    if ui.text_input("title", edit app.typed_title, placeholder: title_placeholder) {
       match Title.of(app.typed_title.trim()) {
         some(title) => save(edit app, folder, title, app.permission_for(title))
         none => app.notice = "A title can't be empty, start with a dot or contain a slash."
@@ -140,11 +147,18 @@ fn show_gallery(edit app: App, folder: Path, has_agreed: Bool) {
   app.dialog = :open(Gallery { entries, problem, has_agreed })
 }
 
+fn discard_paragraphs(departure: Departure, risk: Risk) -> List<Text> {
+  asked = if departure == :quit { "Quit and lose it?" } else { "Open another and lose it?" }
+  match risk {
+    :unsaved => [asked]
+    :saved_copy_lost => ["The saved copy is missing or has changed.", asked]
+  }
+}
+
 fn discard_dialog(edit app: App, folder: Path, departure: Departure, risk: Risk) {
   subject = if app.is_wiped() { "The drawing that you wiped" } else { "This drawing" }
   question("discard", "{subject} isn't saved", () => {
-    if risk is :saved_copy_lost { ui.text("The saved copy is missing or has changed.") }
-    ui.text(if departure == :quit { "Quit and lose it?" } else { "Open another and lose it?" })
+    for paragraph in discard_paragraphs(departure, risk) { ui.text(paragraph) }
     if ui.is_pressed(:char('y')) { depart(edit app, folder, departure, has_agreed: true) }
     if ui.is_pressed(:char('n')) { app.dialog = none }
     if ui.is_pressed(:char('s')) {
@@ -154,6 +168,13 @@ fn discard_dialog(edit app: App, folder: Path, departure: Departure, risk: Risk)
 
     cancel_on_escape(edit app, "y yes  s save it")
   })
+}
+
+const gallery_columns = 60
+const gallery_percent_of_rows = 85
+
+fn gallery_size(screen_rows: Size) -> (Int, Int) {
+  (gallery_columns, screen_rows * gallery_percent_of_rows / 100)
 }
 
 fn gallery_dialog(edit app: App, folder: Path, gallery: Gallery) {

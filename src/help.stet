@@ -134,7 +134,10 @@ fn reach() {
   }
 }
 
-pub const most_columns = 90
+const most_columns = 90
+
+// Returns the most that the box takes, in columns and rows.
+pub fn size(screen_rows: Size) -> (Int, Int) { (most_columns, screen_rows) }
 
 // Returns true when the user closes it.
 pub fn show() -> Bool {
