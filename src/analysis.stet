@@ -8,19 +8,19 @@ import ./naming/naming { Naming }
 import ./naming/scope { Obstacle }
 import ./rings { Rings }
 
-pub type Verdict = named(Naming) | withheld(Obstacle)
+pub type NameOrReason = named(Naming) | withheld(Obstacle)
 
-pub data Analysis { molecule: Molecule, rings: Rings, formula: Text?, verdict: Verdict }
+pub data Analysis { molecule: Molecule, rings: Rings, formula: Text?, name_or_reason: NameOrReason }
 
 pub fn Analysis.of(drawing: Drawing) -> Analysis {
   claim result.molecule == drawing.to_molecule()
-  claim match result.verdict {
+  claim match result.name_or_reason {
     :named(naming) => naming == Naming.of(result.molecule)
     :withheld(obstacle) => scope.is_first_reason(obstacle.reason, result.molecule, result.rings)
   }
 
   // A drawing has no name if too many bonds are drawn to any of its atoms.
-  claim if result.verdict is :named(_) {
+  claim if result.name_or_reason is :named(_) {
     every point, element in drawing.atoms { drawing.bond_total_at(point) <= element.valence }
   }
 
@@ -29,20 +29,20 @@ pub fn Analysis.of(drawing: Drawing) -> Analysis {
 
   // One formula for several pieces would look like a single molecule's.
   formula = if found.piece_count == 1 { molecule.formula() } else { none }
-  Analysis { verdict: verdict_on(molecule), molecule, rings: found, formula }
+  Analysis { name_or_reason: try_naming(molecule), molecule, rings: found, formula }
 }
 
-fn verdict_on(molecule: Molecule) -> Verdict {
+fn try_naming(molecule: Molecule) -> NameOrReason {
   :named(Naming.of(molecule) catch obstacle { return :withheld(obstacle) })
 }
 
 pub fn Analysis.name(self) -> Text? {
-  if @verdict is :named(found) { found.name() } else { none }
+  if @name_or_reason is :named(found) { found.name() } else { none }
 }
 
 // Returns none if there's no name to check the answer against.
 pub fn Analysis.check(self, answer: Str) -> Check? {
-  claim (result is none) == (@verdict is :withheld(_))
+  claim (result is none) == (@name_or_reason is :withheld(_))
 
   // The program's own name is always Right.
   claim if @name() is some(own) and own == answer {
@@ -54,5 +54,5 @@ pub fn Analysis.check(self, answer: Str) -> Check? {
 
 // A molecule that has no name has no steps.
 pub fn Analysis.steps(self) -> [Step] {
-  if @verdict is :named(found) { found.steps } else { [] }
+  if @name_or_reason is :named(found) { found.steps } else { [] }
 }

@@ -173,9 +173,10 @@ pub fn App.start_from(edit self, opened: Drawing, title: Title?) {
   @is_following_step = true
 }
 
-pub fn App.set_explaining(edit self, is_on: Bool) {
-  if is_on and @is_name_hidden {
-    @notice = match @analysis.verdict {
+// The explanation takes the place of any verdict.
+pub fn App.toggle_explanation(edit self) {
+  if @is_name_hidden {
+    @notice = match @analysis.name_or_reason {
       :named(_) => "The explanation would give the name away. Press h first."
       :withheld(obstacle) => "There's no name to explain. {obstacle.message()}"
     }
@@ -183,7 +184,13 @@ pub fn App.set_explaining(edit self, is_on: Bool) {
     return
   }
 
-  @is_explaining = is_on
+  @is_explaining = not @is_explaining
+  @is_following_step = true
+  @check = none
+}
+
+pub fn App.close_explanation_or_verdict(edit self) {
+  @is_explaining = false
   @is_following_step = true
   @check = none
 }
@@ -206,7 +213,7 @@ pub fn App.may_show_name(self) -> Bool {
 }
 
 pub fn App.start_answering(edit self) {
-  match @analysis.verdict {
+  match @analysis.name_or_reason {
     :named(_) => @typed_answer = @last_answer
     :withheld(obstacle) => @notice = "There's no name to check. {obstacle.message()}"
   }
@@ -242,7 +249,7 @@ pub fn App.highlight(self) -> Highlight? {
     return Highlight { skeleton: parent, is_rival: true, is_followed: @is_following_step }
   }
 
-  :named(naming) = @analysis.verdict else return none
+  :named(naming) = @analysis.name_or_reason else return none
   if not @is_explaining { return none }
   rival = naming.steps[@step].rival
   Highlight {

@@ -15,8 +15,8 @@ pub fn handle(edit app: App, folder: Path) {
   if ui.is_pressed(:tab, mods: :shift) { app.apply(:previous_atom) }
   if ui.is_pressed(:char('u')) { app.undo() }
   if ui.is_pressed(:char('r')) { app.redo() }
-  if ui.is_pressed(:char('e')) { app.set_explaining(not app.is_explaining) }
-  if ui.is_pressed(:escape) { app.set_explaining(false) }
+  if ui.is_pressed(:char('e')) { app.toggle_explanation() }
+  if ui.is_pressed(:escape) { app.close_explanation_or_verdict() }
   if ui.is_pressed(:char('j')) { move_text(edit app, 1) }
   if ui.is_pressed(:char('k')) { move_text(edit app, -1) }
   if ui.is_pressed(:char('a')) { app.start_answering() }

@@ -46,7 +46,7 @@ fn colored_name(parts: [Part]) {
 
 // The reason that there's no name gives none away, so it's never hidden.
 fn name_or_reason(app: App) {
-  match app.analysis.verdict {
+  match app.analysis.name_or_reason {
     :named(_) if not app.may_show_name() => ui.text("Hidden. Press h to show the name.")
     :named(naming) => colored_name(naming.parts)
     :withheld(obstacle) => {

@@ -160,7 +160,7 @@ table element_color(element: Element) -> Color {
 fn atom_style(analysis: Analysis, id: AtomId) -> Style {
   atom = analysis.molecule.atoms[id]
   if atom.is_overbonded() { return Style { color: :white, background: :red, bold: true } }
-  if analysis.verdict is :withheld(obstacle) and obstacle.atoms.has(id) {
+  if analysis.name_or_reason is :withheld(obstacle) and obstacle.atoms.has(id) {
     return Style { color: :yellow, underline: true }
   }
 

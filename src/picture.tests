@@ -316,7 +316,7 @@ fn check_at_every_width(seed: u64) {
   var rng = random.new(seed)
   pad = random_sketch(edit rng)
   analysis = Analysis.of(pad.drawing)
-  highlight: Highlight? = if rng.below(2) == 0 and analysis.verdict is :named(naming) {
+  highlight: Highlight? = if rng.below(2) == 0 and analysis.name_or_reason is :named(naming) {
     Highlight { skeleton: naming.parent, is_rival: false, is_followed: true }
   } else {
     none

@@ -51,7 +51,7 @@ pub fn show(edit app: App, folder: Path) {
       and saved == marked.sketch().drawing
   }
 
-  // This is asked first, or the Esc that closes the answer line would go on to end the verdict.
+  // This is asked before the answer line can close, so that one key never goes to both.
   takes_commands = app.takes_commands()
   ui.with_size((columns, rows) => {
     drawing_and_name(app, cover: app.dialog.map(dialog => dialogs.area_of(dialog, columns, rows)))
