@@ -87,37 +87,37 @@ pub fn App.apply(edit self, change: Edit) {
   // A wipe doesn't ask, so it can't stand for the yes that losing work needs.
   claim if change == :wipe and (old self).has_unsaved_work() { @has_unsaved_work() }
 
-  @is_following_step = false
-  @history.apply(change) catch refusal {
-    @notice = refusal.message
-    return
-  }
-
-  // This spares the prover a long search.
-  prove if change == :wipe and (old self).has_unsaved_work() {
-    @history.wiped() is some(kept) and kept == (old self).work()
-  }
-
-  @follow_change(reanalyze(edit @analysis, edit @check, @history))
+  @change_history(:apply(change))
 }
 
-pub fn App.undo(edit self) {
+pub fn App.undo(edit self) { @change_history(:undo) }
+
+pub fn App.redo(edit self) { @change_history(:redo) }
+
+type HistoryChange = apply(Edit) | undo | redo | start_from(Drawing)
+
+// Every change to the history is made here, along with all that follows from it. The claims on App
+// have to hold at each call of a method, so one couldn't be called between the two.
+fn App.change_history(edit self, take change: HistoryChange) {
   @is_following_step = false
-  if @history.undo() {
-    @follow_change(reanalyze(edit @analysis, edit @check, @history))
-  } else {
-    @notice = "There's nothing to undo."
+  match change {
+    :apply(made) => @history.apply(made) catch refusal { return @tell(refusal.message) }
+    :undo => if not @history.undo() { return @tell("There's nothing to undo.") }
+    :redo => if not @history.redo() { return @tell("There's nothing to redo.") }
+    :start_from(opened) => @history = History.new(Sketch.of(opened))
+  }
+
+  @notice.clear()
+  earlier = replace(edit @analysis, Analysis.of(@history.current.drawing))
+  if @check is not none and earlier != @analysis { @check = none }
+  (old_name, new_name) = (earlier.name(), @analysis.name())
+  if old_name != new_name {
+    @step = 0
+    @previous_name = if new_name is none { none } else { old_name }
   }
 }
 
-pub fn App.redo(edit self) {
-  @is_following_step = false
-  if @history.redo() {
-    @follow_change(reanalyze(edit @analysis, edit @check, @history))
-  } else {
-    @notice = "There's nothing to redo."
-  }
-}
+fn App.tell(edit self, notice: Str) { @notice = notice }
 
 pub fn App.is_wiped(self) -> Bool { @history.wiped() is not none }
 
@@ -165,9 +165,8 @@ pub fn App.mark_saved(edit self, title: Title) {
 pub fn App.start_from(edit self, opened: Drawing, title: Title?) {
   claim @history.current.drawing == opened and @baseline.drawing == opened and @title() == title
 
-  @history = History.new(Sketch.of(opened))
+  @change_history(:start_from(opened))
   @baseline = Baseline { drawing: opened, title, sheet: @history.sheet }
-  @follow_change(reanalyze(edit @analysis, edit @check, @history))
   @previous_name = none
   @check = none
   @is_following_step = true
@@ -256,21 +255,5 @@ pub fn App.highlight(self) -> Highlight? {
     skeleton: rival else naming.parent,
     is_rival: rival is not none,
     is_followed: @is_following_step,
-  }
-}
-
-// Brings the analysis up to date, and drops a verdict on an earlier one. Returns the name that it
-// had before.
-fn reanalyze(edit analysis: Analysis, edit check: Check?, history: History) -> Text? {
-  earlier = replace(edit analysis, Analysis.of(history.current.drawing))
-  if check is not none and earlier != analysis { check = none }
-  earlier.name()
-}
-
-fn App.follow_change(edit self, old_name: Text?) {
-  @notice.clear()
-  if old_name != @analysis.name() {
-    @step = 0
-    @previous_name = if @analysis.name() is none { none } else { old_name }
   }
 }
