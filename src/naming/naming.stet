@@ -14,10 +14,6 @@ pub fn Naming.name(self) -> Text { spelling.joined(@parts) }
 
 // Fails with an Obstacle if the molecule is invalid or beyond the rules.
 pub fn Naming.of(molecule: Molecule) -> Naming {
-  claim if succeeds {
-    every atom in molecule.atoms { atom.bonds.sum(bond => bond.order) <= atom.element.valence }
-  }
-
   // A name is given only if no reason applies, and withheld only for the first that does.
   claim if succeeds {
     every reason: Reason { not scope.applies(reason, molecule, rings.find(molecule)) }

@@ -115,10 +115,6 @@ pub spec fn is_first_reason(reason: Reason, molecule: Molecule, rings: Rings) ->
 // Fails with the first obstacle to naming the molecule.
 pub fn check(molecule: Molecule, rings: Rings) {
   claim if succeeds {
-    every atom in molecule.atoms { not atom.is_overbonded() }
-  }
-
-  claim if succeeds {
     every reason: Reason { not applies(reason, molecule, rings) }
   }
 

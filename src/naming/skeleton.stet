@@ -229,6 +229,8 @@ pub fn choose_parent(laps: [Skeleton], chains: [Skeleton]) -> Skeleton? {
     none => laps.is_empty() and chains.is_empty()
   }
 
+  // The first claim covers this, but `is_parent` is opaque. Without this, `Naming.of` needs a long
+  // search to prove what `explanation.explain` requires.
   claim if result is some(parent) { is_best(parent, laps) or is_best(parent, chains) }
 
   // However the rules fall, the name's suffix covers as many principal groups as it could.
