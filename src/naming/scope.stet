@@ -1,4 +1,4 @@
-// Decides whether a structure can be named. The rest of this folder relies on that, and sees only
+// Decides whether a structure can be named. The rest of this folder relies on that, and names only
 // the structures that pass.
 import graph { UnionFind }
 import /src/molecule { Atom, AtomId, Molecule }

@@ -1,5 +1,7 @@
 // Walks a molecule to find every skeleton that could be its parent, and names the side groups on
-// each. The molecule has to have passed `scope.check`.
+// each. For that, the molecule has to have passed `scope.check`. But `Search.new`, `laps` and
+// `shape` need only that no two rings share an atom, so fingerprints use them on esters and several
+// rings.
 import /src/molecule { AtomId, Bond, Molecule }
 import /src/rings { Rings }
 import ./book_names { BookName }
