@@ -2,7 +2,7 @@
 // and work out what the verdict should be.
 import random { Rng }
 import /src/molecule { Molecule }
-import /src/naming/model { Model, Route, with_commas }
+import /src/naming/model { Model, Route }
 import /src/naming/reach
 import /src/naming/skeleton { Rule }
 import /src/naming/specimens
@@ -74,30 +74,17 @@ fn any_route(slow: Model, edit rng: Rng) -> Route {
   routes[rng.below(routes.size)]
 }
 
-// Returns what a rule looks at in a route, as far as its first difference from another.
-fn figure(slow: Model, rule: Int, route: Route, other: Route) -> Text {
-  if rule < 10 {
-    return with_commas(route.figures()[rule - 1].map(number => number.abs()))
-  }
-
-  [ours, theirs] = [route, other].map(each => {
-    slow.cited(each)
-      .map(((word, locant)) => if rule == 10 { word.text } else { word.after(locant) })
-  }) else panic("there are two")
-
-  var at = 0
-  while ours[at] == theirs[at] { at += 1 }
-  ours[at]
-}
-
 // Returns the topic of the mistake in naming a molecule after this route, and how its words end.
 fn expected_mistake(slow: Model, mine: Route) -> (Topic, Text)? {
   if mine.suffixes.is_empty() and not slow.present.is_empty() { return (:suffix, "you gave none.") }
   winner = slow.parent()
   if mine.is_ring != winner.is_ring { return (:ring_or_chain, "") }
   rule = try slow.deciding_rule(winner, mine)
-  figures = "your {figure(slow, rule, mine, winner)} against the winner's {figure(slow, rule, winner, mine)}"
-  (:rule(Rule.all[rule - 1]), "loses by rule {rule}, {Rule.all[rule - 1].statement}: {figures}.")
+  figures = slow.evidence(rule, winner, mine)
+  (
+    :rule(Rule.all[rule - 1]),
+    "loses by rule {rule}, {Rule.all[rule - 1].statement}: your {figures}.",
+  )
 }
 
 // Returns the topic of the mistake that was found.

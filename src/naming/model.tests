@@ -174,7 +174,7 @@ fn word(text: Str, is_compound: Bool = false) -> Word {
 }
 
 // Returns a prefix with its number, as a name would have them.
-pub fn Word.after(self, locant: Int) -> Text {
+fn Word.after(self, locant: Int) -> Text {
   "{locant}-{if @is_compound or not @numbers.is_empty() { bracketed(@text) } else { @text }}"
 }
 
@@ -193,6 +193,23 @@ pub fn Model.deciding_rule(self, a: Route, b: Route) -> Int? {
   (our_names, their_names) = (@cited(a), @cited(b))
   if our_names.map(each => each.0) != their_names.map(each => each.0) { return 10 }
   if our_names != their_names { 11 } else { none }
+}
+
+// Returns the figures that a rule compared, up to their first difference, with the loser's first.
+pub fn Model.evidence(self, rule: Int, winner: Route, loser: Route) -> Text {
+  if rule < 10 {
+    return [loser, winner]
+      .map(route => with_commas(route.figures()[rule - 1].map(figure => figure.abs())))
+      .join(" against the winner's ")
+  }
+
+  sides = [winner, loser].map(route => @cited(route).map(((prefix, locant)) => {
+    if rule == 10 { prefix.text } else { prefix.after(locant) }
+  }))
+
+  var at = 0
+  while sides[0][at] == sides[1][at] { at += 1 }
+  "{sides[1][at]} against the winner's {sides[0][at]}"
 }
 
 pub fn Model.best(self, routes: [Route]) -> Route? {

@@ -10,26 +10,9 @@ import ./specimens
 
 data Expected { text: Text, rival: Route? = none }
 
-// Returns the figures that a rule compared, the loser's first.
-fn evidence(slow: Model, rule: Int, winner: Route, loser: Route) -> Text {
-  if rule < 10 {
-    return [loser, winner]
-      .map(route => with_commas(route.figures()[rule - 1].map(figure => figure.abs())))
-      .join(" against the winner's ")
-  }
-
-  sides = [winner, loser].map(route => slow.cited(route).map(((prefix, locant)) => {
-    if rule == 10 { prefix.text } else { prefix.after(locant) }
-  }))
-
-  var at = 0
-  while sides[0][at] == sides[1][at] { at += 1 }
-  "{sides[1][at]} against the winner's {sides[0][at]}"
-}
-
 fn loss(slow: Model, subject: Str, parent: Route, rival: Route) -> Expected {
   rule = slow.deciding_rule(parent, rival) else panic("the rival lost")
-  figures = evidence(slow, rule, parent, rival)
+  figures = slow.evidence(rule, parent, rival)
   Expected {
     text: "{subject} loses by rule {rule}, {Rule.all[rule - 1].statement}: its {figures}.",
     rival,
