@@ -105,3 +105,12 @@ test "after any keys, the screen has the name of the drawing as it is now" (choi
     }
   }
 }
+
+const readme: Str = embed "../README.md"
+
+test "the first steps in README.md run as shown" {
+  var window = Window()
+  expect readme.contains(window.press("668o26").replace("\u{a0}", " "))
+  verdict = window.press("eabutan-3-ol\r").cut_text("╭ Name").1 else panic("there's no panel")
+  expect readme.contains(verdict.cut_text("╰").0)
+}
