@@ -96,8 +96,8 @@ pub fn App.redo(edit self) { @change_history(:redo) }
 
 type HistoryChange = apply(Edit) | undo | redo | start_from(Drawing)
 
-// Every change to the history is made here, along with all that follows from it. The claims on App
-// have to hold at each call of a method, so one couldn't be called between the two.
+// Every change to the history is made here, along with all that follows from it. The second half
+// can't be a method of its own, since App's claims don't allow a call while the analysis is stale.
 fn App.change_history(edit self, take change: HistoryChange) {
   @is_following_step = false
   match change {
@@ -117,6 +117,7 @@ fn App.change_history(edit self, take change: HistoryChange) {
   }
 }
 
+// Shows a notice.
 fn App.tell(edit self, notice: Str) { @notice = notice }
 
 pub fn App.is_wiped(self) -> Bool { @history.wiped() is not none }
